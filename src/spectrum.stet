@@ -46,7 +46,10 @@ pub fn Span.is_covered_by(self, spans: [Span]) -> Bool {
     reached = max(reached, span.to)
   }
 
-  prove if reached < @to { every each in spans { not holds(each, reached.units) } }
+  prove if reached < @to {
+    every each in spans { not holds(each, reached.units) }
+  }
+
   reached >= @to
 }
 

@@ -1,0 +1,40 @@
+import ./spectrum { Megahertz }
+
+const hydrogen = Span { from: 1400, to: 1427 }
+
+fn reading(from: Megahertz, to: Megahertz, dbm: Dbm) -> Reading {
+  Reading { mhz: Span { from, to }, dbm }
+}
+
+fn rating(from: Megahertz, to: Megahertz, db: Decibels) -> Rating {
+  Rating { mhz: Span { from, to }, db }
+}
+
+fn shielding(ratings: [Rating]) -> Decibels {
+  Enclosure { name: "box", shielding: ratings }.shielding_in(hydrogen)
+}
+
+test "the readings in a band add up as power, and those outside it are left out" {
+  readings = [reading(1410, 1427, 0.0), reading(1400, 1410, 0.0), reading(1427, 1500, 30.0)]
+  expect emitted_in(readings, hydrogen) == 2.0
+}
+
+test "a reading that's wider than the band, or on top of another, counts in full" {
+  expect emitted_in([reading(1000, 2000, 0.0)], hydrogen) == 1.0
+  expect emitted_in([reading(1000, 2000, 0.0), reading(1420, 1421, 0.0)], hydrogen) == 2.0
+}
+
+test "a band that's only partly measured has no known power" {
+  expect emitted_in([], hydrogen) is none
+  expect emitted_in([reading(1000, 1410, -90.0), reading(1411, 2000, -90.0)], hydrogen) is none
+}
+
+test "an enclosure is as good as its weakest rating in the band" {
+  expect shielding([rating(1000, 1410, 60.0), rating(1410, 1427, 40.0), rating(1427, 2000, 5.0)])
+    == 40.0
+}
+
+test "an enclosure gets no credit in a band that it isn't rated for throughout" {
+  expect shielding([]) == 0.0
+  expect shielding([rating(1000, 1426, 60.0)]) == 0.0
+}
