@@ -1,0 +1,50 @@
+import ./spectrum { Megahertz }
+
+const hydrogen = Span { from: 1400, to: 1427 }
+
+fn loss_table(from: Megahertz, to: Megahertz, rows: [(Metres, Decibels)]) -> LossTable {
+  LossTable {
+    mhz: Span { from, to },
+    rows: rows.map(((distance_m, db)) => LossRow { distance_m, db }),
+  }
+}
+
+test "a distance is a straight line, to the millimetre" {
+  origin = Position { east_m: 0.0, north_m: 0.0 }
+  expect origin.distance_to(Position { east_m: -3000.0, north_m: 4000.0 }) == 5000.0
+
+  // As floats, these two are 999.9999999999999 m apart.
+  west = Position { east_m: 24.1, north_m: 0.0 }
+  expect west.distance_to(Position { east_m: 1024.1, north_m: 0.0 }) == 1000.0
+}
+
+test "a distance between two rows gets the smaller loss" {
+  uneven = loss_table(1000, 2000, [(100.0, 70.0), (1000.0, 100.0), (5000.0, 95.0)])
+  expect uneven.at(100.0) == 70.0 and uneven.at(999.999) == 70.0
+  expect uneven.at(1000.0) == 100.0
+  expect uneven.at(1000.001) == 95.0
+}
+
+test "a table says nothing before its first row, and no more after its last" {
+  short = loss_table(1000, 2000, [(100.0, 70.0), (1000.0, 100.0)])
+  expect short.at(99.999) is none and short.at(0.0) is none
+  expect short.at(1e6) == 100.0
+}
+
+test "a band that spans several tables gets the least of their losses" {
+  loss = BandLoss.new(
+    [
+      loss_table(1410, 2000, [(10.0, 90.0)]),
+      loss_table(1000, 1410, [(100.0, 80.0)]),
+      loss_table(100, 1000, [(100.0, 20.0)]),
+    ],
+    hydrogen,
+  )
+  expect loss.at(100.0) == 80.0
+  expect loss.at(50.0) is none
+}
+
+test "there's no known loss in a band that the tables only partly cover" {
+  expect BandLoss.new([], hydrogen).at(100.0) is none
+  expect BandLoss.new([loss_table(1000, 1426, [(10.0, 90.0)])], hydrogen).at(100.0) is none
+}
