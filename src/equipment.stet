@@ -1,4 +1,5 @@
 // What a device gives off, and how much of that an enclosure holds back.
+import ./paths { BandLoss, Position }
 import ./power { Dbm, Decibels, Milliwatts }
 import ./spectrum { Span }
 
@@ -10,6 +11,16 @@ pub data Reading { mhz: Span, dbm: Dbm }
 pub data Rating { mhz: Span, db: Decibels }
 
 pub data Enclosure { name: Text, shielding: List<Rating> }
+
+pub data Device {
+  name: Text,
+  position: Position,
+  emissions: List<Reading>,
+  enclosure: Enclosure? = none,
+}
+
+// A device as one band sees it. `emitted` is none if the device wasn't measured there.
+pub data Source { position: Position, emitted: Milliwatts?, shielding: Decibels }
 
 // Returns none unless the readings cover the whole band. A reading that's partly in the band counts
 // in full, since all of its power may be in that part.
@@ -43,4 +54,37 @@ pub fn Enclosure.shielding_in(self, band: Span) -> Decibels {
   ratings = @shielding.filter(rating => rating.mhz.overlaps(band))
   weakest = ratings.min_by(rating => rating.db) else panic("a covered band has a rating")
   weakest.db
+}
+
+pub fn Device.source_in(self, band: Span) -> Source {
+  Source {
+    position: @position,
+    emitted: emitted_in(@emissions, band),
+    shielding: if @enclosure is some(enclosure) { enclosure.shielding_in(band) } else { 0.0 },
+  }
+}
+
+// Returns the power that reaches a dish, or none if the emission or the loss isn't known.
+pub fn Source.received_at(self, dish: Position, loss: BandLoss) -> Milliwatts? {
+  claim (result is none) == (@emitted is none or loss.at(@position.distance_to(dish)) is none)
+
+  escaping = power.reduced(try @emitted, @shielding)
+  power.reduced(escaping, try loss.at(@position.distance_to(dish)))
+}
+
+// Returns the power that reaches a dish from all the sources, or none if any one's isn't known.
+pub fn total_at(sources: [Source], dish: Position, loss: BandLoss) -> Milliwatts? {
+  claim (result is none) == sources.any(source => source.received_at(dish, loss) is none)
+  claim if result is some(total) {
+    identical(total, sources.sum(source => source.received_at(dish, loss) else 0.0))
+  }
+
+  // No source is drowned out or averaged away by the others.
+  claim if result is some(total) {
+    every source in sources { source.received_at(dish, loss) is some(own) and own <= total }
+  }
+
+  var total = 0.0
+  for source in sources { total += try source.received_at(dish, loss) }
+  total
 }

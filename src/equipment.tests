@@ -1,3 +1,4 @@
+import ./paths { LossRow, LossTable }
 import ./spectrum { Megahertz }
 
 const hydrogen = Span { from: 1400, to: 1427 }
@@ -37,4 +38,31 @@ test "an enclosure is as good as its weakest rating in the band" {
 test "an enclosure gets no credit in a band that it isn't rated for throughout" {
   expect shielding([]) == 0.0
   expect shielding([rating(1000, 1426, 60.0)]) == 0.0
+}
+
+const dish = Position { east_m: 0.0, north_m: 0.0 }
+
+// Loses 10 dB from 100 m, and 20 dB from 1 km.
+fn loss() -> BandLoss {
+  rows = [LossRow { distance_m: 100.0, db: 10.0 }, LossRow { distance_m: 1000.0, db: 20.0 }]
+  BandLoss.new([LossTable { mhz: hydrogen, rows }], hydrogen)
+}
+
+fn pump(east_m: paths.Coordinate, emissions: [Reading], enclosure: Enclosure? = none) -> Source {
+  position = Position { east_m, north_m: 0.0 }
+  Device { name: "pump", position, emissions, enclosure }.source_in(hydrogen)
+}
+
+test "a dish receives each device's power, less its shielding and its own path's loss" {
+  loud = [reading(1400, 1427, 30.0)]
+  box = Enclosure { name: "box", shielding: [rating(1000, 2000, 10.0)] }
+  expect total_at([], dish, loss()) == 0.0
+  expect total_at([pump(100.0, loud)], dish, loss()) == 100.0
+  expect total_at([pump(100.0, loud), pump(1000.0, loud, box)], dish, loss()) == 101.0
+}
+
+test "one device that's unmeasured, or too close for the table, makes the total unknown" {
+  quiet = [reading(1400, 1427, -90.0)]
+  expect total_at([pump(100.0, quiet), pump(100.0, [])], dish, loss()) is none
+  expect total_at([pump(99.0, quiet), pump(100.0, quiet)], dish, loss()) is none
 }
