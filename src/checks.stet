@@ -8,11 +8,14 @@ import ./power { Milliwatts }
 // doesn't decide a total that's exactly at its limit. It's about 0.000000000004 dB.
 const tolerance = 1e-12
 
-pub type Outcome =
-  | within_limit
-  | over_limit
-  | already_full  // The permitted equipment leaves no room, so shielding the new device can't help.
-  | unknown       // An emission or a loss is missing, so the total could be anything.
+// - `already_full`: the permitted equipment leaves no room, so shielding the new device can't help.
+// - `unknown`: an emission or a loss is missing. The total could be anything, so it ranks as worst.
+pub table Outcome | severity: Int {
+  within_limit    | 0
+  over_limit      | 1
+  already_full    | 1
+  unknown         | 2
+}
 
 // One band at one dish. The powers are those that reach the dish, and are none if they aren't
 // known.
@@ -26,9 +29,17 @@ pub data Check {
 
 // What the permitted equipment puts into one band at each dish. It's worked out once, so that many
 // sites and enclosures can be tried against it.
-pub type Survey { pub readonly band: Band, loss: BandLoss, pub readonly loads: List<Load> }
-
-pub data Load { dish: Dish, permitted: Milliwatts? }
+pub type Survey {
+  pub readonly observatory: read Observatory,
+  pub readonly band: Band,
+  loss: BandLoss,
+  permitted: List<Milliwatts?>,
+}
+  claim identical(@loss, BandLoss.new(@observatory.loss_tables, @band.mhz))
+  claim @permitted.size == @observatory.dishes.size
+  claim every i, dish in @observatory.dishes {
+    identical(@permitted[i], permitted_at(@observatory, @band, dish))
+  }
 
 // The power that reaches a dish from all the permitted equipment.
 spec fn permitted_at(observatory: Observatory, band: Band, dish: Dish) -> Milliwatts? {
@@ -40,7 +51,7 @@ spec fn permitted_at(observatory: Observatory, band: Band, dish: Dish) -> Milliw
 }
 
 // Whether both powers are known, the first leaves some room, and their sum is within the limit.
-spec fn fits(limit: F64, permitted: Milliwatts?, proposed: Milliwatts?) -> Bool {
+spec fn fits(limit: Milliwatts, permitted: Milliwatts?, proposed: Milliwatts?) -> Bool {
   permitted is some(existing)
     and proposed is some(added)
     and existing < limit * 0.999_999_999_999
@@ -56,17 +67,27 @@ pub spec fn is_protected(observatory: Observatory, source: Source, band: Band, d
   )
 }
 
-pub spec fn Survey.is_of(self, observatory: Observatory, band: Band) -> Bool {
-  identical(@band, band)
-    and identical(@loss, BandLoss.new(observatory.loss_tables, band.mhz))
-    and @loads.size == observatory.dishes.size
-    and every i, dish in observatory.dishes {
-      identical(@loads[i].dish, dish)
-        and identical(@loads[i].permitted, permitted_at(observatory, band, dish))
-    }
+pub spec fn protects(observatory: Observatory, source: Source, band: Band) -> Bool {
+  every dish in observatory.dishes { is_protected(observatory, source, band, dish) }
 }
 
-fn outcome(limit: F64, permitted: Milliwatts?, proposed: Milliwatts?) -> Outcome {
+// The names of the band and the dish, for each dish at which the band isn't protected.
+pub spec fn failing_in(
+  observatory: Observatory,
+  source: Source,
+  band: Band,
+  dishes: [Dish],
+) -> [(Text, Text)] {
+  dishes
+    .filter(dish => not is_protected(observatory, source, band, dish))
+    .map(dish => (band.name, dish.name))
+}
+
+pub spec fn failing_names(all: [Check]) -> [(Text, Text)] {
+  all.filter(each => not each.passes()).map(each => (each.band.name, each.dish.name))
+}
+
+fn outcome(limit: Milliwatts, permitted: Milliwatts?, proposed: Milliwatts?) -> Outcome {
   claim (result == :within_limit) == fits(limit, permitted, proposed)
   claim (result == :unknown) == (permitted is none or proposed is none)
 
@@ -78,39 +99,78 @@ fn outcome(limit: F64, permitted: Milliwatts?, proposed: Milliwatts?) -> Outcome
 }
 
 pub fn Survey.new(observatory: Observatory, band: Band) -> Survey {
-  claim result.is_of(observatory, band)
+  claim identical(result.observatory, observatory) and identical(result.band, band)
 
   loss = BandLoss.new(observatory.loss_tables, band.mhz)
   sources = observatory.permitted.map(device => device.source_in(band.mhz))
-  loads = observatory.dishes.map(dish => {
-    Load { dish, permitted: equipment.total_at(sources, dish.position, loss) }
-  })
+  permitted = observatory.dishes.map(dish => equipment.total_at(sources, dish.position, loss))
+  Survey { observatory, band, loss, permitted }
+}
 
-  Survey { band, loss, loads }
+// Checks the band at the dish with this index.
+fn Survey.check_at(self, index: Size, source: Source) -> Check {
+  require index < @observatory.dishes.size
+
+  claim identical(result.band, @band) and identical(result.dish, @observatory.dishes[index])
+  claim result.passes() == is_protected(@observatory, source, @band, @observatory.dishes[index])
+
+  dish = @observatory.dishes[index]
+  permitted = @permitted[index]
+  proposed = source.received_at(dish.position, @loss)
+  limit = power.from_dbm(@band.limit_dbm)
+  Check { band: @band, dish, permitted, proposed, outcome: outcome(limit, permitted, proposed) }
 }
 
 // Returns a check for each dish, in order.
 pub fn Survey.checks(self, source: Source) -> List<Check> {
-  claim result.size == @loads.size
-  claim every observatory: Observatory {
-    if @is_of(observatory, @band) {
-      every i, dish in observatory.dishes {
-        identical(result[i].band, @band)
-          and identical(result[i].dish, dish)
-          and (result[i].outcome == :within_limit) == is_protected(observatory, source, @band, dish)
-      }
-    }
+  claim result.size == @observatory.dishes.size
+  claim result.all(each => each.passes()) == protects(@observatory, source, @band)
+  claim failing_names(result) == failing_in(@observatory, source, @band, @observatory.dishes)
+
+  var all = List<Check>()
+  for at in 0..@observatory.dishes.size {
+    invariant all.size == at
+    invariant all.all(each => each.passes())
+      == every done in @observatory.dishes[..at] { is_protected(@observatory, source, @band, done) }
+    invariant failing_names(all)
+      == failing_in(@observatory, source, @band, @observatory.dishes[..at])
+
+    all.push(@check_at(at, source))
   }
 
-  limit = power.from_dbm(@band.limit_dbm)
-  @loads.map(load => {
-    proposed = source.received_at(load.dish.position, @loss)
-    Check {
-      band: @band,
-      dish: load.dish,
-      permitted: load.permitted,
-      proposed,
-      outcome: outcome(limit, load.permitted, proposed),
-    }
-  })
+  all
+}
+
+pub fn Check.passes(self) -> Bool { @outcome == :within_limit }
+
+// The power that's known to arrive, as a multiple of the limit.
+pub fn Check.known_share(self) -> F64 {
+  ((@permitted else 0.0) + (@proposed else 0.0)) / power.from_dbm(@band.limit_dbm)
+}
+
+// Bands have different limits, so it's the share of the limit that counts, and not the power.
+pub fn Check.is_worse_than(self, other: Check) -> Bool {
+  if @outcome.severity != other.outcome.severity {
+    return @outcome.severity > other.outcome.severity
+  }
+
+  @known_share() > other.known_share()
+}
+
+// Of several that are equally bad, returns the first.
+pub fn worst_of(all: [Check]) -> Check {
+  require all.size > 0
+
+  claim any each in all { identical(each, result) }
+  claim every each in all { not each.is_worse_than(result) }
+
+  var worst = 0
+  for at, each in all {
+    invariant 0 <= worst < all.size
+      and every done in all[..at] { not done.is_worse_than(all[worst]) }
+
+    if each.is_worse_than(all[worst]) { worst = at }
+  }
+
+  all[worst]
 }

@@ -2,7 +2,8 @@ import ./samples { device, half_measured, hydrogen, karoo }
 
 // The outcomes in the hydrogen band, at the west dish and then the east one.
 fn outcomes(permitted: [Device], proposed: Device) -> List<Outcome> {
-  survey = Survey.new(karoo(permitted), hydrogen)
+  observatory = karoo(permitted)
+  survey = Survey.new(observatory, hydrogen)
   survey.checks(proposed.source_in(hydrogen.mhz)).map(each => each.outcome)
 }
 

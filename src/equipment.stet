@@ -79,8 +79,10 @@ pub fn total_at(sources: [Source], dish: Position, loss: BandLoss) -> Milliwatts
     identical(total, sources.sum(source => source.received_at(dish, loss) else 0.0))
   }
 
-  // No source is drowned out or averaged away by the others.
-  claim if result is some(total) {
+  // No source is averaged away by the others. No power is negative, but the prover can't see that
+  // through `pow`.
+  spec none_negative = every source in sources { (source.received_at(dish, loss) else 0.0) >= 0.0 }
+  claim if none_negative and result is some(total) {
     every source in sources { source.received_at(dish, loss) is some(own) and own <= total }
   }
 

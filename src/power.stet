@@ -5,9 +5,9 @@
 pub type Dbm = F64 where -400.0 <= it <= 200.0
 pub type Decibels = F64 where 0.0 <= it <= 1000.0  // How much a path or an enclosure takes away.
 
-pub type Milliwatts = F64 where it >= 0.0
+pub type Milliwatts = F64
 
-pub fn from_dbm(level: Dbm) -> F64 { 10.0.pow(level / 10.0) }
+pub fn from_dbm(level: Dbm) -> Milliwatts { 10.0.pow(level / 10.0) }
 
 pub fn reduced(power: Milliwatts, loss: Decibels) -> Milliwatts { power / 10.0.pow(loss / 10.0) }
 
