@@ -141,6 +141,17 @@ pub fn Survey.checks(self, source: Source) -> List<Check> {
   all
 }
 
+// Whether the band is protected at every dish.
+pub fn Survey.admits(self, source: Source) -> Bool {
+  claim result == protects(@observatory, source, @band)
+
+  for at in 0..@observatory.dishes.size {
+    if not @check_at(at, source).passes() { return false }
+  }
+
+  true
+}
+
 pub fn Check.passes(self) -> Bool { @outcome == :within_limit }
 
 // The power that's known to arrive, as a multiple of the limit.

@@ -1,15 +1,25 @@
 // Judges whether a device may operate. A user of the library starts here, with `judge`.
 import ./checks { Check, Survey, protects }
-import ./equipment { Device }
+import ./equipment { Device, Enclosure }
 import ./observatory { Band, Observatory }
+import ./paths { Position }
 
-pub type Verdict = permit | refuse
+pub data Site { name: Text, position: Position }
+
+pub data Application { device: Device, alternative_sites: List<Site> = [] }
+
+pub type Verdict = permit | permit_with_conditions | refuse
+
+// A change that would let the device pass. What's none stays as it was proposed. An enclosure takes
+// the place of the proposed one, and isn't added to it.
+pub data Remedy { site: Site?, enclosure: Enclosure? }
 
 // `worst` and `failures` describe the device as it was proposed.
 pub data Judgement {
   verdict: Verdict,
-  worst: Check,           // If nothing fails, it's the pair that's closest to its limit.
-  failures: List<Check>,  // These are in the observatory's order, by band and then by dish.
+  worst: Check,            // If nothing fails, it's the pair that's closest to its limit.
+  failures: List<Check>,   // These are in the observatory's order, by band and then by dish.
+  remedies: List<Remedy>,  // Any one is enough. There are some only in a permit with conditions.
 }
 
 // Whether every band is protected at every dish.
@@ -51,19 +61,119 @@ fn check_all(observatory: Observatory, surveys: [Survey], device: Device) -> Lis
   all
 }
 
-pub fn judge(observatory: Observatory, device: Device) -> Judgement {
-  claim (result.verdict == :permit) == is_quiet_enough(observatory, device)
+// Returns the device as it would be with this remedy.
+pub fn Remedy.applied_to(self, device: Device) -> Device {
+  Device {
+    ..device,
+    position: @site?.position else device.position,
+    enclosure: @enclosure else device.enclosure,
+  }
+}
+
+fn passes(observatory: Observatory, surveys: [Survey], device: Device) -> Bool {
+  proved require are_surveys_of(surveys, observatory)
+  claim result == is_quiet_enough(observatory, device)
+
+  for at, band in observatory.bands {
+    if not surveys[at].admits(device.source_in(band.mhz)) { return false }
+  }
+
+  true
+}
+
+pub spec fn works(observatory: Observatory, device: Device, remedy: Remedy) -> Bool {
+  is_quiet_enough(observatory, remedy.applied_to(device))
+}
+
+// Whether anything would pass at a site, where none stands for the proposed one.
+spec fn has_remedy_at(observatory: Observatory, device: Device, site: Site?) -> Bool {
+  works(observatory, device, Remedy { site, enclosure: none })
+    or any enclosure in observatory.enclosures {
+      works(observatory, device, Remedy { site, enclosure })
+    }
+}
+
+// If the move is enough, there's no need to list enclosures with it.
+fn remedies_at(
+  observatory: Observatory,
+  surveys: [Survey],
+  device: Device,
+  site: Site?,
+) -> List<Remedy> {
+  proved require are_surveys_of(surveys, observatory)
+  claim every remedy in result { works(observatory, device, remedy) }
+  claim result.is_empty() == not has_remedy_at(observatory, device, site)
+
+  move = Remedy { site, enclosure: none }
+  if passes(observatory, surveys, move.applied_to(device)) { return [move] }
+
+  var found = List<Remedy>()
+  for at, enclosure in observatory.enclosures {
+    invariant every each in found { works(observatory, device, each) }
+    invariant found.is_empty() == not any tried in observatory.enclosures[..at] {
+      works(observatory, device, Remedy { site, enclosure: tried })
+    }
+
+    remedy = Remedy { site, enclosure }
+    if passes(observatory, surveys, remedy.applied_to(device)) { found.push(remedy) }
+  }
+
+  found
+}
+
+pub spec fn has_remedy(observatory: Observatory, application: Application) -> Bool {
+  has_remedy_at(observatory, application.device, none)
+    or any site in application.alternative_sites {
+      has_remedy_at(observatory, application.device, site)
+    }
+}
+
+fn find_remedies(
+  observatory: Observatory,
+  surveys: [Survey],
+  application: Application,
+) -> List<Remedy> {
+  proved require are_surveys_of(surveys, observatory)
+  claim every remedy in result { works(observatory, application.device, remedy) }
+  claim result.is_empty() == not has_remedy(observatory, application)
+
+  device = application.device
+  var found = remedies_at(observatory, surveys, device, none)
+  for at, site in application.alternative_sites {
+    invariant every each in found { works(observatory, device, each) }
+    invariant found.is_empty()
+      == not (has_remedy_at(observatory, device, none)
+        or any tried in application.alternative_sites[..at] {
+          has_remedy_at(observatory, device, tried)
+        })
+
+    found.append(remedies_at(observatory, surveys, device, site))
+  }
+
+  found
+}
+
+pub fn judge(observatory: Observatory, application: Application) -> Judgement {
+  spec is_quiet = is_quiet_enough(observatory, application.device)
+
+  claim (result.verdict == :permit) == is_quiet
+  claim (result.verdict == :refuse) == (not is_quiet and not has_remedy(observatory, application))
+  claim (result.verdict == :permit_with_conditions) == not result.remedies.is_empty()
+  claim every remedy in result.remedies { works(observatory, application.device, remedy) }
   claim result.failures.map(each => (each.band.name, each.dish.name))
-    == failing_pairs(observatory, observatory.bands, device)
+    == failing_pairs(observatory, observatory.bands, application.device)
   claim result.worst.passes() == result.failures.is_empty()
   claim every each in result.failures { not each.is_worse_than(result.worst) }
 
   surveys = observatory.bands.map(band => Survey.new(observatory, band))
-  all = check_all(observatory, surveys, device)
+  all = check_all(observatory, surveys, application.device)
+  worst = checks.worst_of(all)
   failures = all.filter(each => not each.passes())
-  Judgement {
-    verdict: if failures.is_empty() { :permit } else { :refuse },
-    worst: checks.worst_of(all),
-    failures,
+  if failures.is_empty() {
+    return Judgement { verdict: :permit, worst, failures, remedies: [] }
   }
+
+  remedies = find_remedies(observatory, surveys, application)
+  verdict: Verdict = if remedies.is_empty() { :refuse } else { :permit_with_conditions }
+  Judgement { verdict, worst, failures, remedies }
 }

@@ -1,15 +1,26 @@
-import ./samples { device, half_measured, karoo }
+import ./samples { at, device, enclosure, half_measured, hydrogen, karoo }
 
 fn named(pair: Check) -> Text { "{pair.band.name} at {pair.dish.name}: {pair.outcome}" }
 
+fn judge_alone(observatory: Observatory, proposed: Device) -> Judgement {
+  judge(observatory, Application { device: proposed })
+}
+
+fn offered(judgement: Judgement) -> List<Text> {
+  judgement.remedies.map(
+    each => "{each.site?.name else "here"}, {each.enclosure?.name else "as is"}"
+  )
+}
+
 test "a quiet device is permitted, and the pair closest to its limit is named" {
-  judgement = judge(karoo(), device("pump", -60.0))
+  judgement = judge_alone(karoo(), device("pump", -60.0))
   expect judgement.verdict == :permit and judgement.failures.is_empty()
   expect named(judgement.worst) == "hydrogen at east: within_limit"
 }
 
 test "each failing pair is listed once, however many devices are in it" {
-  judgement = judge(karoo([device("gate", -60.0), device("fence", -60.0)]), device("pump", -35.0))
+  judgement =
+    judge_alone(karoo([device("gate", -60.0), device("fence", -60.0)]), device("pump", -35.0))
   expect judgement.verdict == :refuse
   expect judgement.failures.map(pair => named(pair)) == [
     "hydrogen at west: over_limit",
@@ -22,21 +33,75 @@ test "each failing pair is listed once, however many devices are in it" {
 test "the worst pair is the furthest over its own limit, and not the one with the most power" {
   var pump = device("pump", -40.0)
   pump.emissions[1].dbm = -35.0
-  expect named(judge(karoo(), pump).worst) == "hydrogen at east: over_limit"
+  expect named(judge_alone(karoo(), pump).worst) == "hydrogen at east: over_limit"
   pump.emissions[1].dbm = -25.0
-  expect named(judge(karoo(), pump).worst) == "hydroxyl at east: over_limit"
+  expect named(judge_alone(karoo(), pump).worst) == "hydroxyl at east: over_limit"
 }
 
 test "of pairs that are equally bad, the first is named" {
-  expect named(judge(karoo(), device("pump", -60.0, 500.0)).worst) == "hydrogen at west: over_limit"
+  expect named(judge_alone(karoo(), device("pump", -60.0, 500.0)).worst)
+    == "hydrogen at west: over_limit"
 }
 
 test "an unmeasured band is refused at every dish, and is worse than any known excess" {
   var pump = half_measured("pump")
-  expect judge(karoo(), pump).verdict == :refuse
-  expect judge(karoo(), pump).failures.map(pair => named(pair))
+  expect judge_alone(karoo(), pump).verdict == :refuse
+  expect judge_alone(karoo(), pump).failures.map(pair => named(pair))
     == ["hydrogen at west: unknown", "hydrogen at east: unknown"]
 
   pump.emissions[0].dbm = 100.0
-  expect named(judge(karoo(), pump).worst) == "hydrogen at west: unknown"
+  expect named(judge_alone(karoo(), pump).worst) == "hydrogen at west: unknown"
+}
+
+const ridge = Site { name: "ridge", position: at(3000.0) }  // 10 dB better than the proposed site
+const town = Site { name: "town", position: at(11_000.0) }  // 30 dB better
+const catalogue: List<Enclosure> = [enclosure("tin", 10.0), enclosure("steel", 20.0)]
+
+test "each enclosure and site that passes is offered, and both where it takes both" {
+  application = Application { device: device("pump", -30.0), alternative_sites: [ridge, town] }
+  judgement = judge(karoo([], catalogue), application)
+  expect judgement.verdict == :permit_with_conditions
+  expect offered(judgement) == ["here, steel", "ridge, tin", "ridge, steel", "town, as is"]
+}
+
+test "a device that passes as it is gets no conditions" {
+  application = Application { device: device("pump", -60.0), alternative_sites: [town] }
+  judgement = judge(karoo([], catalogue), application)
+  expect judgement.verdict == :permit and judgement.remedies.is_empty()
+}
+
+test "a remedy has to leave room for the permitted equipment" {
+  observatory = karoo([device("gate", -60.0)], catalogue)
+  expect judge_alone(observatory, device("pump", -30.0)).verdict == :refuse
+}
+
+test "an enclosure that mends the worst band but not another isn't offered" {
+  observatory = karoo([], [enclosure("filter", 90.0, hydrogen.mhz)])
+  expect judge_alone(observatory, device("pump", -30.0)).verdict == :refuse
+  expect offered(judge_alone(observatory, device("pump", -45.0))) == ["here, filter"]
+}
+
+test "a site that's too close to another dish isn't offered" {
+  beyond = Site { name: "beyond", position: at(-500.0) }
+  application = Application { device: device("pump", -45.0), alternative_sites: [beyond] }
+  expect judge(karoo(), application).verdict == :refuse
+}
+
+test "an enclosure replaces the proposed one, which moves with the device otherwise" {
+  boxed = Device { ..device("pump", -25.0), enclosure: enclosure("tin", 10.0) }
+  application = Application { device: boxed, alternative_sites: [ridge] }
+  expect offered(judge(karoo([], catalogue), application)) == ["ridge, steel"]
+
+  quieter = Device { ..device("pump", -30.0), enclosure: enclosure("tin", 10.0) }
+  expect offered(judge(karoo(), Application { ..application, device: quieter })) == ["ridge, as is"]
+}
+
+test "no enclosure or site makes up for an unmeasured band" {
+  application = Application { device: half_measured("pump"), alternative_sites: [town] }
+  expect judge(karoo([], [enclosure("vault", 1000.0)]), application).verdict == :refuse
+}
+
+test "another site can mend a device that's too close for the loss table" {
+  application = Application { device: device("pump", -60.0, 50.0), alternative_sites: [ridge] }
+  expect offered(judge(karoo([], catalogue), application)) == ["ridge, as is"]
 }
