@@ -103,7 +103,11 @@ pub fn Survey.new(observatory: Observatory, band: Band) -> Survey {
 
   loss = BandLoss.new(observatory.loss_tables, band.mhz)
   sources = observatory.permitted.map(device => device.source_in(band.mhz))
-  permitted = observatory.dishes.map(dish => equipment.total_at(sources, dish.position, loss))
+  var permitted = List<Milliwatts?>()
+  for dish in observatory.dishes {
+    permitted.push(equipment.total_at(sources, dish.position, loss))
+  }
+
   Survey { observatory, band, loss, permitted }
 }
 

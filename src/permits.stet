@@ -3,6 +3,7 @@ import ./checks { Check, Survey, protects }
 import ./equipment { Device, Enclosure }
 import ./observatory { Band, Observatory }
 import ./paths { Position }
+import ./shielding { Need }
 
 pub data Site { name: Text, position: Position }
 
@@ -20,6 +21,7 @@ pub data Judgement {
   worst: Check,            // If nothing fails, it's the pair that's closest to its limit.
   failures: List<Check>,   // These are in the observatory's order, by band and then by dish.
   remedies: List<Remedy>,  // Any one is enough. There are some only in a permit with conditions.
+  shielding: List<Need>,   // There's one for each band, in order.
 }
 
 // Whether every band is protected at every dish.
@@ -153,6 +155,38 @@ fn find_remedies(
   found
 }
 
+pub spec fn are_needs_of(
+  needs: [Need],
+  observatory: Observatory,
+  bands: [Band],
+  device: Device,
+) -> Bool {
+  needs.size == bands.size and every i, band in bands {
+    identical(needs[i].band, band)
+      and shielding.is_just_enough(needs[i], observatory, device.source_in(band.mhz))
+  }
+}
+
+fn find_needs(observatory: Observatory, surveys: [Survey], device: Device) -> List<Need> {
+  proved require are_surveys_of(surveys, observatory)
+  claim are_needs_of(result, observatory, observatory.bands, device)
+
+  var needs = List<Need>()
+  for at, band in observatory.bands {
+    invariant are_needs_of(needs, observatory, observatory.bands[..at], device)
+
+    needs.push(shielding.need_in(surveys[at], device.source_in(band.mhz)))
+  }
+
+  needs
+}
+
+table verdict(has_failures: Bool, has_remedies: Bool) -> Verdict {
+  false | _     => :permit
+  true  | true  => :permit_with_conditions
+  true  | false => :refuse
+}
+
 pub fn judge(observatory: Observatory, application: Application) -> Judgement {
   spec is_quiet = is_quiet_enough(observatory, application.device)
 
@@ -164,16 +198,22 @@ pub fn judge(observatory: Observatory, application: Application) -> Judgement {
     == failing_pairs(observatory, observatory.bands, application.device)
   claim result.worst.passes() == result.failures.is_empty()
   claim every each in result.failures { not each.is_worse_than(result.worst) }
+  claim are_needs_of(result.shielding, observatory, observatory.bands, application.device)
 
   surveys = observatory.bands.map(band => Survey.new(observatory, band))
   all = check_all(observatory, surveys, application.device)
-  worst = checks.worst_of(all)
   failures = all.filter(each => not each.passes())
-  if failures.is_empty() {
-    return Judgement { verdict: :permit, worst, failures, remedies: [] }
+  remedies: List<Remedy> = if failures.is_empty() {
+    []
+  } else {
+    find_remedies(observatory, surveys, application)
   }
 
-  remedies = find_remedies(observatory, surveys, application)
-  verdict: Verdict = if remedies.is_empty() { :refuse } else { :permit_with_conditions }
-  Judgement { verdict, worst, failures, remedies }
+  Judgement {
+    verdict: verdict(not failures.is_empty(), not remedies.is_empty()),
+    worst: checks.worst_of(all),
+    failures,
+    remedies,
+    shielding: find_needs(observatory, surveys, application.device),
+  }
 }

@@ -105,3 +105,12 @@ test "another site can mend a device that's too close for the loss table" {
   application = Application { device: device("pump", -60.0, 50.0), alternative_sites: [ridge] }
   expect offered(judge(karoo([], catalogue), application)) == ["ridge, as is"]
 }
+
+test "an enclosure with just the shielding that's asked for gets a permit" {
+  observatory = karoo([device("gate", -60.0)])
+  pump = device("pump", -30.0)
+  expect judge_alone(observatory, pump).shielding.map(need => need.db) == [20.46, 10.05]
+
+  boxed = Device { ..pump, enclosure: enclosure("box", 20.46) }
+  expect judge_alone(observatory, boxed).verdict == :permit
+}
