@@ -1,6 +1,7 @@
 // Judges whether a device may operate. A user of the library starts here, with `judge`.
 import ./checks { Check, Survey, protects }
 import ./equipment { Device, Enclosure }
+import ./gaps { Gap }
 import ./observatory { Band, Observatory }
 import ./paths { Position }
 import ./shielding { Need }
@@ -15,11 +16,12 @@ pub type Verdict = permit | permit_with_conditions | refuse
 // the place of the proposed one, and isn't added to it.
 pub data Remedy { site: Site?, enclosure: Enclosure? }
 
-// `worst` and `failures` describe the device as it was proposed.
+// `worst`, `failures` and `gaps` describe the device as it was proposed.
 pub data Judgement {
   verdict: Verdict,
   worst: Check,            // If nothing fails, it's the pair that's closest to its limit.
   failures: List<Check>,   // These are in the observatory's order, by band and then by dish.
+  gaps: List<Gap>,         // What's missing, if any of the failures is unknown.
   remedies: List<Remedy>,  // Any one is enough. There are some only in a permit with conditions.
   shielding: List<Need>,   // There's one for each band, in order.
 }
@@ -212,6 +214,7 @@ pub fn judge(observatory: Observatory, application: Application) -> Judgement {
   Judgement {
     verdict: verdict(not failures.is_empty(), not remedies.is_empty()),
     worst: checks.worst_of(all),
+    gaps: gaps.find(observatory, application.device, failures),
     failures,
     remedies,
     shielding: find_needs(observatory, surveys, application.device),

@@ -1,0 +1,45 @@
+// Says what's missing when a check's outcome is unknown, so that staff can go and measure it.
+import ./checks { Check }
+import ./equipment { Device }
+import ./observatory { Observatory }
+import ./paths { BandLoss }
+
+// Each of these holds names.
+pub type Gap =
+  | unmeasured(Unmeasured)
+  | no_loss_table(NoLossTable)
+  | too_close(TooClose)  // The device is nearer to the dish than a loss table's first row.
+
+pub data Unmeasured { device: Text, band: Text }
+pub data NoLossTable { band: Text }
+pub data TooClose { device: Text, dish: Text }
+
+// Lists each gap once, however many pairs it spoils. `failures` has to be grouped by band.
+pub fn find(observatory: Observatory, proposed: Device, failures: [Check]) -> List<Gap> {
+  var found = Set<Gap>()
+  unknown = failures.filter(pair => pair.outcome == :unknown)
+  for pairs in unknown.chunks_by(pair => pair.band.name[..]) {
+    band = pairs[0].band
+    loss = BandLoss.new(observatory.loss_tables, band.mhz)
+    if loss.tables.is_empty() { found.add(:no_loss_table(NoLossTable { band: band.name })) }
+
+    add_gaps_of(edit found, proposed, pairs, loss)
+    for device in observatory.permitted { add_gaps_of(edit found, device, pairs, loss) }
+  }
+
+  found.keys()
+}
+
+fn add_gaps_of(edit found: Set<Gap>, device: Device, pairs: [Check], loss: BandLoss) {
+  band = pairs[0].band
+  if equipment.emitted_in(device.emissions, band.mhz) is none {
+    found.add(:unmeasured(Unmeasured { device: device.name, band: band.name }))
+  }
+
+  if loss.tables.is_empty() { return }
+  for pair in pairs {
+    if loss.at(device.position.distance_to(pair.dish.position)) is none {
+      found.add(:too_close(TooClose { device: device.name, dish: pair.dish.name }))
+    }
+  }
+}
