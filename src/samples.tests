@@ -50,3 +50,7 @@ pub fn half_measured(name: Str) -> Device {
 pub fn enclosure(name: Str, db: Decibels, mhz: Span = everywhere) -> Enclosure {
   Enclosure { name, shielding: [Rating { mhz, db }] }
 }
+
+// The files that README.md uses.
+pub const observatory_json: Str = embed "../example/observatory.json"
+pub const pump_json: Str = embed "../example/pump.json"

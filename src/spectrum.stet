@@ -1,4 +1,5 @@
 // Ranges of radio frequency.
+import json { Json }
 
 // Six places make a frequency exact to the hertz, so two ranges either meet or leave a gap.
 pub type Megahertz = Decimal(6) where 0 <= it <= 3_000_000  // Radio ends at 3 THz.
@@ -52,6 +53,8 @@ pub fn Span.is_covered_by(self, spans: [Span]) -> Bool {
 
   reached >= @to
 }
+
+pub Span is Json
 
 pub Span is Shown {
   fn text(self) -> Text {

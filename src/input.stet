@@ -1,0 +1,86 @@
+// Reads an observatory and an application from JSON.
+//
+// A field that isn't known is refused, since a misspelled one would leave something out unnoticed.
+import json { Json }
+import ./equipment { Device, Enclosure, Reading }
+import ./observatory { Band, Dish, Observatory, repeated_name }
+import ./paths { LossTable, Position }
+import ./permits { Application, Site }
+
+pub type Problem =
+  | empty(list: Text)
+  | repeated(list: Text, name: Text)
+  | no_such_enclosure(device: Text, enclosure: Text)
+  | already_permitted(device: Text)
+
+pub Problem is Shown {
+  fn text(self) -> Text {
+    match self {
+      :empty(list) => "\"{list}\" is empty, so nothing would be protected"
+      :repeated(list, name) => "\"{list}\" has the name \"{name}\" twice"
+      :no_such_enclosure(device, enclosure) =>
+        "\"{device}\" is in the enclosure \"{enclosure}\", which the observatory doesn't list"
+      :already_permitted(device) =>
+        "\"{device}\" is already permitted, so it would be counted twice"
+    }
+  }
+}
+
+// `permitted` has no default, so that leaving it out can't pass for an empty site.
+data ObservatoryFile is Json {
+  bands: List<Band>,
+  dishes: List<Dish>,
+  loss_tables: List<LossTable>,
+  enclosures: List<Enclosure> = [],
+  permitted: List<DeviceEntry>,
+}
+
+data ApplicationFile is Json { device: DeviceEntry, alternative_sites: List<Site> = [] }
+
+// In a file, a device gives only the name of its enclosure.
+data DeviceEntry { name: Text, position: Position, emissions: List<Reading>, enclosure: Text? }
+
+pub fn read_observatory(source: [u8]) -> Observatory {
+  file = json.decode_strict<ObservatoryFile>(source)
+  if file.bands.is_empty() { fail Problem.empty("bands") }
+  if file.dishes.is_empty() { fail Problem.empty("dishes") }
+  refuse_repeats("bands", file.bands.map(band => band.name))
+  refuse_repeats("dishes", file.dishes.map(dish => dish.name))
+  refuse_repeats("enclosures", file.enclosures.map(enclosure => enclosure.name))
+  refuse_repeats("permitted", file.permitted.map(entry => entry.name))
+
+  Observatory {
+    bands: file.bands,
+    dishes: file.dishes,
+    loss_tables: file.loss_tables,
+    enclosures: file.enclosures,
+    permitted: file.permitted.map(entry => entry.resolve(file.enclosures)),
+  }
+}
+
+pub fn read_application(source: [u8], observatory: Observatory) -> Application {
+  file = json.decode_strict<ApplicationFile>(source)
+  refuse_repeats("alternative_sites", file.alternative_sites.map(site => site.name))
+  if observatory.permitted.any(device => device.name == file.device.name) {
+    fail Problem.already_permitted(file.device.name)
+  }
+
+  Application {
+    device: file.device.resolve(observatory.enclosures),
+    alternative_sites: file.alternative_sites,
+  }
+}
+
+fn refuse_repeats(list: Str, names: [Text]) {
+  if repeated_name(names) is some(name) { fail Problem.repeated(list, name) }
+}
+
+fn DeviceEntry.resolve(self, enclosures: [Enclosure]) -> Device {
+  var device = Device { name: @name, position: @position, emissions: @emissions }
+  if @enclosure is some(wanted) {
+    device.enclosure = enclosures.first_where(enclosure => enclosure.name == wanted)
+      else fail Problem.no_such_enclosure(@name, wanted)
+  }
+
+  device
+}
