@@ -158,6 +158,8 @@ pub fn Survey.admits(self, source: Source) -> Bool {
 
 pub fn Check.passes(self) -> Bool { @outcome == :within_limit }
 
+pub fn Check.total(self) -> Milliwatts? { (try @permitted) + (try @proposed) }
+
 // The power that's known to arrive, as a multiple of the limit.
 pub fn Check.known_share(self) -> F64 {
   ((@permitted else 0.0) + (@proposed else 0.0)) / power.from_dbm(@band.limit_dbm)

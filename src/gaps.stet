@@ -1,4 +1,5 @@
 // Says what's missing when a check's outcome is unknown, so that staff can go and measure it.
+import json { Json }
 import ./checks { Check }
 import ./equipment { Device }
 import ./observatory { Observatory }
@@ -13,6 +14,8 @@ pub type Gap =
 pub data Unmeasured { device: Text, band: Text }
 pub data NoLossTable { band: Text }
 pub data TooClose { device: Text, dish: Text }
+
+pub Gap is Json { tag = :member("type") }
 
 // Lists each gap once, however many pairs it spoils. `failures` has to be grouped by band.
 pub fn find(observatory: Observatory, proposed: Device, failures: [Check]) -> List<Gap> {

@@ -11,6 +11,26 @@ pub fn from_dbm(level: Dbm) -> Milliwatts { 10.0.pow(level / 10.0) }
 
 pub fn reduced(power: Milliwatts, loss: Decibels) -> Milliwatts { power / 10.0.pow(loss / 10.0) }
 
+// A figure in dB or dBm, as a report gives it.
+pub type Rounded = Decimal(2)
+
+// Converts milliwatts to dBm, or a ratio to dB. It rounds up, so that a report doesn't understate a
+// level, but first drops the float's own error, so that 20 dB doesn't become 20.01.
+pub fn to_decibels(ratio: F64) -> Rounded {
+  require ratio > 0.0 and ratio.is_finite()
+
+  hundredths = (1000.0 * ratio.log10()).round_to(9).ceil()
+  Rounded.units(hundredths.to_int() else panic("the logarithm of a float is small"))
+}
+
+test "a level is reported as it was given, and rounded up only if it has more places" {
+  for hundredths in -40_000..=20_000 {
+    expect to_decibels(from_dbm(F64(hundredths) / 100.0)) == Rounded.units(hundredths)
+  }
+
+  expect to_decibels(2.0) == 3.02 and to_decibels(0.5) == -3.01
+}
+
 test "decibels are a power ratio" {
   expect from_dbm(0.0) == 1.0
   expect from_dbm(30.0).is_near(1000.0, 1e-9)
