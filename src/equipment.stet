@@ -57,9 +57,14 @@ pub fn Enclosure.shielding_in(self, band: Span) -> Decibels {
 }
 
 pub fn Device.source_in(self, band: Span) -> Source {
+  @source_emitting(emitted_in(@emissions, band), band)
+}
+
+// The same, for a caller that has already added up the readings.
+pub fn Device.source_emitting(self, emitted: Milliwatts?, band: Span) -> Source {
   Source {
     position: @position,
-    emitted: emitted_in(@emissions, band),
+    emitted,
     shielding: if @enclosure is some(enclosure) { enclosure.shielding_in(band) } else { 0.0 },
   }
 }

@@ -5,7 +5,8 @@ import json { Json }
 import ./equipment { Device, Enclosure, Reading }
 import ./observatory { Band, Dish, Observatory, repeated_name }
 import ./paths { LossTable, Position }
-import ./permits { Application, Site }
+import ./permits { Application }
+import ./remedies { Site }
 
 pub type Problem =
   | empty(list: Text)

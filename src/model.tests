@@ -4,7 +4,8 @@ import random
 import ./equipment { Device, Enclosure, Rating, Reading }
 import ./observatory { Band, Dish, Observatory }
 import ./paths { LossRow, LossTable, Position }
-import ./permits { Application, Judgement, Site, Verdict }
+import ./permits { Application, Judgement, Verdict }
+import ./remedies { Site }
 import ./spectrum { Span }
 
 // The model

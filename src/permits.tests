@@ -1,3 +1,4 @@
+import ./equipment { Enclosure }
 import ./samples { at, device, enclosure, half_measured, hydrogen, karoo }
 
 fn named(pair: Check) -> Text { "{pair.band.name} at {pair.dish.name}: {pair.outcome}" }

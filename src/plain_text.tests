@@ -1,5 +1,6 @@
 import ./equipment { Device }
-import ./permits { Application, Site }
+import ./permits { Application }
+import ./remedies { Site }
 import ./samples { at, device, enclosure, half_measured, karoo }
 
 fn text_for(permitted: [Device], proposed: Device) -> Text {

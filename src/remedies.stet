@@ -1,0 +1,79 @@
+// Finds the enclosures and sites that would let a device pass.
+import ./equipment { Device, Enclosure }
+import ./observatory { Observatory }
+import ./paths { Position }
+import ./study { Study, is_quiet_enough }
+
+pub data Site { name: Text, position: Position }
+
+// A change that would let the device pass. What's none stays as it was proposed. An enclosure takes
+// the place of the proposed one, and isn't added to it.
+pub data Remedy { site: Site?, enclosure: Enclosure? }
+
+// Returns the device as it would be with this remedy.
+pub fn Remedy.applied_to(self, device: Device) -> Device {
+  Device {
+    ..device,
+    position: @site?.position else device.position,
+    enclosure: @enclosure else device.enclosure,
+  }
+}
+
+pub spec fn works(observatory: Observatory, device: Device, remedy: Remedy) -> Bool {
+  opaque
+
+  is_quiet_enough(observatory, remedy.applied_to(device))
+}
+
+// Whether anything would pass at a site, where none stands for the proposed one.
+spec fn has_remedy_at(observatory: Observatory, device: Device, site: Site?) -> Bool {
+  works(observatory, device, Remedy { site, enclosure: none })
+    or any enclosure in observatory.enclosures {
+      works(observatory, device, Remedy { site, enclosure })
+    }
+}
+
+pub spec fn has_remedy(observatory: Observatory, device: Device, sites: [Site]) -> Bool {
+  opaque
+
+  has_remedy_at(observatory, device, none)
+    or any site in sites { has_remedy_at(observatory, device, site) }
+}
+
+// If the move is enough, there's no need to list enclosures with it.
+fn find_at(studied: Study, site: Site?) -> List<Remedy> {
+  claim every remedy in result { works(studied.observatory, studied.device, remedy) }
+  claim result.is_empty() == not has_remedy_at(studied.observatory, studied.device, site)
+
+  move = Remedy { site, enclosure: none }
+  if studied.passes(move.applied_to(studied.device)) { return [move] }
+
+  var found = List<Remedy>()
+  for at, enclosure in studied.observatory.enclosures {
+    invariant every each in found { works(studied.observatory, studied.device, each) }
+    invariant found.is_empty() == not any tried in studied.observatory.enclosures[..at] {
+      works(studied.observatory, studied.device, Remedy { site, enclosure: tried })
+    }
+
+    remedy = Remedy { site, enclosure }
+    if studied.passes(remedy.applied_to(studied.device)) { found.push(remedy) }
+  }
+
+  found
+}
+
+// Tries the proposed site, and then each of the others.
+pub fn find(studied: Study, sites: [Site]) -> List<Remedy> {
+  claim every remedy in result { works(studied.observatory, studied.device, remedy) }
+  claim result.is_empty() == not has_remedy(studied.observatory, studied.device, sites)
+
+  var found = find_at(studied, none)
+  for at, site in sites {
+    invariant every each in found { works(studied.observatory, studied.device, each) }
+    invariant found.is_empty() == not has_remedy(studied.observatory, studied.device, sites[..at])
+
+    found.append(find_at(studied, site))
+  }
+
+  found
+}

@@ -1,0 +1,108 @@
+// One device against a whole observatory. What doesn't depend on the device's site or enclosure is
+// worked out once.
+import ./checks { Check, Survey, protects }
+import ./equipment { Device }
+import ./observatory { Band, Observatory }
+import ./power { Milliwatts }
+import ./shielding { Need }
+
+// `surveys` and `emitted` each have an item for every band.
+pub type Study {
+  pub readonly observatory: read Observatory,
+  pub readonly device: read Device,
+  surveys: List<Survey>,
+  emitted: List<Milliwatts?>,
+}
+  claim @surveys.size == @observatory.bands.size and @emitted.size == @observatory.bands.size
+  claim every i, band in @observatory.bands {
+    identical(@surveys[i].observatory, @observatory)
+      and identical(@surveys[i].band, band)
+      and identical(@emitted[i], equipment.emitted_in(@device.emissions, band.mhz))
+  }
+
+// Whether every band is protected at every dish.
+pub spec fn is_quiet_enough(observatory: Observatory, device: Device) -> Bool {
+  opaque
+
+  every band in observatory.bands { protects(observatory, device.source_in(band.mhz), band) }
+}
+
+pub spec fn failing_pairs(
+  observatory: Observatory,
+  bands: [Band],
+  device: Device,
+) -> [(Text, Text)] {
+  bands.flat_map(
+    band => checks.failing_in(observatory, device.source_in(band.mhz), band, observatory.dishes)
+  )
+}
+
+pub spec fn are_needs_of(
+  needs: [Need],
+  observatory: Observatory,
+  bands: [Band],
+  device: Device,
+) -> Bool {
+  opaque
+
+  needs.size == bands.size and every i, band in bands {
+    identical(needs[i].band, band)
+      and shielding.is_just_enough(needs[i], observatory, device.source_in(band.mhz))
+  }
+}
+
+pub fn Study.new(observatory: Observatory, device: Device) -> Study {
+  claim identical(result.observatory, observatory) and identical(result.device, device)
+
+  surveys = observatory.bands.map(band => Survey.new(observatory, band))
+  emitted = observatory.bands.map(band => equipment.emitted_in(device.emissions, band.mhz))
+  Study { observatory, device, surveys, emitted }
+}
+
+// Checks the device as it is, in every band at every dish.
+pub fn Study.checks(self) -> List<Check> {
+  claim result.size == @observatory.bands.size * @observatory.dishes.size
+  claim result.all(each => each.passes()) == is_quiet_enough(@observatory, @device)
+  claim checks.failing_names(result) == failing_pairs(@observatory, @observatory.bands, @device)
+
+  var all = List<Check>()
+  for at, band in @observatory.bands {
+    invariant all.size == at * @observatory.dishes.size
+    invariant all.all(each => each.passes()) == every done in @observatory.bands[..at] {
+      protects(@observatory, @device.source_in(done.mhz), done)
+    }
+
+    invariant checks.failing_names(all)
+      == failing_pairs(@observatory, @observatory.bands[..at], @device)
+
+    all.append(@surveys[at].checks(@device.source_in(band.mhz)))
+  }
+
+  all
+}
+
+// Whether the device would pass at another site, or in another enclosure.
+pub fn Study.passes(self, changed: Device) -> Bool {
+  proved require identical(changed.emissions, @device.emissions)
+  claim result == is_quiet_enough(@observatory, changed)
+
+  for at, band in @observatory.bands {
+    if not @surveys[at].admits(changed.source_emitting(@emitted[at], band.mhz)) { return false }
+  }
+
+  true
+}
+
+// The shielding that the device needs in each band.
+pub fn Study.needs(self) -> List<Need> {
+  claim are_needs_of(result, @observatory, @observatory.bands, @device)
+
+  var needs = List<Need>()
+  for at, band in @observatory.bands {
+    invariant are_needs_of(needs, @observatory, @observatory.bands[..at], @device)
+
+    needs.push(shielding.need_in(@surveys[at], @device.source_in(band.mhz)))
+  }
+
+  needs
+}
