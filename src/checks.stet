@@ -67,6 +67,18 @@ pub spec fn is_protected(observatory: Observatory, source: Source, band: Band, d
   )
 }
 
+pub proof fn protected_means_measured(
+  observatory: Observatory,
+  device: Device,
+  band: Band,
+  dish: Dish,
+) {
+  claim if is_protected(observatory, device.source_in(band.mhz), band, dish) {
+    equipment.is_measured(device, band.mhz)
+      and every other in observatory.permitted { equipment.is_measured(other, band.mhz) }
+  }
+}
+
 pub spec fn protects(observatory: Observatory, source: Source, band: Band) -> Bool {
   every dish in observatory.dishes { is_protected(observatory, source, band, dish) }
 }

@@ -22,6 +22,10 @@ pub data Device {
 // A device as one band sees it. `emitted` is none if the device wasn't measured there.
 pub data Source { position: Position, emitted: Milliwatts?, shielding: Decibels }
 
+pub spec fn is_measured(device: Device, band: Span) -> Bool {
+  spectrum.is_covered(band, device.emissions.map(reading => reading.mhz))
+}
+
 // Returns none unless the readings cover the whole band. A reading that's partly in the band counts
 // in full, since all of its power may be in that part.
 pub fn emitted_in(readings: [Reading], band: Span) -> Milliwatts? {
@@ -57,6 +61,8 @@ pub fn Enclosure.shielding_in(self, band: Span) -> Decibels {
 }
 
 pub fn Device.source_in(self, band: Span) -> Source {
+  claim (result.emitted is not none) == is_measured(self, band)
+
   @source_emitting(emitted_in(@emissions, band), band)
 }
 

@@ -42,6 +42,9 @@ pub fn judge(observatory: Observatory, application: Application) -> Judgement {
   claim every each in result.failures { not each.is_worse_than(result.worst) }
   claim are_needs_of(result.shielding, observatory, observatory.bands, application.device)
 
+  // Whatever the rules above say, no permit of either kind rests on a band that nobody measured.
+  claim if result.verdict != :refuse { study.is_all_measured(observatory, application.device) }
+
   studied = Study.new(observatory, application.device)
   all = studied.checks()
   failures = all.filter(each => not each.passes())
@@ -49,6 +52,11 @@ pub fn judge(observatory: Observatory, application: Application) -> Judgement {
     []
   } else {
     remedies.find(studied, application.alternative_sites)
+  }
+
+  proof study.quiet_means_measured(observatory, application.device)
+  if offered.first() is some(remedy) {
+    proof study.quiet_means_measured(observatory, remedy.applied_to(application.device))
   }
 
   Judgement {

@@ -51,6 +51,27 @@ pub spec fn are_needs_of(
   }
 }
 
+// Whether this device, and each permitted one, has readings for every hertz of every band.
+pub spec fn is_all_measured(observatory: Observatory, device: Device) -> Bool {
+  every band in observatory.bands {
+    equipment.is_measured(device, band.mhz)
+      and every other in observatory.permitted { equipment.is_measured(other, band.mhz) }
+  }
+}
+
+pub proof fn quiet_means_measured(observatory: Observatory, device: Device) {
+  claim if is_quiet_enough(observatory, device) { is_all_measured(observatory, device) }
+
+  prove every band in observatory.bands {
+    if protects(observatory, device.source_in(band.mhz), band) {
+      equipment.is_measured(device, band.mhz)
+        and every other in observatory.permitted { equipment.is_measured(other, band.mhz) }
+    }
+  } by {
+    checks.protected_means_measured(observatory, device, band, observatory.dishes[0])
+  }
+}
+
 pub fn Study.new(observatory: Observatory, device: Device) -> Study {
   claim identical(result.observatory, observatory) and identical(result.device, device)
 
