@@ -20,3 +20,28 @@
 5. The shielding that we're told to fit is enough.
 6. The dish and frequency that are named as the worst are the worst.
 7. No device gets credit for loss or shielding that the tables don't give.
+
+## Other rules
+- A range of frequencies includes its start and not its end, so ranges that only touch don't overlap.
+  Frequencies are exact to the hertz. Enter a single tone as a narrow range.
+- A reading that's partly in a band counts there in full, and readings that overlap are both counted.
+- A total that's exactly at the limit passes. If the permitted equipment alone reaches the limit,
+  nothing more passes there.
+- Loss isn't interpolated. Between two rows the smaller loss applies, and past the last row, that
+  row's. Distances are rounded to the millimetre.
+- Loss is unknown nearer than a table's first row, and in a band that the tables only partly cover.
+  A pair with an unknown loss or emission fails, and no shielding mends it.
+- Where several loss tables or enclosure ratings touch a band, the weakest applies to all of it. An
+  enclosure that isn't rated for all of a band counts as 0 dB there.
+- An unknown pair is worse than any known excess. Otherwise the worst is the one with the largest
+  share of its own limit, and of equals, the first by band and then by dish.
+- A condition's enclosure replaces the proposed one, and enclosures aren't nested. A condition that
+  names only a site keeps the proposed enclosure. If moving is enough, no enclosure is listed with it.
+- Conditions are listed in the order of the input, starting with the proposed site. They aren't
+  ranked by cost.
+- The shielding needed is the whole rating, and not an amount to add to the proposed enclosure. It's
+  given even if no listed enclosure is that good, in which case the verdict may still be refuse.
+- Reported levels are rounded up to 0.01 dB. The verdict uses the unrounded ones.
+- A file is refused if it has a field that isn't known, or if the application's device has the name
+  of a permitted one. To judge a change to a permitted device, take it out of `permitted` first.
+- A permit isn't recorded. Staff add the device to `permitted` themselves, with its conditions.
