@@ -20,12 +20,12 @@ pub data LossTable { mhz: Span, rows: List<LossRow> }
 pub type BandLoss { pub readonly tables: List<LossTable> }
 
 // This rounds to the millimetre, so that a float's error can't take a distance off a table's row.
-pub fn Position.distance_to(self, other: Position) -> Metres {
+pub fn Position.distance_to(self, other: Position) -> F64 {
   (@east_m - other.east_m).hypot(@north_m - other.north_m).round_to(3)
 }
 
 // Whether `row` is the last one that's no farther than `distance`.
-spec fn is_last_reached(rows: [LossRow], row: Int, distance: Metres) -> Bool {
+spec fn is_last_reached(rows: [LossRow], row: Int, distance: F64) -> Bool {
   0 <= row < rows.size
     and rows[row].distance_m <= distance
     and (row + 1 == rows.size or distance < rows[row + 1].distance_m)
@@ -33,8 +33,8 @@ spec fn is_last_reached(rows: [LossRow], row: Int, distance: Metres) -> Bool {
 
 // Returns none for a distance that's short of the first row. Between two rows, this takes the
 // smaller loss, since a line drawn between them could promise more than the ground gives.
-pub fn LossTable.at(self, distance: Metres) -> Decibels? {
-  claim (result is none) == (distance < @rows[0].distance_m)
+pub fn LossTable.at(self, distance: F64) -> Decibels? {
+  claim (result is not none) == (@rows[0].distance_m <= distance)
   claim if result is some(db) {
     any i in 0..@rows.size {
       is_last_reached(@rows, i, distance)
@@ -47,9 +47,8 @@ pub fn LossTable.at(self, distance: Metres) -> Decibels? {
     }
   }
 
-  if distance < @rows[0].distance_m { return none }
   next = @rows.partition_point(row => row.distance_m <= distance)
-  reached = @rows[next - 1]
+  reached = try @rows[..next].last()
   if reached.distance_m == distance or next == @rows.size { return reached.db }
   min(reached.db, @rows[next].db)
 }
@@ -66,7 +65,7 @@ pub fn BandLoss.new(tables: [LossTable], band: Span) -> BandLoss {
 }
 
 // Returns the least loss that any of the band's tables gives, or none if one of them gives none.
-pub fn BandLoss.at(self, distance: Metres) -> Decibels? {
+pub fn BandLoss.at(self, distance: F64) -> Decibels? {
   claim (result is none) == (@tables.is_empty() or @tables.any(each => each.at(distance) is none))
   claim if result is some(least) {
     every each in @tables { each.at(distance) is some(db) and least <= db }

@@ -13,10 +13,6 @@ const most = 100_000
 // it, whatever enclosure the device has now. It's none if no shielding would be enough.
 pub data Need { band: Band, db: Needed? }
 
-fn shielded(source: Source, hundredths: Hundredths) -> Source {
-  Source { ..source, shielding: F64(hundredths) / 100.0 }
-}
-
 spec fn is_enough(hundredths: Int, observatory: Observatory, source: Source, band: Band) -> Bool {
   Decibels.of(F64(hundredths) / 100.0) is some(db)
     and protects(observatory, Source { ..source, shielding: db }, band)
@@ -37,6 +33,23 @@ pub spec fn is_just_enough(need: Need, observatory: Observatory, source: Source)
 pub fn need_in(survey: Survey, source: Source) -> Need {
   claim identical(result.band, survey.band) and is_just_enough(result, survey.observatory, source)
 
-  hundredths = (most + 1).partition_point(tried => not survey.admits(shielded(source, tried)))
-  Need { band: survey.band, db: if hundredths <= most { Needed.units(hundredths) } else { none } }
+  if not passes_with(most, survey, source) { return Need { band: survey.band, db: none } }
+
+  var too_little = -1, enough = most
+  while enough - too_little > 1 {
+    invariant -1 <= too_little < enough <= most
+    invariant is_enough(enough, survey.observatory, source, survey.band)
+    invariant too_little == -1 or not is_enough(too_little, survey.observatory, source, survey.band)
+
+    middle = (too_little + enough) / 2
+    if passes_with(middle, survey, source) { enough = middle } else { too_little = middle }
+  }
+
+  Need { band: survey.band, db: Needed.units(enough) }
+}
+
+fn passes_with(hundredths: Hundredths, survey: Survey, source: Source) -> Bool {
+  claim result == is_enough(hundredths, survey.observatory, source, survey.band)
+
+  survey.admits(Source { ..source, shielding: F64(hundredths) / 100.0 })
 }
