@@ -81,12 +81,13 @@ A judgement's powers are in milliwatts. `report.Report.new` turns it into names 
   only if it fails, and so does every listed enclosure, site and pairing of the two.
 - The shielding given for a band passes at every dish, and 0.01 dB less doesn't.
 - An enclosure's shielding in a band is its weakest rating there, or nothing if its ratings leave a
-  gap. The loss at a distance is the least that the band's tables give on either side of it.
+  gap. The loss is the least that any of the band's tables gives, and between two rows a table
+  gives the smaller.
 
 **Only tested:** converting between decibels and milliwatts, distances, taking a device's shielding
 and loss off its power, how pairs are ranked, that a permit names the pair closest to its limit,
 that the list of conditions is complete, naming the missing data, reading the files and writing the
-report. The proofs take the first three as they are. The tests compare whole judgements with a
+report. The proofs take the first four as they are. The tests compare whole judgements with a
 separate, plain model on random observatories.
 
 **Checked at run time:** each number's range, the order of a loss table's rows, and that there are

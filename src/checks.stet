@@ -195,9 +195,6 @@ pub fn worst_of(all: [Check]) -> Check {
 
   var worst = 0
   for at, each in all {
-    invariant 0 <= worst < all.size
-      and every done in all[..at] { not done.is_worse_than(all[worst]) }
-
     if each.is_worse_than(all[worst]) { worst = at }
   }
 

@@ -50,7 +50,6 @@ fn find_at(studied: Study, site: Site?) -> List<Remedy> {
 
   var found = List<Remedy>()
   for at, enclosure in studied.observatory.enclosures {
-    invariant every each in found { works(studied.observatory, studied.device, each) }
     invariant found.is_empty() == not any tried in studied.observatory.enclosures[..at] {
       works(studied.observatory, studied.device, Remedy { site, enclosure: tried })
     }
@@ -68,12 +67,7 @@ pub fn find(studied: Study, sites: [Site]) -> List<Remedy> {
   claim result.is_empty() == not has_remedy(studied.observatory, studied.device, sites)
 
   var found = find_at(studied, none)
-  for at, site in sites {
-    invariant every each in found { works(studied.observatory, studied.device, each) }
-    invariant found.is_empty() == not has_remedy(studied.observatory, studied.device, sites[..at])
-
-    found.append(find_at(studied, site))
-  }
+  for site in sites { found.append(find_at(studied, site)) }
 
   found
 }

@@ -37,6 +37,7 @@ pub fn need_in(survey: Survey, source: Source) -> Need {
 
   var too_little = -1, enough = most
   while enough - too_little > 1 {
+    // Both ends have been tried, so the proof needn't know that more shielding is always better.
     invariant -1 <= too_little < enough <= most
     invariant is_enough(enough, survey.observatory, source, survey.band)
     invariant too_little == -1 or not is_enough(too_little, survey.observatory, source, survey.band)

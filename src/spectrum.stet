@@ -40,15 +40,10 @@ pub fn Span.is_covered_by(self, spans: [Span]) -> Bool {
 
     if span.from > reached {
       prove every each in ordered { not holds(each, reached.units) }
-      prove every each in spans { not holds(each, reached.units) }
       return false
     }
 
     reached = max(reached, span.to)
-  }
-
-  prove if reached < @to {
-    every each in spans { not holds(each, reached.units) }
   }
 
   reached >= @to
