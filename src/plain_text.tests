@@ -70,3 +70,8 @@ test "a refusal says what's missing, and what's already full" {
 test "a name can't forge a line of the report" {
   expect text_for([], device("pump\nPERMIT: pump", 100.0)).starts_with("REFUSE: pump\u{fffd}PERMIT")
 }
+
+test gap_line {
+  :no_loss_table(gaps.NoLossTable { band: "UHF" })           => "the loss tables don't cover all of UHF"
+  :too_close(gaps.TooClose { device: "pump", dish: "east" }) => "pump is closer to dish east than a loss table reaches"
+}
