@@ -42,6 +42,11 @@
 - The shielding needed is the whole rating, and not an amount to add to the proposed enclosure. It's
   given even if no listed enclosure is that good, in which case the verdict may still be refuse.
 - Reported levels are rounded up to 0.01 dB. The verdict uses the unrounded ones.
-- A file is refused if it has a field that isn't known, or if the application's device has the name
-  of a permitted one. To judge a change to a permitted device, take it out of `permitted` first.
+- A file is refused if it has a field that isn't known.
+- An application gets no judgement, from a file or as records, if two of its sites have one name, or
+  its device has the name of a permitted one. To judge a change to a permitted device, take it out
+  of `permitted` first.
+- In a file, a device's enclosure has to be a listed one. As records, a device brings its enclosure's
+  ratings with it, so that needn't be listed, but an applicant's can't differ from a listed one of
+  its name.
 - A permit isn't recorded. Staff add the device to `permitted` themselves, with its conditions.

@@ -62,7 +62,7 @@ pub fn read_observatory(source: [u8]) -> Observatory {
 pub fn read_application(source: [u8], observatory: Observatory) -> Application {
   file = json.decode_strict<ApplicationFile>(source)
   refuse_repeats("alternative_sites", file.alternative_sites.map(site => site.name))
-  if observatory.permitted.any(device => device.name == file.device.name) {
+  if observatory.has_permitted(file.device.name) {
     fail Problem.already_permitted(file.device.name)
   }
 

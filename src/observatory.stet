@@ -25,10 +25,23 @@ pub data Observatory {
     repeated_name(enclosures.map(enclosure => enclosure.name)) is none,
     repeated_name(permitted.map(device => device.name)) is none
 
+pub fn Observatory.has_permitted(self, name: Str) -> Bool {
+  @permitted.any(device => device.name == name)
+}
+
+// Whether a listed enclosure has this one's name, but other ratings.
+pub fn Observatory.lists_a_different(self, enclosure: Enclosure) -> Bool {
+  @enclosures.any(listed => listed.name == enclosure.name and listed != enclosure)
+}
+
 // Returns the first name that has come before.
 pub fn repeated_name(names: [Text]) -> Text? {
+  claim (result is none) == every i, name in names { not names[..i].has(name) }
+
   var seen = Set<Text>()
-  for name in names {
+  for at, name in names {
+    invariant every each: Text { seen.has(each) == names[..at].has(each) }
+
     if seen.has(name) { return name }
     seen.add(name)
   }

@@ -2,12 +2,14 @@
 import ./checks { Check }
 import ./equipment { Device }
 import ./gaps { Gap }
-import ./observatory { Observatory }
+import ./observatory { Observatory, repeated_name }
 import ./remedies { Remedy, Site, has_remedy, works }
 import ./shielding { Need }
 import ./study { Study, are_needs_of, failing_pairs, is_quiet_enough }
 
+// A condition gives only a site's name, so that name mustn't also stand for a site that fails.
 pub data Application { device: Device, alternative_sites: List<Site> = [] }
+  where repeated_name(alternative_sites.map(site => site.name)) is none
 
 pub type Verdict = permit | permit_with_conditions | refuse
 
@@ -28,6 +30,12 @@ table verdict(has_failures: Bool, has_remedies: Bool) -> Verdict {
 }
 
 pub fn judge(observatory: Observatory, application: Application) -> Judgement {
+  // It would be counted twice.
+  require not observatory.has_permitted(application.device.name)
+
+  // It could be told to fit an enclosure that it seems to be in already.
+  require not (application.device.enclosure is some(own) and observatory.lists_a_different(own))
+
   spec is_quiet = is_quiet_enough(observatory, application.device)
 
   claim (result.verdict == :permit) == is_quiet

@@ -1,3 +1,5 @@
+import sim
+import tasks
 import ./equipment { Enclosure }
 import ./samples { at, device, enclosure, half_measured, hydrogen, karoo }
 
@@ -114,4 +116,38 @@ test "an enclosure with just the shielding that's asked for gets a permit" {
 
   boxed = Device { ..pump, enclosure: enclosure("box", 20.46) }
   expect judge_alone(observatory, boxed).verdict == :permit
+}
+
+fn is_rejected(attempt: fn() -> Judgement) -> Bool {
+  _ = tasks.isolated(() => attempt().verdict) catch _ { return true }
+  false
+}
+
+test "a device that's already permitted gets no judgement" {
+  sim.allow_panics(1)
+  observatory = karoo([device("gate", -60.0), device("pump", -52.0)])
+  expect is_rejected(() => judge_alone(observatory, device("pump", -52.0)))
+  expect not is_rejected(() => judge_alone(observatory, device("second pump", -52.0)))
+}
+
+fn judge_with_sites(sites: [Site]) -> Judgement {
+  judge(karoo(), Application { device: device("pump", -30.0), alternative_sites: sites })
+}
+
+test "two sites with one name get no judgement, since only one of them may pass" {
+  sim.allow_panics(1)
+  expect is_rejected(() => judge_with_sites([Site { ..ridge, name: "town" }, town]))
+  expect not is_rejected(() => judge_with_sites([ridge, town]))
+}
+
+fn judge_housed_in(own: Enclosure) -> Judgement {
+  judge_alone(karoo([], catalogue), Device { ..device("pump", -30.0), enclosure: own })
+}
+
+test "a device's own enclosure can't have a listed one's name with other ratings" {
+  sim.allow_panics(2)
+  expect is_rejected(() => judge_housed_in(enclosure("steel", 5.0)))
+  expect is_rejected(() => judge_housed_in(enclosure("tin", 90.0)))
+  expect offered(judge_housed_in(enclosure("tin", 10.0))) == ["here, steel"]
+  expect offered(judge_housed_in(enclosure("home-made", 5.0))) == ["here, steel"]
 }
