@@ -28,6 +28,8 @@ test complaint {
   `"welded box"`, `"steel cabinet"`          => `"enclosures" has the name "steel cabinet" twice`
   `"farmhouse"`, `"north borehole"`          => `"alternative_sites" has the name "north borehole" twice`
   `"pump controller"`, `"weather station"`   => `"weather station" is already permitted, so it would be counted twice`
+  `"farmhouse"`, `"north borehole "`         => `"alternative_sites" has the name "north borehole " twice`
+  `"pump controller"`, `" weather station"`  => `" weather station" is already permitted, so it would be counted twice`
   `"enclosure": "steel`, `"enclosure": "tin` => `"weather station" is in the enclosure "tin cabinet", which the observatory doesn't list`
   `"enclosure":`, `"enclosur":`              => `"permitted[0]": line 32: enclosur isn't allowed here. Did you mean enclosure?`
   `"db": 66`, `"db": -66`                    => `"loss_tables[0].rows[0].db": must be 0.0 to 1000.0`

@@ -1,4 +1,6 @@
 // What's protected, and what's already there.
+import printf
+import unicode
 import ./equipment { Device, Enclosure }
 import ./paths { LossTable, Position }
 import ./power { Dbm }
@@ -26,28 +28,43 @@ pub data Observatory {
     repeated_name(permitted.map(device => device.name)) is none
 
 pub fn Observatory.has_permitted(self, name: Str) -> Bool {
-  @permitted.any(device => device.name == name)
+  @permitted.any(device => as_seen(device.name) == as_seen(name))
 }
 
 // Whether a listed enclosure has this one's name, but other ratings.
 pub fn Observatory.lists_a_different(self, enclosure: Enclosure) -> Bool {
-  @enclosures.any(listed => listed.name == enclosure.name and listed != enclosure)
+  @enclosures.any(listed => as_seen(listed.name) == as_seen(enclosure.name) and listed != enclosure)
 }
 
-// Returns the first name that has come before.
+// A name as a reader of the report sees it. Spaces at its ends don't show, and every control
+// character is printed alike.
+fn as_seen(name: Str) -> Text { unicode.trim(printf.replace_control_chars(name)) }
+
+// Returns the first name that looks like one before it.
 pub fn repeated_name(names: [Text]) -> Text? {
-  claim (result is none) == every i, name in names { not names[..i].has(name) }
+  claim (result is none) == every i, name in names {
+    every earlier in names[..i] { as_seen(earlier) != as_seen(name) }
+  }
 
   var seen = Set<Text>()
   for at, name in names {
-    invariant every each: Text { seen.has(each) == names[..at].has(each) }
+    invariant every key: Text {
+      seen.has(key) == any earlier in names[..at] { as_seen(earlier) == key }
+    }
 
-    if seen.has(name) { return name }
-    seen.add(name)
+    key = as_seen(name)
+    if seen.has(key) { return name }
+    seen.add(key)
   }
 
   none
 }
 
-expect repeated_name(["a", "b", "c"]) is none
-expect repeated_name(["a", "b", "c", "b", "a"]) == "b"
+test repeated_name {
+  ["a", "b", "c"]           => none
+  ["a", "b", "c", "b", "a"] => "b"
+  ["farm", "Farm", "fa rm"] => none
+  ["farm", "farm "]         => "farm "
+  ["\u{a0}farm", "farm"]    => "farm"
+  ["farm\t", "farm\n"]      => "farm\n"
+}

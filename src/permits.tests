@@ -147,7 +147,7 @@ fn judge_housed_in(own: Enclosure) -> Judgement {
 test "a device's own enclosure can't have a listed one's name with other ratings" {
   sim.allow_panics(2)
   expect is_rejected(() => judge_housed_in(enclosure("steel", 5.0)))
-  expect is_rejected(() => judge_housed_in(enclosure("tin", 90.0)))
+  expect is_rejected(() => judge_housed_in(enclosure("tin ", 90.0)))
   expect offered(judge_housed_in(enclosure("tin", 10.0))) == ["here, steel"]
   expect offered(judge_housed_in(enclosure("home-made", 5.0))) == ["here, steel"]
 }
