@@ -3,6 +3,7 @@ import ./equipment { Device, Source }
 import ./observatory { Band, Dish, Observatory }
 import ./paths { BandLoss }
 import ./power { Milliwatts }
+import ./rules { fits, is_protected, permitted_at, protects, received, source_of }
 
 // Powers that differ by less than this fraction are taken to be equal, so that a float's error
 // doesn't decide a total that's exactly at its limit. It's about 0.000000000004 dB.
@@ -41,46 +42,16 @@ pub type Survey {
     identical(@permitted[i], permitted_at(@observatory, @band, dish))
   }
 
-// The power that reaches a dish from all the permitted equipment.
-spec fn permitted_at(observatory: Observatory, band: Band, dish: Dish) -> Milliwatts? {
-  equipment.total_at(
-    observatory.permitted.map(device => device.source_in(band.mhz)),
-    dish.position,
-    BandLoss.new(observatory.loss_tables, band.mhz),
-  )
-}
-
-// Whether both powers are known, the first leaves some room, and their sum is within the limit.
-spec fn fits(limit: Milliwatts, permitted: Milliwatts?, proposed: Milliwatts?) -> Bool {
-  permitted is some(existing)
-    and proposed is some(added)
-    and existing < limit * 0.999_999_999_999
-    and existing + added <= limit * 1.000_000_000_001
-}
-
-// What it means for a pair to pass, with no Survey involved.
-pub spec fn is_protected(observatory: Observatory, source: Source, band: Band, dish: Dish) -> Bool {
-  fits(
-    power.from_dbm(band.limit_dbm),
-    permitted_at(observatory, band, dish),
-    source.received_at(dish.position, BandLoss.new(observatory.loss_tables, band.mhz)),
-  )
-}
-
 pub proof fn protected_means_measured(
   observatory: Observatory,
   device: Device,
   band: Band,
   dish: Dish,
 ) {
-  claim if is_protected(observatory, device.source_in(band.mhz), band, dish) {
+  claim if is_protected(observatory, source_of(device, band), band, dish) {
     equipment.is_measured(device, band.mhz)
       and every other in observatory.permitted { equipment.is_measured(other, band.mhz) }
   }
-}
-
-pub spec fn protects(observatory: Observatory, source: Source, band: Band) -> Bool {
-  every dish in observatory.dishes { is_protected(observatory, source, band, dish) }
 }
 
 // The names of the band and the dish, for each dish at which the band isn't protected.
@@ -110,13 +81,49 @@ fn outcome(limit: Milliwatts, permitted: Milliwatts?, proposed: Milliwatts?) -> 
   if existing + added <= limit * (1.0 + tolerance) { :within_limit } else { :over_limit }
 }
 
+// Floats that are added in the same order have the same sum.
+proof fn sums_agree(sources: [Source], powers: [Milliwatts?], dish: Dish, loss: BandLoss) {
+  require sources.size == powers.size
+  require every i, source in sources {
+    identical(source.received_at(dish.position, loss), powers[i])
+  }
+
+  claim identical(
+    sources.sum(source => source.received_at(dish.position, loss) else 0.0),
+    powers.sum(each => each else 0.0),
+  )
+
+  if sources.size > 0 {
+    sums_agree(sources[..sources.size - 1], powers[..powers.size - 1], dish, loss)
+  }
+}
+
 pub fn Survey.new(observatory: Observatory, band: Band) -> Survey {
   claim identical(result.observatory, observatory) and identical(result.band, band)
 
   loss = BandLoss.new(observatory.loss_tables, band.mhz)
   sources = observatory.permitted.map(device => device.source_in(band.mhz))
   var permitted = List<Milliwatts?>()
-  for dish in observatory.dishes {
+  for at, dish in observatory.dishes {
+    invariant permitted.size == at
+    invariant every i in 0..at {
+      identical(permitted[i], permitted_at(observatory, band, observatory.dishes[i]))
+    }
+
+    spec powers = observatory.permitted.map(
+      device => received(observatory, source_of(device, band), band, dish)
+    )
+    prove every i, source in sources {
+      identical(source, source_of(observatory.permitted[i], band))
+    }
+
+    prove every i, source in sources {
+      identical(source.received_at(dish.position, loss), powers[i])
+    }
+
+    prove sources.any(source => source.received_at(dish.position, loss) is none)
+      == powers.any(each => each is none)
+    proof sums_agree(sources, powers, dish, loss)
     permitted.push(equipment.total_at(sources, dish.position, loss))
   }
 

@@ -1,8 +1,9 @@
 // Works out how good an enclosure a device would need.
-import ./checks { Survey, protects }
+import ./checks { Survey }
 import ./equipment { Source }
 import ./observatory { Band, Observatory }
 import ./power { Decibels }
+import ./rules { protects }
 
 // The upper limit is more than the loudest device needs against the lowest limit.
 pub type Needed = Decimal(2) where 0 <= it <= 1000

@@ -1,9 +1,10 @@
 // One device against a whole observatory. What doesn't depend on the device's site or enclosure is
 // worked out once.
-import ./checks { Check, Survey, protects }
+import ./checks { Check, Survey }
 import ./equipment { Device }
 import ./observatory { Band, Observatory }
 import ./power { Milliwatts }
+import ./rules { protects, source_of }
 import ./shielding { Need }
 
 // `surveys` and `emitted` each have an item for every band.
@@ -24,7 +25,7 @@ pub type Study {
 pub spec fn is_quiet_enough(observatory: Observatory, device: Device) -> Bool {
   opaque
 
-  every band in observatory.bands { protects(observatory, device.source_in(band.mhz), band) }
+  every band in observatory.bands { protects(observatory, source_of(device, band), band) }
 }
 
 pub spec fn failing_pairs(
@@ -33,7 +34,7 @@ pub spec fn failing_pairs(
   device: Device,
 ) -> [(Text, Text)] {
   bands.flat_map(
-    band => checks.failing_in(observatory, device.source_in(band.mhz), band, observatory.dishes)
+    band => checks.failing_in(observatory, source_of(device, band), band, observatory.dishes)
   )
 }
 
@@ -47,7 +48,7 @@ pub spec fn are_needs_of(
 
   needs.size == bands.size and every i, band in bands {
     identical(needs[i].band, band)
-      and shielding.is_just_enough(needs[i], observatory, device.source_in(band.mhz))
+      and shielding.is_just_enough(needs[i], observatory, source_of(device, band))
   }
 }
 
@@ -63,7 +64,7 @@ pub proof fn quiet_means_measured(observatory: Observatory, device: Device) {
   claim if is_quiet_enough(observatory, device) { is_all_measured(observatory, device) }
 
   prove every band in observatory.bands {
-    if protects(observatory, device.source_in(band.mhz), band) {
+    if protects(observatory, source_of(device, band), band) {
       equipment.is_measured(device, band.mhz)
         and every other in observatory.permitted { equipment.is_measured(other, band.mhz) }
     }
@@ -90,7 +91,7 @@ pub fn Study.checks(self) -> List<Check> {
   for at, band in @observatory.bands {
     invariant all.size == at * @observatory.dishes.size
     invariant all.all(each => each.passes()) == every done in @observatory.bands[..at] {
-      protects(@observatory, @device.source_in(done.mhz), done)
+      protects(@observatory, source_of(@device, done), done)
     }
 
     invariant checks.failing_names(all)

@@ -1,0 +1,64 @@
+// What reaches a dish, and whether that's too much, for the claims to refer to.
+//
+// This repeats the program's arithmetic on purpose. If the two shared it, one slip would change
+// both and every claim would still hold. They share only three lookups, whose own claims fix their
+// answers: `emitted_in`, `Enclosure.shielding_in` and `BandLoss`.
+import ./equipment { Device, Source }
+import ./observatory { Band, Dish, Observatory }
+import ./paths { BandLoss, Position }
+import ./power { Milliwatts }
+
+spec fn ratio(db: F64) -> F64 { 10.0.pow(db / 10.0) }
+
+spec fn distance(from: Position, to: Position) -> F64 {
+  (from.east_m - to.east_m).hypot(from.north_m - to.north_m).round_to(3)
+}
+
+// A device has its own position, its own readings, and the shielding of its own enclosure or none.
+pub spec fn source_of(device: Device, band: Band) -> Source {
+  Source {
+    position: device.position,
+    emitted: equipment.emitted_in(device.emissions, band.mhz),
+    shielding: if device.enclosure is some(own) { own.shielding_in(band.mhz) } else { 0.0 },
+  }
+}
+
+// The shielding is taken off once, and so is the loss on the path from this source to this dish.
+pub spec fn received(
+  observatory: Observatory,
+  source: Source,
+  band: Band,
+  dish: Dish,
+) -> Milliwatts? {
+  tables = BandLoss.new(observatory.loss_tables, band.mhz)
+  loss = try tables.at(distance(source.position, dish.position))
+  (try source.emitted) / ratio(source.shielding) / ratio(loss)
+}
+
+// Each permitted device counts once. If the power of any one isn't known, then nor is the total.
+pub spec fn permitted_at(observatory: Observatory, band: Band, dish: Dish) -> Milliwatts? {
+  powers =
+    observatory.permitted.map(device => received(observatory, source_of(device, band), band, dish))
+  if powers.any(each => each is none) { none } else { powers.sum(each => each else 0.0) }
+}
+
+// Whether both powers are known, the first leaves some room, and their sum is within the limit.
+pub spec fn fits(limit: Milliwatts, permitted: Milliwatts?, proposed: Milliwatts?) -> Bool {
+  permitted is some(existing)
+    and proposed is some(added)
+    and existing < limit * 0.999_999_999_999
+    and existing + added <= limit * 1.000_000_000_001
+}
+
+// What it means for a pair to pass.
+pub spec fn is_protected(observatory: Observatory, source: Source, band: Band, dish: Dish) -> Bool {
+  fits(
+    ratio(band.limit_dbm),
+    permitted_at(observatory, band, dish),
+    received(observatory, source, band, dish),
+  )
+}
+
+pub spec fn protects(observatory: Observatory, source: Source, band: Band) -> Bool {
+  every dish in observatory.dishes { is_protected(observatory, source, band, dish) }
+}
