@@ -3,7 +3,9 @@ import ./equipment { Device, Source }
 import ./observatory { Band, Dish, Observatory }
 import ./paths { BandLoss }
 import ./power { Milliwatts }
-import ./rules { fits, is_protected, permitted_at, protects, received, source_of }
+import ./rules {
+  fits, is_protected, pair_at, pairs_at, permitted_at, protects, received, source_of,
+}
 
 // Powers that differ by less than this fraction are taken to be equal, so that a float's error
 // doesn't decide a total that's exactly at its limit. It's about 0.000000000004 dB.
@@ -54,24 +56,9 @@ pub proof fn protected_means_measured(
   }
 }
 
-// The names of the band and the dish, for each dish at which the band isn't protected.
-pub spec fn failing_in(
-  observatory: Observatory,
-  source: Source,
-  band: Band,
-  dishes: [Dish],
-) -> [(Text, Text)] {
-  dishes
-    .filter(dish => not is_protected(observatory, source, band, dish))
-    .map(dish => (band.name, dish.name))
-}
-
-pub spec fn failing_names(all: [Check]) -> [(Text, Text)] {
-  all.filter(each => not each.passes()).map(each => (each.band.name, each.dish.name))
-}
-
 fn outcome(limit: Milliwatts, permitted: Milliwatts?, proposed: Milliwatts?) -> Outcome {
   claim (result == :within_limit) == fits(limit, permitted, proposed)
+  claim result == rules.outcome_of(limit, permitted, proposed)
   claim (result == :unknown) == (permitted is none or proposed is none)
 
   existing = permitted else return :unknown
@@ -134,7 +121,7 @@ pub fn Survey.new(observatory: Observatory, band: Band) -> Survey {
 fn Survey.check_at(self, index: Size, source: Source) -> Check {
   require index < @observatory.dishes.size
 
-  claim identical(result.band, @band) and identical(result.dish, @observatory.dishes[index])
+  claim identical(result, pair_at(@observatory, source, @band, @observatory.dishes[index]))
   claim result.passes() == is_protected(@observatory, source, @band, @observatory.dishes[index])
 
   dish = @observatory.dishes[index]
@@ -148,15 +135,14 @@ fn Survey.check_at(self, index: Size, source: Source) -> Check {
 pub fn Survey.checks(self, source: Source) -> List<Check> {
   claim result.size == @observatory.dishes.size
   claim result.all(each => each.passes()) == protects(@observatory, source, @band)
-  claim failing_names(result) == failing_in(@observatory, source, @band, @observatory.dishes)
+  claim identical(result, pairs_at(@observatory, source, @band, @observatory.dishes))
 
   var all = List<Check>()
   for at in 0..@observatory.dishes.size {
     invariant all.size == at
     invariant all.all(each => each.passes())
       == every done in @observatory.dishes[..at] { is_protected(@observatory, source, @band, done) }
-    invariant failing_names(all)
-      == failing_in(@observatory, source, @band, @observatory.dishes[..at])
+    invariant identical(all, pairs_at(@observatory, source, @band, @observatory.dishes[..at]))
 
     all.push(@check_at(at, source))
   }

@@ -4,8 +4,9 @@ import ./equipment { Device }
 import ./gaps { Gap }
 import ./observatory { Observatory, repeated_name }
 import ./remedies { Remedy, Site, has_remedy, works }
+import ./rules { pairs_in }
 import ./shielding { Need }
-import ./study { Study, are_needs_of, failing_pairs, is_quiet_enough }
+import ./study { Study, are_needs_of, is_quiet_enough }
 
 // A condition gives only a site's name, so that name mustn't also stand for a site that fails.
 pub data Application { device: Device, alternative_sites: List<Site> = [] }
@@ -37,6 +38,7 @@ pub fn judge(observatory: Observatory, application: Application) -> Judgement {
   require not (application.device.enclosure is some(own) and observatory.lists_a_different(own))
 
   spec is_quiet = is_quiet_enough(observatory, application.device)
+  spec pairs = pairs_in(observatory, application.device, observatory.bands)
 
   claim (result.verdict == :permit) == is_quiet
   claim (result.verdict == :refuse)
@@ -44,8 +46,8 @@ pub fn judge(observatory: Observatory, application: Application) -> Judgement {
       and not has_remedy(observatory, application.device, application.alternative_sites))
   claim (result.verdict == :permit_with_conditions) == not result.remedies.is_empty()
   claim every remedy in result.remedies { works(observatory, application.device, remedy) }
-  claim result.failures.map(each => (each.band.name, each.dish.name))
-    == failing_pairs(observatory, observatory.bands, application.device)
+  claim identical(result.failures, pairs.filter(pair => pair.outcome != :within_limit))
+  claim rules.is_pair_in(result.worst, observatory, application.device, observatory.bands)
   claim result.worst.passes() == result.failures.is_empty()
   claim every each in result.failures { not each.is_worse_than(result.worst) }
   claim are_needs_of(result.shielding, observatory, observatory.bands, application.device)
@@ -62,6 +64,7 @@ pub fn judge(observatory: Observatory, application: Application) -> Judgement {
     remedies.find(studied, application.alternative_sites)
   }
 
+  proof rules.no_pair_is_made_up(observatory, application.device, observatory.bands)
   proof study.quiet_means_measured(observatory, application.device)
   if offered.first() is some(remedy) {
     proof study.quiet_means_measured(observatory, remedy.applied_to(application.device))

@@ -3,6 +3,7 @@
 // This repeats the program's arithmetic on purpose. If the two shared it, one slip would change
 // both and every claim would still hold. They share only three lookups, whose own claims fix their
 // answers: `emitted_in`, `Enclosure.shielding_in` and `BandLoss`.
+import ./checks { Check, Outcome }
 import ./equipment { Device, Source }
 import ./observatory { Band, Dish, Observatory }
 import ./paths { BandLoss, Position }
@@ -61,4 +62,82 @@ pub spec fn is_protected(observatory: Observatory, source: Source, band: Band, d
 
 pub spec fn protects(observatory: Observatory, source: Source, band: Band) -> Bool {
   every dish in observatory.dishes { is_protected(observatory, source, band, dish) }
+}
+
+pub spec fn outcome_of(
+  limit: Milliwatts,
+  permitted: Milliwatts?,
+  proposed: Milliwatts?,
+) -> Outcome {
+  if fits(limit, permitted, proposed) { return :within_limit }
+  if proposed is none { return :unknown }
+  existing = permitted else return :unknown
+  if existing < limit * 0.999_999_999_999 { :over_limit } else { :already_full }
+}
+
+// All that there is to say about one band at one dish.
+pub spec fn pair_at(observatory: Observatory, source: Source, band: Band, dish: Dish) -> Check {
+  opaque
+
+  permitted = permitted_at(observatory, band, dish)
+  proposed = received(observatory, source, band, dish)
+  Check {
+    band,
+    dish,
+    permitted,
+    proposed,
+    outcome: outcome_of(ratio(band.limit_dbm), permitted, proposed),
+  }
+}
+
+pub spec fn pairs_at(
+  observatory: Observatory,
+  source: Source,
+  band: Band,
+  dishes: [Dish],
+) -> [Check] {
+  dishes.map(dish => pair_at(observatory, source, band, dish))
+}
+
+// Each of these bands at every dish, by band and then by dish.
+pub spec fn pairs_in(observatory: Observatory, device: Device, bands: [Band]) -> [Check] {
+  bands.flat_map(band => pairs_at(observatory, source_of(device, band), band, observatory.dishes))
+}
+
+// Whether `pair` is what one of these bands comes to at one of the observatory's dishes.
+pub spec fn is_pair_in(
+  pair: Check,
+  observatory: Observatory,
+  device: Device,
+  bands: [Band],
+) -> Bool {
+  any band in bands {
+    any dish in observatory.dishes {
+      identical(pair, pair_at(observatory, source_of(device, band), band, dish))
+    }
+  }
+}
+
+pub proof fn no_pair_is_made_up(observatory: Observatory, device: Device, bands: [Band]) {
+  claim every pair in pairs_in(observatory, device, bands) {
+    is_pair_in(pair, observatory, device, bands)
+  }
+
+  if bands.size > 0 {
+    no_pair_is_made_up(observatory, device, bands[..bands.size - 1])
+  }
+}
+
+pub proof fn no_pair_is_left_out(observatory: Observatory, device: Device, bands: [Band]) {
+  claim every band in bands {
+    every dish in observatory.dishes {
+      any pair in pairs_in(observatory, device, bands) {
+        identical(pair, pair_at(observatory, source_of(device, band), band, dish))
+      }
+    }
+  }
+
+  if bands.size > 0 {
+    no_pair_is_left_out(observatory, device, bands[..bands.size - 1])
+  }
 }

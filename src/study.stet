@@ -4,7 +4,7 @@ import ./checks { Check, Survey }
 import ./equipment { Device }
 import ./observatory { Band, Observatory }
 import ./power { Milliwatts }
-import ./rules { protects, source_of }
+import ./rules { pairs_in, protects, source_of }
 import ./shielding { Need }
 
 // `surveys` and `emitted` each have an item for every band.
@@ -26,16 +26,6 @@ pub spec fn is_quiet_enough(observatory: Observatory, device: Device) -> Bool {
   opaque
 
   every band in observatory.bands { protects(observatory, source_of(device, band), band) }
-}
-
-pub spec fn failing_pairs(
-  observatory: Observatory,
-  bands: [Band],
-  device: Device,
-) -> [(Text, Text)] {
-  bands.flat_map(
-    band => checks.failing_in(observatory, source_of(device, band), band, observatory.dishes)
-  )
 }
 
 pub spec fn are_needs_of(
@@ -85,7 +75,7 @@ pub fn Study.new(observatory: Observatory, device: Device) -> Study {
 pub fn Study.checks(self) -> List<Check> {
   claim result.size == @observatory.bands.size * @observatory.dishes.size
   claim result.all(each => each.passes()) == is_quiet_enough(@observatory, @device)
-  claim checks.failing_names(result) == failing_pairs(@observatory, @observatory.bands, @device)
+  claim identical(result, pairs_in(@observatory, @device, @observatory.bands))
 
   var all = List<Check>()
   for at, band in @observatory.bands {
@@ -94,8 +84,7 @@ pub fn Study.checks(self) -> List<Check> {
       protects(@observatory, source_of(@device, done), done)
     }
 
-    invariant checks.failing_names(all)
-      == failing_pairs(@observatory, @observatory.bands[..at], @device)
+    invariant identical(all, pairs_in(@observatory, @device, @observatory.bands[..at]))
 
     all.append(@surveys[at].checks(@device.source_in(band.mhz)))
   }
