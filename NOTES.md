@@ -33,8 +33,10 @@
   A pair with an unknown loss or emission fails, and no shielding mends it.
 - Where several loss tables or enclosure ratings touch a band, the weakest applies to all of it. An
   enclosure that isn't rated for all of a band counts as 0 dB there.
-- An unknown pair is worse than any known excess. Otherwise the worst is the one with the largest
-  share of its own limit, and of equals, the first by band and then by dish.
+- An unknown pair is worse than any known excess, and a pair that fails is worse than one that
+  passes. Otherwise the worst is the one with the largest share of its own limit, and of equals, the
+  first by band and then by dish. Shares within one part in a trillion are equal. An unknown pair's
+  share is that of the device, or of all the permitted equipment, if either is known.
 - A condition's enclosure replaces the proposed one, and enclosures aren't nested. A condition that
   names only a site keeps the proposed enclosure. If moving is enough, no enclosure is listed with it.
 - Conditions are listed in the order of the input, starting with the proposed site. They aren't

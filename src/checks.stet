@@ -167,11 +167,13 @@ pub fn Check.total(self) -> Milliwatts? { (try @permitted) + (try @proposed) }
 
 // The power that's known to arrive, as a multiple of the limit.
 pub fn Check.known_share(self) -> F64 {
+  claim identical(result, rules.share_of_limit(self))
+
   ((@permitted else 0.0) + (@proposed else 0.0)) / power.from_dbm(@band.limit_dbm)
 }
 
 // Bands have different limits, so it's the share of the limit that counts, and not the power.
-pub fn Check.is_worse_than(self, other: Check) -> Bool {
+fn Check.is_worse_than(self, other: Check) -> Bool {
   if @outcome.severity != other.outcome.severity {
     return @outcome.severity > other.outcome.severity
   }
@@ -179,17 +181,43 @@ pub fn Check.is_worse_than(self, other: Check) -> Bool {
   @known_share() > other.known_share()
 }
 
+// Equal shares of different limits are seldom equal as floats.
+fn Check.ties_with(self, worst: Check) -> Bool {
+  is_clearly_less = @known_share() * (1.0 + tolerance) < worst.known_share()
+  @outcome.severity == worst.outcome.severity and not is_clearly_less
+}
+
+proof fn tie_is_as_bad(pair: Check, top: Check, other: Check) {
+  require pair.ties_with(top), not other.is_worse_than(top)
+  require not top.known_share().is_nan() or identical(pair, top)
+
+  claim not rules.outranks(other, pair)
+}
+
 // Of several that are equally bad, returns the first.
 pub fn worst_of(all: [Check]) -> Check {
   require all.size > 0
 
-  claim any each in all { identical(each, result) }
-  claim every each in all { not each.is_worse_than(result) }
+  claim rules.is_worst(result, all)
 
-  var worst = 0
+  var top = 0
   for at, each in all {
-    if each.is_worse_than(all[worst]) { worst = at }
+    invariant 0 <= top < all.size
+    invariant every done in all[..at] { not done.is_worse_than(all[top]) }
+
+    // No share is NaN, but the prover can't see that through `pow`.
+    invariant if all[top].known_share().is_nan() {
+      every earlier in all[..top] { earlier.outcome.severity < all[top].outcome.severity }
+    }
+
+    if each.is_worse_than(all[top]) { top = at }
   }
 
-  all[worst]
+  first = all.find_where(each => each.ties_with(all[top])) else panic("a pair ties with itself")
+  prove every earlier in all[..first] { rules.outranks(all[top], earlier) }
+  prove every each in all { not rules.outranks(each, all[first]) } by {
+    tie_is_as_bad(all[first], all[top], each)
+  }
+
+  all[first]
 }

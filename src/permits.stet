@@ -49,7 +49,7 @@ pub fn judge(observatory: Observatory, application: Application) -> Judgement {
   claim identical(result.failures, pairs.filter(pair => pair.outcome != :within_limit))
   claim rules.is_pair_in(result.worst, observatory, application.device, observatory.bands)
   claim result.worst.passes() == result.failures.is_empty()
-  claim every each in result.failures { not each.is_worse_than(result.worst) }
+  claim rules.is_worst(result.worst, pairs)
   claim are_needs_of(result.shielding, observatory, observatory.bands, application.device)
 
   // Whatever the rules above say, no permit of either kind rests on a band that nobody measured.

@@ -46,6 +46,22 @@ test "of pairs that are equally bad, the first is named" {
     == "hydrogen at west: over_limit"
 }
 
+test "of bands that are equally far over different limits, the first is named" {
+  over = F64(each(1..30))
+  var pump = device("pump", -50.0 + over)
+  pump.emissions[1].dbm = -40.0 + over
+  expect named(judge_alone(karoo(), pump).worst) == "hydrogen at east: over_limit"
+  pump.emissions[1].dbm += 1e-10
+  expect named(judge_alone(karoo(), pump).worst) == "hydroxyl at east: over_limit"
+}
+
+test "a full band is worse than one that passes with the same share" {
+  var gate = device("gate", -200.0), pump = device("pump", -200.0)
+  pump.emissions[0].dbm = -50.0
+  gate.emissions[1].dbm = -40.0
+  expect named(judge_alone(karoo([gate]), pump).worst) == "hydroxyl at east: already_full"
+}
+
 test "an unmeasured band is refused at every dish, and is worse than any known excess" {
   var pump = half_measured("pump")
   expect judge_alone(karoo(), pump).verdict == :refuse

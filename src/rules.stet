@@ -141,3 +141,27 @@ pub proof fn no_pair_is_left_out(observatory: Observatory, device: Device, bands
     no_pair_is_left_out(observatory, device, bands[..bands.size - 1])
   }
 }
+
+pub spec fn share_of_limit(pair: Check) -> F64 {
+  ((pair.permitted else 0.0) + (pair.proposed else 0.0)) / ratio(pair.band.limit_dbm)
+}
+
+// An unknown pair is worse than a known one, and one that fails is worse than one that passes.
+// Otherwise the worse has the larger share of its own limit, by more than a float's error.
+pub spec fn outranks(pair: Check, other: Check) -> Bool {
+  if (pair.outcome == :unknown) != (other.outcome == :unknown) { return pair.outcome == :unknown }
+  if (pair.outcome == :within_limit) != (other.outcome == :within_limit) {
+    return other.outcome == :within_limit
+  }
+
+  share_of_limit(pair) > share_of_limit(other) * 1.000_000_000_001
+}
+
+// Whether `worst` is the first of the pairs that none of them outranks.
+pub spec fn is_worst(worst: Check, pairs: [Check]) -> Bool {
+  every pair in pairs { not outranks(pair, worst) } and any at in 0..pairs.size {
+    identical(pairs[at], worst) and every earlier in pairs[..at] {
+      any pair in pairs { outranks(pair, earlier) }
+    }
+  }
+}
