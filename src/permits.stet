@@ -46,6 +46,13 @@ pub fn judge(observatory: Observatory, application: Application) -> Judgement {
       and not has_remedy(observatory, application.device, application.alternative_sites))
   claim (result.verdict == :permit_with_conditions) == not result.remedies.is_empty()
   claim every remedy in result.remedies { works(observatory, application.device, remedy) }
+  claim if not is_quiet {
+    identical(
+      result.remedies,
+      remedies.all_of(observatory, application.device, application.alternative_sites),
+    )
+  }
+
   claim identical(result.failures, pairs.filter(pair => pair.outcome != :within_limit))
   claim rules.is_pair_in(result.worst, observatory, application.device, observatory.bands)
   claim result.worst.passes() == result.failures.is_empty()

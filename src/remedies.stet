@@ -12,6 +12,13 @@ pub data Remedy { site: Site?, enclosure: Enclosure? }
 
 // Returns the device as it would be with this remedy.
 pub fn Remedy.applied_to(self, device: Device) -> Device {
+  claim identical(result.emissions, device.emissions)
+  claim identical(
+    result.position,
+    if @site is some(site) { site.position } else { device.position },
+  )
+  claim identical(result.enclosure, if @enclosure is none { device.enclosure } else { @enclosure })
+
   Device {
     ..device,
     position: @site?.position else device.position,
@@ -40,10 +47,39 @@ pub spec fn has_remedy(observatory: Observatory, device: Device, sites: [Site]) 
     or any site in sites { has_remedy_at(observatory, device, site) }
 }
 
+// Each of these enclosures that would pass at a site.
+spec fn housings_at(
+  observatory: Observatory,
+  device: Device,
+  site: Site?,
+  enclosures: [Enclosure],
+) -> [Remedy] {
+  enclosures
+    .map(enclosure => Remedy { site, enclosure })
+    .filter(remedy => works(observatory, device, remedy))
+}
+
+spec fn all_at(observatory: Observatory, device: Device, site: Site?) -> [Remedy] {
+  opaque
+
+  move = Remedy { site, enclosure: none }
+  if works(observatory, device, move) {
+    [move]
+  } else {
+    housings_at(observatory, device, site, observatory.enclosures)
+  }
+}
+
+// All that there is to offer, at the proposed site and then at each of the others.
+pub spec fn all_of(observatory: Observatory, device: Device, sites: [Site]) -> [Remedy] {
+  all_at(observatory, device, none) + sites.flat_map(site => all_at(observatory, device, site))
+}
+
 // If the move is enough, there's no need to list enclosures with it.
 fn find_at(studied: Study, site: Site?) -> List<Remedy> {
   claim every remedy in result { works(studied.observatory, studied.device, remedy) }
   claim result.is_empty() == not has_remedy_at(studied.observatory, studied.device, site)
+  claim identical(result, all_at(studied.observatory, studied.device, site))
 
   move = Remedy { site, enclosure: none }
   if studied.passes(move.applied_to(studied.device)) { return [move] }
@@ -53,6 +89,11 @@ fn find_at(studied: Study, site: Site?) -> List<Remedy> {
     invariant found.is_empty() == not any tried in studied.observatory.enclosures[..at] {
       works(studied.observatory, studied.device, Remedy { site, enclosure: tried })
     }
+
+    invariant identical(
+      found,
+      housings_at(studied.observatory, studied.device, site, studied.observatory.enclosures[..at]),
+    )
 
     remedy = Remedy { site, enclosure }
     if studied.passes(remedy.applied_to(studied.device)) { found.push(remedy) }
@@ -65,9 +106,14 @@ fn find_at(studied: Study, site: Site?) -> List<Remedy> {
 pub fn find(studied: Study, sites: [Site]) -> List<Remedy> {
   claim every remedy in result { works(studied.observatory, studied.device, remedy) }
   claim result.is_empty() == not has_remedy(studied.observatory, studied.device, sites)
+  claim identical(result, all_of(studied.observatory, studied.device, sites))
 
   var found = find_at(studied, none)
-  for site in sites { found.append(find_at(studied, site)) }
+  for at, site in sites {
+    invariant identical(found, all_of(studied.observatory, studied.device, sites[..at]))
+
+    found.append(find_at(studied, site))
+  }
 
   found
 }
