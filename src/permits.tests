@@ -1,6 +1,7 @@
 import sim
 import tasks
 import ./equipment { Enclosure }
+import ./power
 import ./samples { at, device, enclosure, half_measured, hydrogen, karoo }
 
 fn named(pair: Check) -> Text { "{pair.band.name} at {pair.dish.name}: {pair.outcome}" }
@@ -131,6 +132,13 @@ test "an enclosure with just the shielding that's asked for gets a permit" {
   expect judge_alone(observatory, pump).shielding.map(need => need.db) == [20.46, 10.05]
 
   boxed = Device { ..pump, enclosure: enclosure("box", 20.46) }
+  expect judge_alone(observatory, boxed).verdict == :permit
+}
+
+test "so does any enclosure that's better than that" (extra: power.Decibels) {
+  observatory = karoo([device("gate", -60.0)])
+  db = each(20.46 + extra / 2.0, 20.46 + extra * 1e-15, 1000.0)
+  boxed = Device { ..device("pump", -30.0), enclosure: enclosure("box", db) }
   expect judge_alone(observatory, boxed).verdict == :permit
 }
 

@@ -41,3 +41,14 @@ test "decibels are a power ratio" {
 test "the faintest device behind the most shielding and loss still isn't silent" {
   expect reduced(reduced(from_dbm(-400.0), 1000.0), 1000.0) > 0.0
 }
+
+// The proofs can't see inside `pow`, so these two are only tested.
+test "more shielding or loss never lets more through" (level: Dbm, a: Decibels, b: Decibels) {
+  bare = from_dbm(level)
+  expect 0.0 < reduced(bare, max(a, b)) <= reduced(bare, min(a, b)) <= bare
+}
+
+test "a reported level is never too low, nor a hundredth too high" (level: Dbm, loss: Decibels) {
+  reported = F64(to_decibels(reduced(from_dbm(level), loss)).units) / 100.0
+  expect level - loss - 1e-11 <= reported < level - loss + 0.01
+}

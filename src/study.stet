@@ -1,7 +1,7 @@
 // One device against a whole observatory. What doesn't depend on the device's site or enclosure is
 // worked out once.
 import ./checks { Check, Survey }
-import ./equipment { Device }
+import ./equipment { Device, Enclosure }
 import ./observatory { Band, Observatory }
 import ./power { Milliwatts }
 import ./rules { pairs_in, protects, source_of }
@@ -39,6 +39,27 @@ pub spec fn are_needs_of(
   needs.size == bands.size and every i, band in bands {
     identical(needs[i].band, band)
       and shielding.is_just_enough(needs[i], observatory, source_of(device, band))
+  }
+}
+
+// A device that's housed in an enclosure with just the shielding that it was told to fit gets a
+// permit, whatever enclosure it had before.
+pub proof fn needs_are_enough(
+  needs: [Need],
+  observatory: Observatory,
+  device: Device,
+  enclosure: Enclosure,
+) {
+  require are_needs_of(needs, observatory, observatory.bands, device)
+  require every need in needs {
+    need.db is some(db) and identical(enclosure.shielding_in(need.band.mhz), F64(db.units) / 100.0)
+  }
+
+  claim is_quiet_enough(observatory, Device { ..device, enclosure })
+
+  prove every i, band in observatory.bands {
+    identical(needs[i].band, band)
+      and protects(observatory, source_of(Device { ..device, enclosure }, band), band)
   }
 }
 
