@@ -4,6 +4,7 @@ import ./checks { Check, Outcome }
 import ./gaps { Gap }
 import ./permits { Judgement, Verdict }
 import ./power { Dbm, Rounded }
+import ./rules
 import ./shielding { Needed }
 import ./spectrum { Span }
 
@@ -37,8 +38,51 @@ Pair is Json { writes_null = true }
 Shielding is Json { writes_null = true }
 Remedy is Json { writes_null = true }
 
+// Whether a level is given exactly when its power is known, and is that power in decibels.
+spec fn is_level_of(level: Rounded?, known: F64?) -> Bool {
+  if known is some(ratio) {
+    level is some(db) and db == power.to_decibels(ratio)
+  } else {
+    level is none
+  }
+}
+
+spec fn shows(pair: Pair, checked: Check) -> Bool {
+  opaque
+
+  pair.dish == checked.dish.name
+    and pair.band == checked.band.name
+    and pair.mhz == checked.band.mhz
+    and pair.outcome == checked.outcome
+    and identical(pair.limit_dbm, checked.band.limit_dbm)
+    and is_level_of(pair.device_dbm, checked.proposed)
+    and if checked.permitted is some(existing) and checked.proposed is some(added) {
+      is_level_of(pair.total_dbm, existing + added)
+        and is_level_of(pair.excess_db, rules.share_of_limit(checked))
+    } else {
+      pair.total_dbm is none and pair.excess_db is none
+    }
+}
+
 pub fn Report.new(device: Str, judgement: Judgement) -> Report {
+  spec needs = judgement.shielding.filter(need => not (need.db is some(db) and db.units == 0))
+
   claim result.verdict == judgement.verdict
+  claim result.device == device and result.missing == judgement.gaps
+  claim shows(result.worst, judgement.worst)
+  claim result.failures.size == judgement.failures.size
+    and every i, failure in judgement.failures { shows(result.failures[i], failure) }
+
+  claim result.shielding.size == needs.size and every i, need in needs {
+    result.shielding[i].band == need.band.name
+      and result.shielding[i].mhz == need.band.mhz
+      and result.shielding[i].db == need.db
+  }
+
+  claim result.remedies.size == judgement.remedies.size and every i, remedy in judgement.remedies {
+    result.remedies[i].site == remedy.site?.name
+      and result.remedies[i].enclosure == remedy.enclosure?.name
+  }
 
   Report {
     device,
@@ -57,6 +101,8 @@ pub fn Report.new(device: Str, judgement: Judgement) -> Report {
 }
 
 fn Pair.new(checked: Check) -> Pair {
+  claim shows(result, checked)
+
   total = checked.total()
   Pair {
     dish: checked.dish.name,
