@@ -41,8 +41,41 @@ data ApplicationFile is Json { device: DeviceEntry, alternative_sites: List<Site
 // In a file, a device gives only the name of its enclosure.
 data DeviceEntry { name: Text, position: Position, emissions: List<Reading>, enclosure: Text? }
 
+// Whether the device is as its entry says, in a listed enclosure of the name that it gives or in
+// none.
+spec fn is_as_entered(device: Device, entry: DeviceEntry, enclosures: [Enclosure]) -> Bool {
+  device.name == entry.name
+    and identical(device.position, entry.position)
+    and identical(device.emissions, entry.emissions)
+    and if device.enclosure is some(own) {
+      entry.enclosure == own.name and any listed in enclosures { identical(listed, own) }
+    } else {
+      entry.enclosure is none
+    }
+}
+
 pub fn read_observatory(source: [u8]) -> Observatory {
-  file = json.decode_strict<ObservatoryFile>(source)
+  observatory_from(json.decode_strict<ObservatoryFile>(source))
+}
+
+pub fn read_application(source: [u8], observatory: Observatory) -> Application {
+  application_from(json.decode_strict<ApplicationFile>(source), observatory)
+}
+
+fn observatory_from(file: ObservatoryFile) -> Observatory {
+  claim if succeeds {
+    identical(result.bands, file.bands)
+      and identical(result.dishes, file.dishes)
+      and identical(result.loss_tables, file.loss_tables)
+      and identical(result.enclosures, file.enclosures)
+  }
+
+  claim if succeeds {
+    result.permitted.size == file.permitted.size and every i, entry in file.permitted {
+      is_as_entered(result.permitted[i], entry, file.enclosures)
+    }
+  }
+
   if file.bands.is_empty() { fail Problem.empty("bands") }
   if file.dishes.is_empty() { fail Problem.empty("dishes") }
   refuse_repeats("bands", file.bands.map(band => band.name))
@@ -59,8 +92,18 @@ pub fn read_observatory(source: [u8]) -> Observatory {
   }
 }
 
-pub fn read_application(source: [u8], observatory: Observatory) -> Application {
-  file = json.decode_strict<ApplicationFile>(source)
+fn application_from(file: ApplicationFile, observatory: Observatory) -> Application {
+  claim if succeeds {
+    is_as_entered(result.device, file.device, observatory.enclosures)
+      and identical(result.alternative_sites, file.alternative_sites)
+  }
+
+  // These are what `judge` requires, so a file can't make it panic there.
+  claim if succeeds { not observatory.has_permitted(result.device.name) }
+  claim if succeeds and result.device.enclosure is some(own) {
+    not observatory.lists_a_different(own)
+  }
+
   refuse_repeats("alternative_sites", file.alternative_sites.map(site => site.name))
   if observatory.has_permitted(file.device.name) {
     fail Problem.already_permitted(file.device.name)
@@ -77,6 +120,10 @@ fn refuse_repeats(list: Str, names: [Text]) {
 }
 
 fn DeviceEntry.resolve(self, enclosures: [Enclosure]) -> Device {
+  claim fails
+    == (@enclosure is some(wanted) and every listed in enclosures { listed.name != wanted })
+  claim if succeeds { is_as_entered(result, self, enclosures) }
+
   var device = Device { name: @name, position: @position, emissions: @emissions }
   if @enclosure is some(wanted) {
     device.enclosure = enclosures.first_where(enclosure => enclosure.name == wanted)

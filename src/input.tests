@@ -55,6 +55,10 @@ test "an observatory has to have bands and dishes, and to say what's permitted" 
   ) fails json.Error { path: "permitted", .. }
 }
 
+test "a second list can't take the place of the permitted devices" {
+  expect complaint(`"dishes"`, `"permitted": [], "dishes"`) == `"permitted": appears twice`
+}
+
 test "a device can't be permitted twice" {
   device = `{"name": "weather station", "position": {"east_m": 0, "north_m": 0}, "emissions": []}`
   expect complaint(`"permitted": [`, "\"permitted\": [{device},")
