@@ -1,5 +1,5 @@
 // Compares the library with a slow, plain model of the rules, on small random observatories. The
-// model calls none of the library's code, and works one megahertz at a time.
+// model calls none of the library's code, and looks at single frequencies, one at a time.
 import random
 import ./equipment { Device, Enclosure, Rating, Reading }
 import ./observatory { Band, Dish, Observatory }
@@ -10,20 +10,27 @@ import ./spectrum { Span }
 
 // The model
 
-fn megahertz_in(span: Span) -> List<Int> {
-  List.filled_by(
-    (span.to.units - span.from.units) / 1_000_000,
-    i => span.from.units / 1_000_000 + i,
-  )
+fn holds(span: Span, hertz: Int) -> Bool { span.from.units <= hertz < span.to.units }
+
+// The band's first and last hertz, and those on each side of any edge in it. Nothing changes
+// between them, so they stand for every hertz of the band.
+fn hertz_to_try(band: Span, spans: [Span]) -> List<Int> {
+  (spans + [band])
+    .flat_map(
+      span => [span.from.units, span.to.units].flat_map(
+        edge => [edge - 1, edge].map(hertz => hertz)
+      )
+    )
+    .filter(hertz => holds(band, hertz))
 }
 
-fn meet(a: Span, b: Span) -> Bool { megahertz_in(a).any(mhz => megahertz_in(b).has(mhz)) }
+fn meet(a: Span, b: Span) -> Bool { hertz_to_try(a, [b]).any(hertz => holds(b, hertz)) }
 
-// The least of the figures for the band, or none if some megahertz of it has none.
+// The least of the figures for the band, or none if some hertz of it has none.
 fn least_in(band: Band, figures: [(Span, F64?)]) -> F64? {
   var least = F64.infinity()
-  for mhz in megahertz_in(band.mhz) {
-    here = figures.filter(((span, _)) => megahertz_in(span).has(mhz))
+  for hertz in hertz_to_try(band.mhz, figures.map(each => each.0)) {
+    here = figures.filter(((span, _)) => holds(span, hertz))
     if here.is_empty() { return none }
     for (_, figure) in here { least = min(least, try figure) }
   }
@@ -41,7 +48,7 @@ fn loss_from(rows: [LossRow], distance: F64) -> F64? {
 fn share(world: Observatory, device: Device, band: Band, dish: Dish) -> F64? {
   east = device.position.east_m - dish.position.east_m
   north = device.position.north_m - dish.position.north_m
-  distance = (east * east + north * north).sqrt()
+  distance = ((east * east + north * north).sqrt() * 1000.0).round() / 1000.0
   loss =
     try least_in(band, world.loss_tables.map(each => (each.mhz, loss_from(each.rows, distance))))
 
@@ -99,82 +106,125 @@ fn passes_with(world: Observatory, device: Device, band: Band, db: F64) -> Bool 
   pairs_of(world, Device { ..device, enclosure }, [band]).all(pair => pair.passes)
 }
 
-// Random observatories. Everything is a small whole number, so that ties and shared edges are
-// common.
+// Random observatories
 
-fn pick(edit rng: random.Rng, low: Int, high: Int) -> F64 { F64(low + rng.below(high - low + 1)) }
+// In a coarse case everything is a small whole number, so that ties and shared edges are common. A
+// fine one has frequencies to the hertz, any fraction of a decibel, and distances that miss a loss
+// table's rows by a millimetre or less.
+pub type Grain = coarse | fine
 
-fn whole_span(from: Int, to: Int) -> Span {
-  Span {
-    from: spectrum.Megahertz.units(from * 1_000_000),
-    to: spectrum.Megahertz.units(to * 1_000_000),
+// Spans start and end at or beside the `edges`, which are in hertz.
+type Draw { rng: random.Rng, grain: Grain, edges: List<Int>, origin: F64 }
+
+fn Draw.new(seed: Int, grain: Grain) -> Draw {
+  var rng = random.new(seed)
+  if grain == :coarse {
+    return Draw { rng, grain, edges: List.filled_by(11, i => i * 1_000_000), origin: 0.0 }
   }
+
+  var edges: List<Int> = [1 + rng.below(2_900_000_000_000)]
+  for i in 0..10 {
+    edges.push(edges[i] + 1 + rng.below([1, 1000, 10_000_000][rng.below(3)]))
+  }
+
+  origin = (rng.float() - 0.5) * 1e7
+  Draw { rng, grain, edges, origin }
 }
 
-// Spans from 0 to 6 MHz in any order. Now and then they overlap, or leave a gap.
-fn some_spans(edit rng: random.Rng) -> List<Span> {
+fn Draw.below(edit self, limit: Int) -> Int { @rng.below(limit) }
+
+fn Draw.whole(edit self, low: Int, high: Int) -> F64 { F64(low + @below(high - low + 1)) }
+
+fn Draw.decibels(edit self, low: Int, high: Int) -> F64 {
+  whole = @whole(low, high)
+  if @grain == :coarse { whole } else { whole + @rng.float() }
+}
+
+fn Draw.metres(edit self, low: Int, high: Int) -> F64 {
+  whole = @whole(low, high) * 100.0
+  if @grain == :coarse { return whole }
+  whole + [0.0, 0.0, 0.0, 0.0002, -0.0002, 0.001, -0.001, @rng.float() * 100.0][@below(8)]
+}
+
+fn Draw.span(edit self, from: Int, to: Int) -> Span {
+  var start = @edges[from], end = @edges[to]
+  if @grain == :fine {
+    match @below(40) {
+      0 => start -= 1
+      1 => end += 1
+      2 if end - start > 1 => start += 1
+      3 if end - start > 1 => end -= 1
+      else => {}
+    }
+  }
+
+  Span { from: spectrum.Megahertz.units(start), to: spectrum.Megahertz.units(end) }
+}
+
+// Spans across the first six steps, in any order. Now and then they overlap, or leave a gap.
+fn Draw.spans(edit self) -> List<Span> {
   var spans = List<Span>(), from = 0
   while from < 6 {
-    to = from + 1 + rng.below(4)
-    if rng.below(30) > 0 { spans.push(whole_span(from, to + rng.below(4) / 3)) }
+    to = from + 1 + @below(4)
+    if @below(30) > 0 {
+      overlap = @below(4) / 3
+      spans.push(@span(from, to + overlap))
+    }
+
     from = to
   }
 
-  rng.shuffle(edit spans)
+  @rng.shuffle(edit spans)
   spans
 }
 
-fn some_position(edit rng: random.Rng) -> Position {
-  Position { east_m: pick(edit rng, -4, 4) * 100.0, north_m: pick(edit rng, -4, 4) * 100.0 }
+fn Draw.position(edit self) -> Position {
+  east = @metres(-4, 4)
+  north = @metres(-4, 4)
+  Position { east_m: @origin + east, north_m: north - @origin }
 }
 
-fn some_device(edit rng: random.Rng, name: Str, loudest: Int, enclosures: [Enclosure]) -> Device {
+fn Draw.device(edit self, name: Str, loudest: Int, enclosures: [Enclosure]) -> Device {
   Device {
     name,
-    position: some_position(edit rng),
-    emissions: some_spans(edit rng)
-      .map(mhz => Reading { mhz, dbm: pick(edit rng, loudest - 15, loudest) }),
-    enclosure: enclosures.get(rng.below(6)),
+    position: @position(),
+    emissions: @spans().map(mhz => Reading { mhz, dbm: @decibels(loudest - 15, loudest) }),
+    enclosure: enclosures.get(@below(6)),
   }
 }
 
-fn some_case(edit rng: random.Rng) -> (Observatory, Application) {
-  bands = List.filled_by(1 + rng.below(3), i => {
-    from = rng.below(4)
-    Band {
-      name: "band {i}",
-      mhz: whole_span(from, from + 1 + rng.below(3)),
-      limit_dbm: pick(edit rng, -105, -95),
-    }
+fn Draw.loss_rows(edit self) -> List<LossRow> {
+  var hundreds: List<Int> = [1, 3, 5]
+  if @grain == :fine {
+    hundreds = [0, 1, 2, 3, 4, 5].filter(each => each == 2 or @below(3) > 0)
+  }
+
+  hundreds.map(each => LossRow {
+    distance_m: F64(each * 100),
+    db: F64(each * 4) + @decibels(40, 50),
+  })
+}
+
+fn Draw.case(edit self) -> (Observatory, Application) {
+  bands = List.filled_by(1 + @below(3), i => {
+    from = @below(4)
+    to = from + 1 + @below(3)
+    Band { name: "band {i}", mhz: @span(from, to), limit_dbm: @decibels(-105, -95) }
   })
 
-  dishes = List.filled_by(1 + rng.below(3), i => Dish {
-    name: "dish {i}",
-    position: some_position(edit rng),
+  dishes = List.filled_by(1 + @below(3), i => Dish { name: "dish {i}", position: @position() })
+  loss_tables = @spans().map(mhz => LossTable { mhz, rows: @loss_rows() })
+  enclosures = List.filled_by(@below(3), i => Enclosure {
+    name: "box {i}",
+    shielding: @spans().map(mhz => Rating { mhz, db: @decibels(3, 20) }),
   })
 
-  loss_tables = some_spans(edit rng).map(mhz => {
-    rows = [100, 300, 500].map(metres => LossRow {
-      distance_m: F64(metres),
-      db: F64(metres / 25) + pick(edit rng, 40, 50),
-    })
-
-    LossTable { mhz, rows }
-  })
-
-  enclosures = List.filled_by(rng.below(3), i => {
-    Enclosure {
-      name: "box {i}",
-      shielding: some_spans(edit rng).map(mhz => Rating { mhz, db: pick(edit rng, 3, 20) }),
-    }
-  })
-
-  permitted = List.filled_by(rng.below(4), i => some_device(edit rng, "old {i}", -50, enclosures))
+  permitted = List.filled_by(@below(4), i => @device("old {i}", -50, enclosures))
   application = Application {
-    device: some_device(edit rng, "new", -42, enclosures),
-    alternative_sites: List.filled_by(rng.below(3), i => Site {
+    device: @device("new", -42, enclosures),
+    alternative_sites: List.filled_by(@below(3), i => Site {
       name: "site {i}",
-      position: some_position(edit rng),
+      position: @position(),
     }),
   }
 
@@ -223,16 +273,18 @@ fn expect_agreement(world: Observatory, application: Application, judgement: Jud
   }
 }
 
-test "a judgement agrees with the model" (seed: Int) {
-  var rng = random.new(seed)
-  (world, application) = some_case(edit rng)
+test "a judgement agrees with the model" (seed: Int, grain: Grain) {
+  var draw = Draw.new(seed, grain)
+  (world, application) = draw.case()
   expect_agreement(world, application, permits.judge(world, application))
 }
 
 test "the random cases reach every verdict and outcome, and agree with the model" {
-  var rng = random.new(1), seen = Map<Text, Int>()
-  for _ in 0..500 {
-    (world, application) = some_case(edit rng)
+  grain = each(Grain.all)
+  var seen = Map<Text, Int>()
+  for seed in 0..500 {
+    var draw = Draw.new(seed, grain)
+    (world, application) = draw.case()
     judgement = permits.judge(world, application)
     expect_agreement(world, application, judgement)
     seen.increment(judgement.verdict.name)
@@ -242,14 +294,10 @@ test "the random cases reach every verdict and outcome, and agree with the model
   expect seen.size == 7 and seen.all((_, count) => count >= 10)
 }
 
-test "more equipment on the site never makes a permit easier to get" (seed: Int) {
-  var rng = random.new(seed)
-  (world, application) = some_case(edit rng)
-  busier = Observatory {
-    ..world,
-    permitted: world.permitted + [some_device(edit rng, "extra", -50, [])],
-  }
-
+test "more equipment on the site never makes a permit easier to get" (seed: Int, grain: Grain) {
+  var draw = Draw.new(seed, grain)
+  (world, application) = draw.case()
+  busier = Observatory { ..world, permitted: world.permitted + [draw.device("extra", -50, [])] }
   expect Int(permits.judge(busier, application).verdict)
     >= Int(permits.judge(world, application).verdict)
 }
