@@ -44,44 +44,96 @@ fn loss_from(rows: [LossRow], distance: F64) -> F64? {
   min(nearer.db, farther.db)
 }
 
-// The share of the band's limit that one device uses at a dish.
-fn share(world: Observatory, device: Device, band: Band, dish: Dish) -> F64? {
+fn loss_between(world: Observatory, device: Device, band: Band, dish: Dish) -> F64? {
   east = device.position.east_m - dish.position.east_m
   north = device.position.north_m - dish.position.north_m
   distance = ((east * east + north * north).sqrt() * 1000.0).round() / 1000.0
-  loss =
-    try least_in(band, world.loss_tables.map(each => (each.mhz, loss_from(each.rows, distance))))
+  least_in(band, world.loss_tables.map(each => (each.mhz, loss_from(each.rows, distance))))
+}
 
+fn covers(spans: [Span], band: Band) -> Bool {
+  least_in(band, spans.map(span => (span, some(0.0)))) is not none
+}
+
+// The share of the band's limit that one device uses at a dish.
+fn share(world: Observatory, device: Device, band: Band, dish: Dish) -> F64? {
+  loss = try loss_between(world, device, band, dish)
   ratings: List<Rating> = device.enclosure?.shielding else []
   shielding = least_in(band, ratings.map(each => (each.mhz, some(each.db)))) else 0.0
 
-  _ = try least_in(band, device.emissions.map(each => (each.mhz, some(each.dbm))))
+  if not covers(device.emissions.map(each => each.mhz), band) { return none }
   device.emissions
     .filter(each => meet(each.mhz, band.mhz))
     .sum(each => 10.0.pow((each.dbm - shielding - loss - band.limit_dbm) / 10.0))
 }
 
-data ModelPair { name: Text, total: F64?, passes: Bool }
+// The figures are shares of the band's limit.
+pub data ModelPair { band: Band, dish: Dish, own: F64?, others: F64?, total: F64? }
 
-fn pairs_of(world: Observatory, device: Device, bands: [Band]) -> List<ModelPair> {
+pub fn ModelPair.name(self) -> Text { "{@band.name} at {@dish.name}" }
+
+pub fn ModelPair.outcome(self) -> Str {
+  total = @total else return "unknown"
+  if @others is some(others) and others >= 1.0 - 1e-12 { return "already_full" }
+  if total <= 1.0 + 1e-12 { "within_limit" } else { "over_limit" }
+}
+
+pub fn ModelPair.passes(self) -> Bool { @outcome() == "within_limit" }
+
+fn sum_of(shares: [F64?]) -> F64? {
+  if shares.has(none) { none } else { shares.sum(each => each else 0.0) }
+}
+
+pub fn pairs_of(world: Observatory, device: Device, bands: [Band]) -> List<ModelPair> {
   var pairs = List<ModelPair>()
   for band in bands {
     for dish in world.dishes {
-      shares = (world.permitted + [device]).map(each => share(world, each, band, dish))
-      total: F64? = if shares.has(none) { none } else { shares.sum(each => each else 0.0) }
-      passes = total is some(sum) and sum <= 1.0 + 1e-12
-      pairs.push(ModelPair { name: "{band.name} at {dish.name}", total, passes })
+      own = share(world, device, band, dish)
+      others = sum_of(world.permitted.map(each => share(world, each, band, dish)))
+      pairs.push(ModelPair { band, dish, own, others, total: sum_of([own, others]) })
     }
   }
 
   pairs
 }
 
-fn passes(world: Observatory, device: Device) -> Bool {
-  pairs_of(world, device, world.bands).all(pair => pair.passes)
+pub fn worst_among(pairs: [ModelPair]) -> ModelPair {
+  var rivals = pairs.filter(pair => pair.total is none)
+  if rivals.is_empty() { rivals = pairs.filter(pair => not pair.passes()) }
+  if rivals.is_empty() { rivals = copy pairs }
+
+  shares = rivals.map(pair => pair.total else pair.own else pair.others else 0.0)
+  first = shares.find_where(each => shares.all(other => other <= each * (1.0 + 1e-12)))
+  rivals[first else panic("one share is the largest")]
 }
 
-fn remedies_of(world: Observatory, application: Application) -> List<Text> {
+// What's missing, in the report's words and in no particular order.
+pub fn gaps_of(world: Observatory, proposed: Device) -> Set<Text> {
+  var gaps = Set<Text>()
+  for band in world.bands {
+    has_tables = covers(world.loss_tables.map(each => each.mhz), band)
+    if not has_tables { gaps.add("the loss tables don't cover all of {band.name}") }
+    for device in world.permitted + [proposed] {
+      if not covers(device.emissions.map(each => each.mhz), band) {
+        gaps.add("{device.name} isn't measured across all of {band.name}")
+      }
+
+      for dish in world.dishes {
+        if has_tables and loss_between(world, device, band, dish) is none {
+          gaps.add("{device.name} is closer to dish {dish.name} than a loss table reaches")
+        }
+      }
+    }
+  }
+
+  gaps
+}
+
+fn passes(world: Observatory, device: Device) -> Bool {
+  pairs_of(world, device, world.bands).all(pair => pair.passes())
+}
+
+pub fn remedies_of(world: Observatory, application: Application) -> List<Text> {
   var remedies = List<Text>()
   here = Site { name: "here", position: application.device.position }
   for site in [here] + application.alternative_sites {
@@ -101,9 +153,9 @@ fn remedies_of(world: Observatory, application: Application) -> List<Text> {
   remedies
 }
 
-fn passes_with(world: Observatory, device: Device, band: Band, db: F64) -> Bool {
+pub fn passes_with(world: Observatory, device: Device, band: Band, db: F64) -> Bool {
   enclosure = Enclosure { name: "trial", shielding: [Rating { mhz: band.mhz, db }] }
-  pairs_of(world, Device { ..device, enclosure }, [band]).all(pair => pair.passes)
+  pairs_of(world, Device { ..device, enclosure }, [band]).all(pair => pair.passes())
 }
 
 // Random observatories
@@ -231,11 +283,16 @@ fn Draw.case(edit self) -> (Observatory, Application) {
   (Observatory { bands, dishes, loss_tables, enclosures, permitted }, application)
 }
 
-// The comparison
+pub fn some_case(seed: Int, grain: Grain) -> (Observatory, Application) {
+  var draw = Draw.new(seed, grain)
+  draw.case()
+}
+
+// The comparison. printed.tests does the same for what's printed.
 
 fn expect_agreement(world: Observatory, application: Application, judgement: Judgement) {
   pairs = pairs_of(world, application.device, world.bands)
-  failing = pairs.filter(pair => not pair.passes).map(pair => pair.name)
+  failing = pairs.filter(pair => not pair.passes()).map(pair => pair.name())
   expect judgement.failures.map(each => "{each.band.name} at {each.dish.name}") == failing
 
   remedies: List<Text> = if failing.is_empty() { [] } else { remedies_of(world, application) }
@@ -254,7 +311,7 @@ fn expect_agreement(world: Observatory, application: Application, judgement: Jud
   expect judgement.verdict == verdict
 
   worst_name = "{judgement.worst.band.name} at {judgement.worst.dish.name}"
-  worst = pairs.first_where(pair => pair.name == worst_name) else panic("the worst is a pair")
+  worst = pairs.first_where(pair => pair.name() == worst_name) else panic("the worst is a pair")
   expect judgement.gaps.is_empty() == (worst.total is not none)
   if worst.total is some(most) {
     expect pairs.all(pair => pair.total is some(total) and total <= most * (1.0 + 1e-12))
@@ -274,8 +331,7 @@ fn expect_agreement(world: Observatory, application: Application, judgement: Jud
 }
 
 test "a judgement agrees with the model" (seed: Int, grain: Grain) {
-  var draw = Draw.new(seed, grain)
-  (world, application) = draw.case()
+  (world, application) = some_case(seed, grain)
   expect_agreement(world, application, permits.judge(world, application))
 }
 
@@ -283,8 +339,7 @@ test "the random cases reach every verdict and outcome, and agree with the model
   grain = each(Grain.all)
   var seen = Map<Text, Int>()
   for seed in 0..500 {
-    var draw = Draw.new(seed, grain)
-    (world, application) = draw.case()
+    (world, application) = some_case(seed, grain)
     judgement = permits.judge(world, application)
     expect_agreement(world, application, judgement)
     seen.increment(judgement.verdict.name)

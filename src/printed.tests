@@ -1,0 +1,217 @@
+// Writes a random case as two files, and compares the reports that staff would get with the model.
+import json { Json }
+import ./equipment { Device, Enclosure, Reading }
+import ./input
+import ./model { Grain, ModelPair }
+import ./observatory { Band, Dish, Observatory }
+import ./paths { LossTable, Position }
+import ./permits { Application }
+import ./plain_text
+import ./remedies { Site }
+import ./report { Report }
+import ./spectrum { Span }
+
+data Entry { name: Text, position: Position, emissions: List<Reading>, enclosure: Text? }
+
+data ObservatoryFile is Json {
+  bands: List<Band>,
+  dishes: List<Dish>,
+  loss_tables: List<LossTable>,
+  enclosures: List<Enclosure>,
+  permitted: List<Entry>,
+}
+
+data ApplicationFile is Json { device: Entry, alternative_sites: List<Site> }
+
+fn entry_for(device: Device) -> Entry {
+  Entry {
+    name: device.name,
+    position: device.position,
+    emissions: device.emissions,
+    enclosure: device.enclosure?.name,
+  }
+}
+
+fn report_from_files(world: Observatory, application: Application) -> Report {
+  observatory = input.read_observatory(json.encode(ObservatoryFile {
+    bands: world.bands,
+    dishes: world.dishes,
+    loss_tables: world.loss_tables,
+    enclosures: world.enclosures,
+    permitted: world.permitted.map(device => entry_for(device)),
+  }))
+
+  file = ApplicationFile {
+    device: entry_for(application.device),
+    alternative_sites: application.alternative_sites,
+  }
+
+  applied = input.read_application(json.encode(file), observatory)
+  Report.new(applied.device.name, permits.judge(observatory, applied))
+}
+
+// The JSON report, as another program would read it.
+data Printed is Json {
+  device: Text,
+  verdict: Text,
+  worst: Row,
+  failures: List<Row>,
+  missing: List<Missing>,
+  shielding: List<Need>,
+  remedies: List<Condition>,
+}
+
+data Row {
+  dish: Text,
+  band: Text,
+  mhz: Span,
+  outcome: Text,
+  limit_dbm: F64,
+  device_dbm: F64?,
+  total_dbm: F64?,
+  excess_db: F64?,
+}
+
+data Missing { type: Text, device: Text = "", band: Text = "", dish: Text = "" }
+data Need { band: Text, mhz: Span, db: F64? }
+data Condition { site: Text?, enclosure: Text? }
+
+fn Missing.in_words(self) -> Text {
+  match @type {
+    "unmeasured" => "{@device} isn't measured across all of {@band}"
+    "no_loss_table" => "the loss tables don't cover all of {@band}"
+    "too_close" => "{@device} is closer to dish {@dish} than a loss table reaches"
+    else => panic("there are three kinds of gap")
+  }
+}
+
+// Expects a share of the level `whole` to be shown in decibels, rounded up to a hundredth. The two
+// small margins are for a float's error, and don't let an exact 20 dB be shown as 20.01.
+fn expect_level(shown: F64?, share: F64?, whole: F64) {
+  expect (shown is none) == (share is none)
+  if shown is some(db) and share is some(ratio) {
+    exact = whole + 10.0 * ratio.log10()
+    expect exact - 1e-11 <= db < exact + 0.01 - 1e-12
+  }
+}
+
+fn expect_row(row: Row, pair: ModelPair) {
+  expect (row.band, row.dish, row.outcome[..]) == (pair.band.name, pair.dish.name, pair.outcome())
+  expect row.mhz == pair.band.mhz and row.limit_dbm == pair.band.limit_dbm
+  expect_level(row.device_dbm, pair.own, pair.band.limit_dbm)
+  expect_level(row.total_dbm, pair.total, pair.band.limit_dbm)
+  expect_level(row.excess_db, pair.total, 0.0)
+}
+
+fn expect_needs(needs: [Need], world: Observatory, device: Device) {
+  bands = world.bands.filter(band => not model.passes_with(world, device, band, 0.0))
+  expect needs.map(need => (need.band, need.mhz)) == bands.map(band => (band.name, band.mhz))
+  for i, band in bands {
+    if needs[i].db is some(db) {
+      expect model.passes_with(world, device, band, db)
+      expect not model.passes_with(world, device, band, db - 0.01)
+    } else {
+      expect not model.passes_with(world, device, band, 1000.0)
+    }
+  }
+}
+
+fn expect_json_agrees(printed: Printed, world: Observatory, application: Application) {
+  pairs = model.pairs_of(world, application.device, world.bands)
+  failing = pairs.filter(pair => not pair.passes())
+  expect printed.device == application.device.name and printed.failures.size == failing.size
+  for i, pair in failing { expect_row(printed.failures[i], pair) }
+  expect_row(printed.worst, model.worst_among(pairs))
+  expect printed.missing.map(gap => gap.in_words()).sorted()
+    == model.gaps_of(world, application.device).keys().sorted()
+  expect_needs(printed.shielding, world, application.device)
+
+  offered: List<Text> = if failing.is_empty() { [] } else { model.remedies_of(world, application) }
+  expect printed.remedies.map(each => "{each.site else "here"}, {each.enclosure else "as is"}")
+    == offered
+  expect printed.verdict
+    == if failing.is_empty() {
+      "permit"
+    } else if offered.is_empty() {
+      "refuse"
+    } else {
+      "permit_with_conditions"
+    }
+}
+
+// The text is checked against the JSON, once that has been checked against the model.
+
+table reason(outcome: Str) -> Str {
+  "over_limit"   => "over the limit"
+  "already_full" => "permitted equipment leaves no room"
+  else           => "data is missing"
+}
+
+fn figure(known: F64?) -> Text {
+  if known is some(db) { db.to_fixed(2) } else { "unknown" }
+}
+
+fn section(title: Text, items: [Text]) -> List<Text> {
+  if items.is_empty() { [] } else { [""] + [title] + items }
+}
+
+fn expected_lines(printed: Printed) -> List<Text> {
+  worst = printed.worst
+  how_bad = match worst.excess_db {
+    none => "where data is missing"
+    some(db) =>
+      "{figure(db.abs())} dB {if printed.verdict == "permit" { "under" } else { "over" }} the limit"
+  }
+
+  var rows = printed.failures.map(row => {
+    levels =
+      [row.device_dbm, row.total_dbm, some(row.limit_dbm), row.excess_db].map(db => figure(db))
+    "{row.dish} {row.band} {levels.join(" ")} {reason(row.outcome)}"
+  })
+
+  if not rows.is_empty() {
+    rows.insert(0, "Dish Band Device dBm Total dBm Limit dBm Excess dB Why")
+  }
+
+  needs = printed.shielding.map(need => {
+    amount = if need.db is none { "no shielding would pass" } else { "{figure(need.db)} dB" }
+    "{need.band} ({need.mhz}): {amount}"
+  })
+
+  conditions = printed.remedies.map(each => {
+    site = each.site else return "house it in {each.enclosure else ""}"
+    enclosure = each.enclosure else return "move it to {site}"
+    "move it to {site} and house it in {enclosure}"
+  })
+
+  var lines: List<Text> = [
+    "{printed.verdict.upper_ascii().replace("_", " ")}: {printed.device}",
+    "Worst: dish {worst.dish}, {worst.band} ({worst.mhz}), {how_bad}",
+  ]
+  lines += section("Failing as proposed:", rows)
+  lines += section("Missing data:", printed.missing.map(gap => gap.in_words()))
+  lines += section("Shielding needed at the proposed site, in all:", needs)
+  lines += section("Permitted on any one of these conditions:", conditions)
+  if printed.verdict == "refuse" { lines += ["", "No listed enclosure or site would pass."] }
+  lines
+}
+
+fn expect_reports_agree(seed: Int, grain: Grain) {
+  (world, application) = model.some_case(seed, grain)
+  judged = report_from_files(world, application)
+  printed = json.decode_strict<Printed>(judged.to_json())
+  expect_json_agrees(printed, world, application)
+
+  // The examples in plain_text.tests check how the columns are spaced.
+  expect plain_text.write(judged).lines().map(line => line.words().list().join(" "))
+    == expected_lines(printed)
+}
+
+test "both reports agree with the model" (seed: Int, grain: Grain) {
+  expect_reports_agree(seed, grain)
+}
+
+test "they agree on the cases that are known to reach every verdict and outcome" {
+  grain = each(Grain.all)
+  for seed in 0..500 { expect_reports_agree(seed, grain) }
+}
