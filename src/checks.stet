@@ -100,16 +100,6 @@ pub fn Survey.new(observatory: Observatory, band: Band) -> Survey {
     spec powers = observatory.permitted.map(
       device => received(observatory, source_of(device, band), band, dish)
     )
-    prove every i, source in sources {
-      identical(source, source_of(observatory.permitted[i], band))
-    }
-
-    prove every i, source in sources {
-      identical(source.received_at(dish.position, loss), powers[i])
-    }
-
-    prove sources.any(source => source.received_at(dish.position, loss) is none)
-      == powers.any(each => each is none)
     proof sums_agree(sources, powers, dish, loss)
     permitted.push(equipment.total_at(sources, dish.position, loss))
   }
@@ -138,14 +128,7 @@ pub fn Survey.checks(self, source: Source) -> List<Check> {
   claim identical(result, pairs_at(@observatory, source, @band, @observatory.dishes))
 
   var all = List<Check>()
-  for at in 0..@observatory.dishes.size {
-    invariant all.size == at
-    invariant all.all(each => each.passes())
-      == every done in @observatory.dishes[..at] { is_protected(@observatory, source, @band, done) }
-    invariant identical(all, pairs_at(@observatory, source, @band, @observatory.dishes[..at]))
-
-    all.push(@check_at(at, source))
-  }
+  for at in 0..@observatory.dishes.size { all.push(@check_at(at, source)) }
 
   all
 }
@@ -187,6 +170,7 @@ fn Check.ties_with(self, worst: Check) -> Bool {
   @outcome.severity == worst.outcome.severity and not is_clearly_less
 }
 
+// What isn't worse than the top pair doesn't outrank one that ties with it.
 proof fn tie_is_as_bad(pair: Check, top: Check, other: Check) {
   require pair.ties_with(top), not other.is_worse_than(top)
   require not top.known_share().is_nan() or identical(pair, top)
@@ -202,7 +186,6 @@ pub fn worst_of(all: [Check]) -> Check {
 
   var top = 0
   for at, each in all {
-    invariant 0 <= top < all.size
     invariant every done in all[..at] { not done.is_worse_than(all[top]) }
 
     // No share is NaN, but the prover can't see that through `pow`.

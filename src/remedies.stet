@@ -109,11 +109,7 @@ pub fn find(studied: Study, sites: [Site]) -> List<Remedy> {
   claim identical(result, all_of(studied.observatory, studied.device, sites))
 
   var found = find_at(studied, none)
-  for at, site in sites {
-    invariant identical(found, all_of(studied.observatory, studied.device, sites[..at]))
-
-    found.append(find_at(studied, site))
-  }
+  for site in sites { found.append(find_at(studied, site)) }
 
   found
 }
