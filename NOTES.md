@@ -10,6 +10,8 @@
   by frequency and distance alone. The tables have to describe the path with the least loss.
 - **Is a limit a total power or a power density?** It's taken as the total power in its band, and is
   the same at every dish. To protect narrow channels, list each one as a band.
+- **May a caller of the library bring an enclosure that the observatory doesn't list?** It may, and
+  the device gets credit for the ratings that come with it. A file can only name a listed one.
 
 ## Rules that must always hold
 1. Nothing is permitted if it and the equipment that's already permitted, added up as power, would

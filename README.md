@@ -66,33 +66,55 @@ pub fn where_it_is_worst(observatory_json: Str, application_json: Str) -> Text {
 }
 ```
 
-A judgement's powers are in milliwatts. `report.Report.new` turns it into names and decibels.
+If you build the records from other people's data, check them as `input` does, since what's listed
+under "Checked at run time" panics. A judgement's powers are in milliwatts. `report.Report.new`
+turns it into names and decibels.
 
 ## How far it's checked
-**Proved** of the library, for every call that returns:
-- A device gets a plain permit exactly when, in every band at every dish, every device's power is
-  known, the permitted ones leave some room, and the sum of them all is within the limit. The sums
-  are in floating point, and may be over by one part in a trillion.
-- No permit, with or without conditions, is given unless the device and every permitted one have
-  readings for every hertz of every band.
-- The failures are exactly the pairs of band and dish that fail, each once and in order, and none of
-  them ranks above the one that's named as the worst.
-- Every enclosure or site that's offered passes in every band at every dish. A device is refused
-  only if it fails, and so does every listed enclosure, site and pairing of the two.
-- The shielding given for a band passes at every dish, and 0.01 dB less doesn't.
+**Proved** of the library, for every call that returns. The claims work out each power for
+themselves, in src/rules.stet, and the numbers in brackets are NOTES.md's rules.
+- What a device puts into a dish is the sum of its readings that touch the band, less its own
+  enclosure's shielding and its own path's loss, once each. Each permitted device counts once. (1, 7)
 - An enclosure's shielding in a band is its weakest rating there, or nothing if its ratings leave a
   gap. The loss is the least that any of the band's tables gives, and between two rows a table
-  gives the smaller.
+  gives the smaller. (7)
+- A device gets a plain permit exactly when, in every band at every dish, every device's power is
+  known, the permitted ones leave some room, and the sum of them all is within the limit. The sums
+  are in floating point, and may be over by one part in a trillion. (1)
+- No permit, with or without conditions, is given unless the device and every permitted one have
+  readings for every hertz of every band. (2)
+- The failures are exactly the pairs of band and dish that fail, each once and in order, and each
+  has the powers and the outcome of its own band and dish. (3)
+- The conditions are exactly the listed enclosures, sites and pairings of the two that pass in every
+  band at every dish, except that no enclosure is listed with a site that passes without it. A
+  device is refused exactly when it fails and there are none. (4)
+- The shielding given for a band passes at every dish, and 0.01 dB less doesn't. Where it says that
+  none would pass, 1000 dB doesn't. An enclosure with exactly the figure for every band gets a
+  permit. (5)
+- The worst pair is one of the observatory's, with its own powers and outcome. No pair is worse, by
+  the order in NOTES.md, and no earlier one is as bad. Shares within one part in a trillion are
+  equal. (6)
+- A `Report` has its judgement's verdict, worst pair, failures, missing data, conditions and
+  shielding other than 0 dB, with each name and level in the right place.
+- Once a file's JSON is decoded, nothing in it is dropped or changed, and each device gets the listed
+  enclosure that it names.
 
-**Only tested:** converting between decibels and milliwatts, distances, taking a device's shielding
-and loss off its power, how pairs are ranked, that a permit names the pair closest to its limit,
-that the list of conditions is complete, naming the missing data, reading the files and writing the
-report. The proofs take the first four as they are. The tests compare whole judgements with a
-separate, plain model on random observatories.
+**Only tested:**
+- That the formulas for decibels and distances are the right ones, and that a report's levels are
+  rounded up. The proofs can't see inside `pow`, `log10` or `hypot`.
+- That more shielding than the figure is enough too.
+- Naming the missing data.
+- Decoding the files, accepting every valid one, writing a report as text or JSON, and the exit codes.
+
+The tests write random observatories as JSON, read and judge them, and compare both printed reports
+with a separate, plain model. Some have whole numbers, so that ties are common. The rest have
+frequencies to the hertz, any fraction of a decibel, and distances within a millimetre of a row.
 
 **Checked at run time:** each number's range, the order of a loss table's rows, and that there are
-bands and dishes, with no name used twice. In a file, breaking one of these is an error that says
-where. In a record that you build, it's a panic.
+bands and dishes. No two bands, dishes, enclosures, permitted devices or alternative sites have the
+same name. The applicant's device doesn't have a permitted one's name, nor its enclosure a listed
+one's name with other ratings. In a file, breaking one of these is an error that says where. In
+records that you build, it's a panic.
 
 test/large.sh judges 200 dishes, 200 bands and 500 permitted devices, with over a thousand pairings
 of site and enclosure. That takes about 7 seconds and 25 MB.
