@@ -1,0 +1,27 @@
+#!/bin/sh
+# Adds the library to a program of someone else's, and has that program judge the example.
+set -eu
+
+project=$(cd "$(dirname "$0")/.." && pwd)
+
+stet new caller tool empty > /dev/null
+cd caller
+stet add "$project" karoo/radio_quiet
+cp "$project/example/observatory.json" "$project/example/pump.json" src/
+
+cat > src/main.stet <<'END'
+import karoo/radio_quiet
+
+const observatory_json: Str = embed "observatory.json"
+const pump_json: Str = embed "pump.json"
+
+fn main() {
+  observatory = radio_quiet.read_observatory(observatory_json)
+  application = radio_quiet.read_application(pump_json, observatory)
+  judgement = radio_quiet.judge(observatory, application)
+  Console.print("{judgement.verdict}: {judgement.worst.band.mhz} at {judgement.worst.dish.name}")
+}
+END
+
+stet run src/main.stet > out
+echo 'permit_with_conditions: 1400-1427 MHz at M002' | diff - out
