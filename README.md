@@ -51,24 +51,24 @@ the bare device radiates in a range of frequencies. Where the instrument saw not
 floor: a range that's left out is unknown, and not silent. NOTES.md has the finer rules.
 
 ## The library
-`permits.judge(observatory, application)` does the work, and reads and writes nothing. Build its
-arguments as records, or read them with `input`. From a module in src/:
+Add it to your Stet program with `stet add THIS_FOLDER karoo/radio_quiet`. radio_quiet.stet lists all
+that it offers. `judge` does the work, and reads and writes nothing. Build its arguments as records,
+or read them from JSON:
 
 ```stet
-import ./input
-import ./permits
+import karoo/radio_quiet
 
 pub fn where_it_is_worst(observatory_json: Str, application_json: Str) -> Text {
-  observatory = input.read_observatory(observatory_json)
-  application = input.read_application(application_json, observatory)
-  judgement = permits.judge(observatory, application)
+  observatory = radio_quiet.read_observatory(observatory_json)
+  application = radio_quiet.read_application(application_json, observatory)
+  judgement = radio_quiet.judge(observatory, application)
   "{judgement.verdict}: {judgement.worst.band.mhz} at {judgement.worst.dish.name}"
 }
 ```
 
-If you build the records from other people's data, check them as `input` does, since what's listed
-under "Checked at run time" panics. A judgement's powers are in milliwatts. `report.Report.new`
-turns it into names and decibels.
+If you build the records from other people's data, check them as the readers do, since what's listed
+under "Checked at run time" panics. A judgement's powers are in milliwatts. `Report.new` turns it
+into names and decibels, for `to_json` or `to_plain_text`.
 
 ## How far it's checked
 **Proved** of the library, for every call that returns. The claims work out each power for

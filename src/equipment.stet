@@ -60,14 +60,14 @@ pub fn Enclosure.shielding_in(self, band: Span) -> Decibels {
   weakest.db
 }
 
-pub fn Device.source_in(self, band: Span) -> Source {
+internal fn Device.source_in(self, band: Span) -> Source {
   claim (result.emitted is not none) == is_measured(self, band)
 
   @source_emitting(emitted_in(@emissions, band), band)
 }
 
 // The same, for a caller that has already added up the readings.
-pub fn Device.source_emitting(self, emitted: Milliwatts?, band: Span) -> Source {
+internal fn Device.source_emitting(self, emitted: Milliwatts?, band: Span) -> Source {
   Source {
     position: @position,
     emitted,

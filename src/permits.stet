@@ -1,4 +1,4 @@
-// Judges whether a device may operate. A user of the library starts here, with `judge`.
+// Judges whether a device may operate. To follow the library's work, start here, with `judge`.
 import ./checks { Check }
 import ./equipment { Device }
 import ./gaps { Gap }

@@ -20,8 +20,17 @@ fn main() {
   application = radio_quiet.read_application(pump_json, observatory)
   judgement = radio_quiet.judge(observatory, application)
   Console.print("{judgement.verdict}: {judgement.worst.band.mhz} at {judgement.worst.dish.name}")
+
+  // The same device, moved to the farmhouse by a caller who builds the records.
+  position = radio_quiet.Position { east_m: 9000.0, north_m: 0.0 }
+  moved = radio_quiet.Application { device: radio_quiet.Device { ..application.device, position } }
+  report = radio_quiet.Report.new(moved.device.name, radio_quiet.judge(observatory, moved))
+  Console.print(radio_quiet.to_plain_text(report).lines()[0])
 }
 END
 
 stet run src/main.stet > out
-echo 'permit_with_conditions: 1400-1427 MHz at M002' | diff - out
+diff - out <<'END'
+permit_with_conditions: 1400-1427 MHz at M002
+PERMIT: pump controller
+END

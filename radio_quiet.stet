@@ -1,0 +1,80 @@
+// Judges whether a device may operate near radio telescopes. This is all that another program sees
+// of the library. Each type and rule is described where it's defined, in src/.
+pub module
+
+import json
+import ./src/checks
+import ./src/equipment
+import ./src/gaps
+import ./src/input
+import ./src/observatory as observatories
+import ./src/paths
+import ./src/permits
+import ./src/plain_text
+import ./src/power
+import ./src/remedies
+import ./src/report as reports
+import ./src/shielding
+import ./src/spectrum
+
+// Panics if the device is already permitted, or if its enclosure has a listed one's name with other
+// ratings. `read_application` rules out both.
+pub fn judge(observatory: Observatory, application: Application) -> Judgement {
+  permits.judge(observatory, application)
+}
+
+pub fn read_observatory(source: [u8]) -> Observatory fails Problem | json.Error {
+  input.read_observatory(source)
+}
+
+pub fn read_application(source: [u8], observatory: Observatory) -> Application
+    fails Problem | json.Error {
+  input.read_application(source, observatory)
+}
+
+// The report as the command prints it.
+pub fn to_plain_text(report: Report) -> Text { plain_text.write(report) }
+
+// What staff supply.
+pub type Observatory = observatories.Observatory
+pub type Band = observatories.Band
+pub type Dish = observatories.Dish
+pub type LossTable = paths.LossTable
+pub type LossRow = paths.LossRow
+pub type Application = permits.Application
+pub type Site = remedies.Site
+pub type Device = equipment.Device
+pub type Reading = equipment.Reading
+pub type Enclosure = equipment.Enclosure
+pub type Rating = equipment.Rating
+pub type Position = paths.Position
+pub type Span = spectrum.Span
+pub type Problem = input.Problem
+
+// What they get back.
+pub type Judgement = permits.Judgement
+pub type Verdict = permits.Verdict
+pub type Check = checks.Check
+pub type Outcome = checks.Outcome
+pub type Remedy = remedies.Remedy
+pub type Need = shielding.Need
+pub type Gap = gaps.Gap
+pub type Unmeasured = gaps.Unmeasured
+pub type NoLossTable = gaps.NoLossTable
+pub type TooClose = gaps.TooClose
+
+// The same, in names and decibels.
+pub type Report = reports.Report
+pub type ReportedPair = reports.Pair
+pub type ReportedRemedy = reports.Remedy
+pub type ReportedShielding = reports.Shielding
+
+// Units.
+pub type Megahertz = spectrum.Megahertz
+pub type Coordinate = paths.Coordinate
+pub type Metres = paths.Metres
+pub type Dbm = power.Dbm
+pub type Decibels = power.Decibels
+pub type Milliwatts = power.Milliwatts
+pub type Needed = shielding.Needed
+pub type Rounded = power.Rounded
