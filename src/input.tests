@@ -64,3 +64,15 @@ test "a device can't be permitted twice" {
   expect complaint(`"permitted": [`, "\"permitted\": [{device},")
     == `"permitted" has the name "weather station" twice`
 }
+
+test "two sites whose names print alike are refused, since only one of them may pass" {
+  (near, far) = each(
+    ("M\u{f4}reson", "Mo\u{302}reson"),  // The accent is one character, or two.
+    ("north farm", "north\u{a0}farm"),   // a no-break space
+    ("farm", "farm\u{200b}"),            // a space with no width
+  )
+
+  observatory = read_observatory(observatory_json)
+  source = pump_json.replace("north borehole", near).replace("farmhouse", far)
+  expect read_application(source, observatory) fails Problem.repeated("alternative_sites", far)
+}
