@@ -50,8 +50,9 @@
 - An application gets no judgement, from a file or as records, if two of its sites have one name, or
   its device has the name of a permitted one. To judge a change to a permitted device, take it out
   of `permitted` first.
-- Two names count as one if they differ only by spaces at their ends, or by which control characters
-  they hold, since a report prints them alike.
+- Two names count as one if they differ only in invisible or control characters, in how an accent
+  was typed, in spaces at their ends, or in the kind or number of spaces between two words. Capitals
+  count, and so do letters of different alphabets that look alike. A name may be blank.
 - In a file, a device's enclosure has to be a listed one. As records, a device brings its enclosure's
   ratings with it, so that needn't be listed, but an applicant's can't differ from a listed one of
   its name.

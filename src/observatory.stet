@@ -1,5 +1,4 @@
 // What's protected, and what's already there.
-import printf
 import unicode
 import ./equipment { Device, Enclosure }
 import ./paths { LossTable, Position }
@@ -36,9 +35,21 @@ pub fn Observatory.lists_a_different(self, enclosure: Enclosure) -> Bool {
   @enclosures.any(listed => as_seen(listed.name) == as_seen(enclosure.name) and listed != enclosure)
 }
 
-// A name as a reader of the report sees it. Spaces at its ends don't show, and every control
-// character is printed alike.
-fn as_seen(name: Str) -> Text { unicode.trim(printf.replace_control_chars(name)) }
+// A name as a reader of the report sees it. They can't tell how an accent was typed, or one kind of
+// space from another.
+fn as_seen(name: Str) -> Text {
+  var legible = ""
+  for c in name.chars {
+    if is_legible(c) { legible.push_char(c) }
+  }
+
+  unicode.words(unicode.nfd(legible)).join(" ")
+}
+
+// A report prints every unsafe character as U+FFFD, or leaves it out.
+fn is_legible(c: Char) -> Bool {
+  not (unicode.is_default_ignorable(c) or c.is_unsafe_to_print() or c == '\u{fffd}')
+}
 
 // Returns the first name that looks like one before it.
 pub fn repeated_name(names: [Text]) -> Text? {
