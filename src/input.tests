@@ -76,3 +76,9 @@ test "two sites whose names print alike are refused, since only one of them may 
   source = pump_json.replace("north borehole", near).replace("farmhouse", far)
   expect read_application(source, observatory) fails Problem.repeated("alternative_sites", far)
 }
+
+test "an enclosure is found by any name that counts as its own" {
+  observatory = read_observatory(observatory_json.replace("welded box", "welded box "))
+  source = pump_json.replace(`"emissions"`, `"enclosure": "welded box", "emissions"`)
+  expect read_application(source, observatory).device.enclosure == observatory.enclosures[1]
+}

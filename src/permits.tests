@@ -175,3 +175,7 @@ test "a device's own enclosure can't have a listed one's name with other ratings
   expect offered(judge_housed_in(enclosure("tin", 10.0))) == ["here, steel"]
   expect offered(judge_housed_in(enclosure("home-made", 5.0))) == ["here, steel"]
 }
+
+test "a listed enclosure is still itself with a space after its name" {
+  expect offered(judge_housed_in(enclosure("tin ", 10.0))) == ["here, steel"]
+}
