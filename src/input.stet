@@ -3,7 +3,7 @@
 // A field that isn't known is refused, since a misspelled one would leave something out unnoticed.
 import json { Json }
 import ./equipment { Device, Enclosure, Reading }
-import ./observatory { Band, Dish, Observatory, repeated_name }
+import ./observatory { Band, Dish, Observatory, is_same_name, repeated_name }
 import ./paths { LossTable, Position }
 import ./permits { Application }
 import ./remedies { Site }
@@ -48,7 +48,9 @@ spec fn is_as_entered(device: Device, entry: DeviceEntry, enclosures: [Enclosure
     and identical(device.position, entry.position)
     and identical(device.emissions, entry.emissions)
     and if device.enclosure is some(own) {
-      entry.enclosure == own.name and any listed in enclosures { identical(listed, own) }
+      entry.enclosure is some(wanted)
+        and is_same_name(own.name, wanted)
+        and any listed in enclosures { identical(listed, own) }
     } else {
       entry.enclosure is none
     }
@@ -121,7 +123,8 @@ fn refuse_repeats(list: Str, names: [Text]) {
 
 fn DeviceEntry.resolve(self, enclosures: [Enclosure]) -> Device {
   claim fails
-    == (@enclosure is some(wanted) and every listed in enclosures { listed.name != wanted })
+    == (@enclosure is some(wanted)
+      and every listed in enclosures { not is_same_name(listed.name, wanted) })
   claim if succeeds { is_as_entered(result, self, enclosures) }
 
   var device = Device { name: @name, position: @position, emissions: @emissions }

@@ -356,3 +356,18 @@ test "more equipment on the site never makes a permit easier to get" (seed: Int,
   expect Int(permits.judge(busier, application).verdict)
     >= Int(permits.judge(world, application).verdict)
 }
+
+test "a judgement doesn't depend on how the device's enclosure is written" {
+  grain = each(Grain.all)
+  for seed in 0..200 {
+    (world, application) = some_case(seed, grain)
+    own = application.device.enclosure else continue
+    enclosure = Enclosure {
+      name: " {own.name.replace(" ", "\u{a0}")}",
+      shielding: own.shielding.reversed(),
+    }
+
+    rewritten = Application { ..application, device: Device { ..application.device, enclosure } }
+    expect permits.judge(world, rewritten) == permits.judge(world, application)
+  }
+}

@@ -27,13 +27,15 @@ pub data Observatory {
     repeated_name(permitted.map(device => device.name)) is none
 
 pub fn Observatory.has_permitted(self, name: Str) -> Bool {
-  @permitted.any(device => as_seen(device.name) == as_seen(name))
+  @permitted.any(device => is_same_name(device.name, name))
 }
 
 // Whether a listed enclosure has this one's name, but other ratings.
 pub fn Observatory.lists_a_different(self, enclosure: Enclosure) -> Bool {
-  @enclosures.any(listed => as_seen(listed.name) == as_seen(enclosure.name) and listed != enclosure)
+  @enclosures.any(listed => is_same_name(listed.name, enclosure.name) and listed != enclosure)
 }
+
+pub fn is_same_name(a: Str, b: Str) -> Bool { as_seen(a) == as_seen(b) }
 
 // A name as a reader of the report sees it. They can't tell how an accent was typed, or one kind of
 // space from another.
