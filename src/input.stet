@@ -129,7 +129,7 @@ fn DeviceEntry.resolve(self, enclosures: [Enclosure]) -> Device {
 
   var device = Device { name: @name, position: @position, emissions: @emissions }
   if @enclosure is some(wanted) {
-    device.enclosure = enclosures.first_where(enclosure => enclosure.name == wanted)
+    device.enclosure = enclosures.first_where(enclosure => is_same_name(enclosure.name, wanted))
       else fail Problem.no_such_enclosure(@name, wanted)
   }
 

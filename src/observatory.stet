@@ -1,6 +1,6 @@
 // What's protected, and what's already there.
 import unicode
-import ./equipment { Device, Enclosure }
+import ./equipment { Device, Enclosure, Rating }
 import ./paths { LossTable, Position }
 import ./power { Dbm }
 import ./spectrum { Span }
@@ -32,7 +32,14 @@ pub fn Observatory.has_permitted(self, name: Str) -> Bool {
 
 // Whether a listed enclosure has this one's name, but other ratings.
 pub fn Observatory.lists_a_different(self, enclosure: Enclosure) -> Bool {
-  @enclosures.any(listed => is_same_name(listed.name, enclosure.name) and listed != enclosure)
+  @enclosures.any(
+    listed => is_same_name(listed.name, enclosure.name)
+      and sorted_ratings(listed) != sorted_ratings(enclosure)
+  )
+}
+
+fn sorted_ratings(enclosure: Enclosure) -> List<Rating> {
+  enclosure.shielding.sorted_by(rating => (rating.mhz.from, rating.mhz.to, rating.db))
 }
 
 pub fn is_same_name(a: Str, b: Str) -> Bool { as_seen(a) == as_seen(b) }
