@@ -1,6 +1,7 @@
 // What a device gives off, and how much of that an enclosure holds back.
 import ./paths { BandLoss, Position }
 import ./power { Dbm, Decibels, Milliwatts }
+import ./span_index { Spanning }
 import ./spectrum { Span }
 
 // The total power that a device radiates in a span, with no enclosure around it. Where nothing was
@@ -9,6 +10,14 @@ pub data Reading { mhz: Span, dbm: Dbm }
 
 // The least that an enclosure takes away anywhere in a span.
 pub data Rating { mhz: Span, db: Decibels }
+
+pub Reading is Spanning {
+  fn span(self) -> Span { @mhz }
+}
+
+pub Rating is Spanning {
+  fn span(self) -> Span { @mhz }
+}
 
 pub data Enclosure { name: Text, shielding: List<Rating> }
 

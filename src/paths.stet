@@ -1,5 +1,6 @@
 // How much of a signal is lost on its way from a device to a dish.
 import ./power { Decibels }
+import ./span_index { Spanning }
 import ./spectrum { Span }
 
 pub type Coordinate = F64 where -1e8 <= it <= 1e8  // Every map grid on Earth fits.
@@ -15,6 +16,10 @@ pub data LossTable { mhz: Span, rows: List<LossRow> }
   where rows.size > 0, "needs at least one row",
     every i in 1..rows.size { rows[i - 1].distance_m < rows[i].distance_m },
     "needs its rows in order of distance, with no distance twice"
+
+pub LossTable is Spanning {
+  fn span(self) -> Span { @mhz }
+}
 
 // The tables that apply to one band. If they left part of it out, there are none.
 pub type BandLoss { pub readonly tables: List<LossTable> }
