@@ -1,5 +1,6 @@
 // Checks one band at each dish, with the proposed device added to the permitted ones.
 import ./equipment { Device, Source }
+import ./indexed { IndexedObservatory }
 import ./observatory { Band, Dish, Observatory }
 import ./paths { BandLoss }
 import ./power { Milliwatts }
@@ -85,11 +86,12 @@ proof fn sums_agree(sources: [Source], powers: [Milliwatts?], dish: Dish, loss: 
   }
 }
 
-pub fn Survey.new(observatory: Observatory, band: Band) -> Survey {
-  claim identical(result.observatory, observatory) and identical(result.band, band)
+pub fn Survey.new(indexed: IndexedObservatory, band: Band) -> Survey {
+  claim identical(result.observatory, indexed.observatory) and identical(result.band, band)
 
-  loss = BandLoss.new(observatory.loss_tables, band.mhz)
-  sources = observatory.permitted.map(device => device.source_in(band.mhz))
+  observatory = indexed.observatory
+  loss = indexed.loss_in(band)
+  sources = indexed.permitted.map(device => device.source_in(band))
   var permitted = List<Milliwatts?>()
   for at, dish in observatory.dishes {
     invariant permitted.size == at

@@ -1,10 +1,12 @@
+import ./indexed { IndexedDevice }
 import ./samples { device, half_measured, hydrogen, karoo }
 
 // The outcomes in the hydrogen band, at the west dish and then the east one.
 fn outcomes(permitted: [Device], proposed: Device) -> List<Outcome> {
   observatory = karoo(permitted)
-  survey = Survey.new(observatory, hydrogen)
-  survey.checks(proposed.source_in(hydrogen.mhz)).map(each => each.outcome)
+  indexed = IndexedObservatory.new(observatory)
+  survey = Survey.new(indexed, hydrogen)
+  survey.checks(IndexedDevice.new(proposed).source_in(hydrogen)).map(each => each.outcome)
 }
 
 test "a device passes exactly at the limit, and fails just above it" {

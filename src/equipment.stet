@@ -69,21 +69,6 @@ pub fn Enclosure.shielding_in(self, band: Span) -> Decibels {
   weakest.db
 }
 
-internal fn Device.source_in(self, band: Span) -> Source {
-  claim (result.emitted is not none) == is_measured(self, band)
-
-  @source_emitting(emitted_in(@emissions, band), band)
-}
-
-// The same, for a caller that has already added up the readings.
-internal fn Device.source_emitting(self, emitted: Milliwatts?, band: Span) -> Source {
-  Source {
-    position: @position,
-    emitted,
-    shielding: if @enclosure is some(enclosure) { enclosure.shielding_in(band) } else { 0.0 },
-  }
-}
-
 // Returns the power that reaches a dish, or none if the emission or the loss isn't known.
 pub fn Source.received_at(self, dish: Position, loss: BandLoss) -> Milliwatts? {
   claim (result is none) == (@emitted is none or loss.at(@position.distance_to(dish)) is none)

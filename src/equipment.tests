@@ -1,4 +1,6 @@
+import ./indexed { IndexedDevice }
 import ./paths { LossRow, LossTable }
+import ./samples
 import ./spectrum { Megahertz }
 
 const hydrogen = Span { from: 1400, to: 1427 }
@@ -50,7 +52,8 @@ fn loss() -> BandLoss {
 
 fn pump(east_m: paths.Coordinate, emissions: [Reading], enclosure: Enclosure? = none) -> Source {
   position = Position { east_m, north_m: 0.0 }
-  Device { name: "pump", position, emissions, enclosure }.source_in(hydrogen)
+  device = Device { name: "pump", position, emissions, enclosure }
+  IndexedDevice.new(device).source_in(samples.hydrogen)
 }
 
 test "a dish receives each device's power, less its shielding and its own path's loss" {

@@ -2,7 +2,7 @@
 import json { Json }
 import ./checks { Check }
 import ./equipment { Device }
-import ./observatory { Observatory }
+import ./indexed { IndexedDevice, IndexedObservatory }
 import ./paths { BandLoss }
 
 // Each of these holds names.
@@ -18,24 +18,26 @@ pub data TooClose { device: Text, dish: Text }
 pub Gap is Json { tag = :member("type") }
 
 // Lists each gap once, however many pairs it spoils. `failures` has to be grouped by band.
-pub fn find(observatory: Observatory, proposed: Device, failures: [Check]) -> List<Gap> {
+pub fn find(indexed: IndexedObservatory, proposed: Device, failures: [Check]) -> List<Gap> {
   var found = Set<Gap>()
+  applicant = IndexedDevice.new(proposed)
   unknown = failures.filter(pair => pair.outcome == :unknown)
   for pairs in unknown.chunks_by(pair => pair.band.name[..]) {
     band = pairs[0].band
-    loss = BandLoss.new(observatory.loss_tables, band.mhz)
+    loss = indexed.loss_in(band)
     if loss.tables.is_empty() { found.add(:no_loss_table(NoLossTable { band: band.name })) }
 
-    add_gaps_of(edit found, proposed, pairs, loss)
-    for device in observatory.permitted { add_gaps_of(edit found, device, pairs, loss) }
+    add_gaps_of(edit found, applicant, pairs, loss)
+    for device in indexed.permitted { add_gaps_of(edit found, device, pairs, loss) }
   }
 
   found.keys()
 }
 
-fn add_gaps_of(edit found: Set<Gap>, device: Device, pairs: [Check], loss: BandLoss) {
+fn add_gaps_of(edit found: Set<Gap>, suspect: IndexedDevice, pairs: [Check], loss: BandLoss) {
+  device = suspect.device
   band = pairs[0].band
-  if equipment.emitted_in(device.emissions, band.mhz) is none {
+  if suspect.source_in(band).emitted is none {
     found.add(:unmeasured(Unmeasured { device: device.name, band: band.name }))
   }
 

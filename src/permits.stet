@@ -2,6 +2,7 @@
 import ./checks { Check }
 import ./equipment { Device }
 import ./gaps { Gap }
+import ./indexed { IndexedObservatory }
 import ./observatory { Observatory, repeated_name }
 import ./remedies { Remedy, Site, has_remedy, works }
 import ./rules { pairs_in }
@@ -62,7 +63,8 @@ pub fn judge(observatory: Observatory, application: Application) -> Judgement {
   // Whatever the rules above say, no permit of either kind rests on a band that nobody measured.
   claim if result.verdict != :refuse { study.is_all_measured(observatory, application.device) }
 
-  studied = Study.new(observatory, application.device)
+  indexed = IndexedObservatory.new(observatory)
+  studied = Study.new(indexed, application.device)
   all = studied.checks()
   failures = all.filter(each => not each.passes())
   offered: List<Remedy> = if failures.is_empty() {
@@ -80,7 +82,7 @@ pub fn judge(observatory: Observatory, application: Application) -> Judgement {
   Judgement {
     verdict: verdict(not failures.is_empty(), not offered.is_empty()),
     worst: checks.worst_of(all),
-    gaps: gaps.find(observatory, application.device, failures),
+    gaps: gaps.find(indexed, application.device, failures),
     failures,
     remedies: offered,
     shielding: studied.needs(),

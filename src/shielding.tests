@@ -1,9 +1,11 @@
 import ./equipment { Device }
+import ./indexed { IndexedDevice, IndexedObservatory }
 import ./samples { device, enclosure, half_measured, hydrogen, karoo }
 
-fn needed(permitted: [Device], proposed: Device) -> Needed? {
+fn needed(permitted: [Device], proposed: Device, band: Band = hydrogen) -> Needed? {
   observatory = karoo(permitted)
-  need_in(Survey.new(observatory, hydrogen), proposed.source_in(hydrogen.mhz)).db
+  indexed = IndexedObservatory.new(observatory)
+  need_in(Survey.new(indexed, band), IndexedDevice.new(proposed).source_in(band)).db
 }
 
 test "a device alone needs as much as it's over the limit at its worst dish, rounded up" {
@@ -27,7 +29,5 @@ test "no shielding is enough in a band that's full or unmeasured" {
 }
 
 test "the loudest device has an answer against the lowest limit" {
-  observatory = karoo()
-  survey = Survey.new(observatory, Band { ..hydrogen, limit_dbm: -400.0 })
-  expect need_in(survey, device("pump", 200.0).source_in(hydrogen.mhz)).db == 500
+  expect needed([], device("pump", 200.0), Band { ..hydrogen, limit_dbm: -400.0 }) == 500
 }

@@ -1,5 +1,5 @@
 // Finds the items of a long list that touch a band, without looking at them all.
-import ./spectrum { Span }
+import ./spectrum { Span, holds, is_covered }
 
 pub trait Spanning { span(self) -> Span }
 
@@ -35,6 +35,11 @@ pub fn SpanIndex.new(items: [T]) -> SpanIndex<T> {
 pub fn SpanIndex.touching<T: Spanning + Owned + Copy>(self, band: Span) -> List<T> {
   claim identical(result, @items.filter(item => item.span().overlaps(band)))
 
+  // So a lookup that's given just these items sees all that it would in the whole list.
+  claim identical(result.filter(item => item.span().overlaps(band)), result)
+  claim is_covered(band, result.map(item => item.span()))
+    == is_covered(band, @items.map(item => item.span()))
+
   var found = List<T>()
   for at, block in @blocks {
     invariant identical(
@@ -52,5 +57,19 @@ pub fn SpanIndex.touching<T: Spanning + Owned + Copy>(self, band: Span) -> List<
     }
   }
 
+  proof filter_all(found, item => item.span().overlaps(band))
+  proof others_cover_nothing(@items, band)
   found
+}
+
+proof fn others_cover_nothing<T: Spanning>(items: [T], band: Span) {
+  spec touching = items.filter(item => item.span().overlaps(band))
+
+  claim is_covered(band, touching.map(item => item.span()))
+    == is_covered(band, items.map(item => item.span()))
+
+  prove every hertz in band.from.units..band.to.units {
+    (any item in touching { holds(item.span(), hertz) })
+      == any item in items { holds(item.span(), hertz) }
+  }
 }

@@ -1,24 +1,24 @@
 // One device against a whole observatory. What doesn't depend on the device's site or enclosure is
 // worked out once.
 import ./checks { Check, Survey }
-import ./equipment { Device, Enclosure }
+import ./equipment { Device, Enclosure, Source }
+import ./indexed { IndexedDevice, IndexedObservatory }
 import ./observatory { Band, Observatory }
-import ./power { Milliwatts }
 import ./rules { pairs_in, protects, source_of }
 import ./shielding { Need }
 
-// `surveys` and `emitted` each have an item for every band.
+// `surveys` and `sources` each have an item for every band.
 pub type Study {
   pub readonly observatory: read Observatory,
   pub readonly device: read Device,
   surveys: List<Survey>,
-  emitted: List<Milliwatts?>,
+  sources: List<Source>,
 }
-  claim @surveys.size == @observatory.bands.size and @emitted.size == @observatory.bands.size
+  claim @surveys.size == @observatory.bands.size and @sources.size == @observatory.bands.size
   claim every i, band in @observatory.bands {
     identical(@surveys[i].observatory, @observatory)
       and identical(@surveys[i].band, band)
-      and identical(@emitted[i], equipment.emitted_in(@device.emissions, band.mhz))
+      and identical(@sources[i], source_of(@device, band))
   }
 
 // Whether every band is protected at every dish.
@@ -84,12 +84,14 @@ pub proof fn quiet_means_measured(observatory: Observatory, device: Device) {
   }
 }
 
-pub fn Study.new(observatory: Observatory, device: Device) -> Study {
-  claim identical(result.observatory, observatory) and identical(result.device, device)
+pub fn Study.new(indexed: IndexedObservatory, device: Device) -> Study {
+  claim identical(result.observatory, indexed.observatory) and identical(result.device, device)
 
-  surveys = observatory.bands.map(band => Survey.new(observatory, band))
-  emitted = observatory.bands.map(band => equipment.emitted_in(device.emissions, band.mhz))
-  Study { observatory, device, surveys, emitted }
+  observatory = indexed.observatory
+  proposed = IndexedDevice.new(device)
+  surveys = observatory.bands.map(band => Survey.new(indexed, band))
+  sources = observatory.bands.map(band => proposed.source_in(band))
+  Study { observatory, device, surveys, sources }
 }
 
 // Checks the device as it is, in every band at every dish.
@@ -99,7 +101,7 @@ pub fn Study.checks(self) -> List<Check> {
   claim identical(result, pairs_in(@observatory, @device, @observatory.bands))
 
   var all = List<Check>()
-  for at, band in @observatory.bands {
+  for at in 0..@observatory.bands.size {
     invariant all.size == at * @observatory.dishes.size
     invariant all.all(each => each.passes()) == every done in @observatory.bands[..at] {
       protects(@observatory, source_of(@device, done), done)
@@ -107,7 +109,7 @@ pub fn Study.checks(self) -> List<Check> {
 
     invariant identical(all, pairs_in(@observatory, @device, @observatory.bands[..at]))
 
-    all.append(@surveys[at].checks(@device.source_in(band.mhz)))
+    all.append(@surveys[at].checks(@sources[at]))
   }
 
   all
@@ -118,8 +120,15 @@ pub fn Study.passes(self, changed: Device) -> Bool {
   proved require identical(changed.emissions, @device.emissions)
   claim result == is_quiet_enough(@observatory, changed)
 
+  housed = IndexedDevice.new(changed)
   for at, band in @observatory.bands {
-    if not @surveys[at].admits(changed.source_emitting(@emitted[at], band.mhz)) { return false }
+    source = Source {
+      ..@sources[at],
+      position: changed.position,
+      shielding: housed.shielding_in(band),
+    }
+
+    if not @surveys[at].admits(source) { return false }
   }
 
   true
@@ -130,10 +139,10 @@ pub fn Study.needs(self) -> List<Need> {
   claim are_needs_of(result, @observatory, @observatory.bands, @device)
 
   var needs = List<Need>()
-  for at, band in @observatory.bands {
+  for at in 0..@observatory.bands.size {
     invariant are_needs_of(needs, @observatory, @observatory.bands[..at], @device)
 
-    needs.push(shielding.need_in(@surveys[at], @device.source_in(band.mhz)))
+    needs.push(shielding.need_in(@surveys[at], @sources[at]))
   }
 
   needs
