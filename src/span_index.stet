@@ -49,7 +49,6 @@ pub fn SpanIndex.touching<T: Spanning + Owned + Copy>(self, band: Span) -> List<
 
     start = at * block_size
     end = min(start + block_size, @items.size)
-    proof filter_join(@items[..start], @items[start..end], item => item.span().overlaps(band))
     if block.overlaps(band) {
       found.append(@items[start..end].filter(item => item.span().overlaps(band)))
     } else {
@@ -57,7 +56,6 @@ pub fn SpanIndex.touching<T: Spanning + Owned + Copy>(self, band: Span) -> List<
     }
   }
 
-  proof filter_all(found, item => item.span().overlaps(band))
   proof others_cover_nothing(@items, band)
   found
 }

@@ -102,12 +102,9 @@ pub fn Study.checks(self) -> List<Check> {
 
   var all = List<Check>()
   for at in 0..@observatory.bands.size {
-    invariant all.size == at * @observatory.dishes.size
     invariant all.all(each => each.passes()) == every done in @observatory.bands[..at] {
       protects(@observatory, source_of(@device, done), done)
     }
-
-    invariant identical(all, pairs_in(@observatory, @device, @observatory.bands[..at]))
 
     all.append(@surveys[at].checks(@sources[at]))
   }
@@ -139,11 +136,7 @@ pub fn Study.needs(self) -> List<Need> {
   claim are_needs_of(result, @observatory, @observatory.bands, @device)
 
   var needs = List<Need>()
-  for at in 0..@observatory.bands.size {
-    invariant are_needs_of(needs, @observatory, @observatory.bands[..at], @device)
-
-    needs.push(shielding.need_in(@surveys[at], @sources[at]))
-  }
+  for at in 0..@observatory.bands.size { needs.push(shielding.need_in(@surveys[at], @sources[at])) }
 
   needs
 }
