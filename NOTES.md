@@ -1,6 +1,10 @@
 # Notes
 
 ## Open questions about the spec
+- **Where an enclosure's ratings overlap, should the stronger one count?** The weaker does, which is
+  safer if they're two tests that disagree. But a report may ask for 20 dB in 1400-1427 MHz and 30 dB
+  in a band at 1420-1421 MHz, and an enclosure with just those two ratings is refused. Staff have to
+  enter three that don't overlap, with the larger figure in the middle.
 - **Should a gap in an old permit block new ones?** If a device that's already permitted was never
   measured in a protected band, nobody knows the total there. Every application is then refused, and
   the report names that device.

@@ -89,8 +89,8 @@ themselves, in src/rules.stet, and the numbers in brackets are NOTES.md's rules.
   band at every dish, except that no enclosure is listed with a site that passes without it. A
   device is refused exactly when it fails and there are none. (4)
 - The shielding given for a band passes at every dish, and 0.01 dB less doesn't. Where it says that
-  none would pass, 1000 dB doesn't. An enclosure with exactly the figure for every band gets a
-  permit. (5)
+  none would pass, 1000 dB doesn't. An enclosure gets a permit if its shielding in every band, as
+  worked out above, is exactly that band's figure. (5)
 - The worst pair is one of the observatory's, with its own powers and outcome. No pair is worse, by
   the order in NOTES.md, and no earlier one is as bad. Shares within one part in a trillion are
   equal. (6)
@@ -102,7 +102,9 @@ themselves, in src/rules.stet, and the numbers in brackets are NOTES.md's rules.
 **Only tested:**
 - That the formulas for decibels and distances are the right ones, and that a report's levels are
   rounded up. The proofs can't see inside `pow`, `log10` or `hypot`.
-- That more shielding than the figure is enough too.
+- That more shielding than the figure is enough too. Bands that overlap can depend on this, since an
+  enclosure needs the larger figure where they do. Don't copy their figures into ratings that
+  overlap, or the smaller will count.
 - Naming the missing data.
 - Decoding the files, accepting every valid one, writing a report as text or JSON, and the exit codes.
 

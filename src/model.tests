@@ -6,6 +6,7 @@ import ./observatory { Band, Dish, Observatory }
 import ./paths { LossRow, LossTable, Position }
 import ./permits { Application, Judgement, Verdict }
 import ./remedies { Site }
+import ./shielding { Need }
 import ./spectrum { Span }
 
 // The model
@@ -370,4 +371,37 @@ test "a judgement doesn't depend on how the device's enclosure is written" {
     rewritten = Application { ..application, device: Device { ..application.device, enclosure } }
     expect permits.judge(world, rewritten) == permits.judge(world, application)
   }
+}
+
+// An enclosure that gives each frequency the largest figure of the bands that it's in, and no more.
+fn built_to(needs: [Need]) -> Enclosure? {
+  edges = Set.of(needs.map(need => need.band.mhz.from) + needs.map(need => need.band.mhz.to))
+    .keys()
+    .sorted()
+  var shielding = List<Rating>()
+  for i in 1..edges.size {
+    mhz = Span { from: edges[i - 1], to: edges[i] }
+    var db = 0.0
+    for need in needs {
+      if meet(need.band.mhz, mhz) { db = max(db, F64((try need.db).units) / 100.0) }
+    }
+
+    shielding.push(Rating { mhz, db })
+  }
+
+  Enclosure { name: "made to order", shielding }
+}
+
+test "an enclosure that's built to the figures gets a permit, even where bands overlap" {
+  grain = each(Grain.all)
+  var with_overlap = 0
+  for seed in 0..500 {
+    (world, application) = some_case(seed, grain)
+    enclosure = built_to(permits.judge(world, application).shielding) else continue
+    housed = Application { device: Device { ..application.device, enclosure } }
+    expect permits.judge(world, housed).verdict == :permit
+    if world.bands[1..].any(band => meet(band.mhz, world.bands[0].mhz)) { with_overlap += 1 }
+  }
+
+  expect with_overlap >= 10
 }

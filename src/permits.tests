@@ -1,8 +1,10 @@
 import sim
 import tasks
-import ./equipment { Enclosure }
+import ./equipment { Enclosure, Rating }
+import ./observatory { Band }
 import ./power
 import ./samples { at, device, enclosure, half_measured, hydrogen, karoo }
+import ./spectrum { Span }
 
 fn named(pair: Check) -> Text { "{pair.band.name} at {pair.dish.name}: {pair.outcome}" }
 
@@ -178,4 +180,20 @@ test "a device's own enclosure can't have a listed one's name with other ratings
 
 test "a listed enclosure is still itself with a space after its name" {
   expect offered(judge_housed_in(enclosure("tin ", 10.0))) == ["here, steel"]
+}
+
+// NOTES.md asks the owner whether the first of these enclosures should pass too.
+test "where bands overlap, an enclosure needs each one's figure in all the ratings that touch it" {
+  line = Band { name: "line", mhz: Span { from: 1420, to: 1421 }, limit_dbm: -160.0 }
+  observatory = Observatory { ..karoo(), bands: [hydrogen, line] }
+  pump = device("pump", -30.0)
+  expect judge_alone(observatory, pump).shielding.map(need => need.db) == [20, 30]
+
+  var box = enclosure("box", 20.0, hydrogen.mhz)
+  box.shielding.push(Rating { mhz: line.mhz, db: 30.0 })
+  expect judge_alone(observatory, Device { ..pump, enclosure: box }).verdict == :refuse
+
+  box.shielding[0].mhz.to = 1420
+  box.shielding.push(Rating { mhz: Span { from: 1421, to: 1427 }, db: 20.0 })
+  expect judge_alone(observatory, Device { ..pump, enclosure: box }).verdict == :permit
 }
