@@ -32,7 +32,8 @@
   Frequencies are exact to the hertz. Enter a single tone as a narrow range.
 - A reading that's partly in a band counts there in full, and readings that overlap are both counted.
 - A total that's exactly at the limit passes. If the permitted equipment alone reaches the limit,
-  nothing more passes there.
+  nothing more passes there. "Exactly" is to one part in a trillion, and with some 100,000 readings
+  in one band, the sum's own rounding can be more than that and tip it either way.
 - Loss isn't interpolated. Between two rows the smaller loss applies, and past the last row, that
   row's. Distances are rounded to the millimetre.
 - Loss is unknown nearer than a table's first row, and in a band that the tables only partly cover.
@@ -49,7 +50,8 @@
   ranked by cost.
 - The shielding needed is the whole rating, and not an amount to add to the proposed enclosure. It's
   given even if no listed enclosure is that good, in which case the verdict may still be refuse.
-- Reported levels are rounded up to 0.01 dB. The verdict uses the unrounded ones.
+- Reported levels are rounded up to 0.01 dB. The verdict uses the unrounded ones. A limit is shown
+  as it was given in JSON, and to the nearest 0.01 dB in text.
 - A file is refused if it has a field that isn't known.
 - An application gets no judgement, from a file or as records, if two of its sites have one name, or
   its device has the name of a permitted one. To judge a change to a permitted device, take it out

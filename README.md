@@ -79,8 +79,8 @@ themselves, in src/rules.stet, and the numbers in brackets are NOTES.md's rules.
   gap. The loss is the least that any of the band's tables gives, and between two rows a table
   gives the smaller. (7)
 - A device gets a plain permit exactly when, in every band at every dish, every device's power is
-  known, the permitted ones leave some room, and the sum of them all is within the limit. The sums
-  are in floating point, and may be over by one part in a trillion. (1)
+  known, the permitted ones leave some room, and the sum of them all is within the limit. That's
+  the sum as floating point rounds it, and it may be over by one part in a trillion. (1)
 - No permit, with or without conditions, is given unless the device and every permitted one have
   readings for every hertz of every band. (2)
 - The failures are exactly the pairs of band and dish that fail, each once and in order, and each
@@ -105,7 +105,7 @@ themselves, in src/rules.stet, and the numbers in brackets are NOTES.md's rules.
 - That more shielding than the figure is enough too. Bands that overlap can depend on this, since an
   enclosure needs the larger figure where they do. Don't copy their figures into ratings that
   overlap, or the smaller will count.
-- Naming the missing data.
+- Naming the missing data, and which spellings count as one name.
 - Decoding the files, accepting every valid one, writing a report as text or JSON, and the exit codes.
 
 The tests write random observatories as JSON, read and judge them, and compare both printed reports
@@ -119,4 +119,6 @@ one's name with other ratings. In a file, breaking one of these is an error that
 records that you build, it's a panic.
 
 test/large.sh judges 200 dishes, 200 bands and 500 permitted devices, with over a thousand pairings
-of site and enclosure. That takes about 7 seconds and 25 MB.
+of site and enclosure. That takes about 7 seconds and 25 MB. test/channels.sh judges 32,768 bands
+at one dish, with a reading, a rating and a loss table for each, in about a second. Lists that long
+are slower if they're shuffled. test/library.sh adds the library to another program.
