@@ -1,21 +1,9 @@
 # Notes
 
 ## Open questions about the spec
-- **Where an enclosure's ratings overlap, should the stronger one count?** The weaker does, which is
-  safer if they're two tests that disagree. But a report may ask for 20 dB in 1400-1427 MHz and 30 dB
-  in a band at 1420-1421 MHz, and an enclosure with just those two ratings is refused. Staff have to
-  enter three that don't overlap, with the larger figure in the middle.
-- **Should a gap in an old permit block new ones?** If a device that's already permitted was never
-  measured in a protected band, nobody knows the total there. Every application is then refused, and
-  the report names that device.
-- **Should a band that's already full block a device that adds almost nothing?** It does: the limit
-  applies to the total, however small the new share is.
-- **Does loss depend on the terrain?** The spec gives positions and loss tables, so loss is looked up
-  by frequency and distance alone. The tables have to describe the path with the least loss.
-- **Is a limit a total power or a power density?** It's taken as the total power in its band, and is
-  the same at every dish. To protect narrow channels, list each one as a band.
-- **May a caller of the library bring an enclosure that the observatory doesn't list?** It may, and
-  the device gets credit for the ratings that come with it. A file can only name a listed one.
+- **With nothing permitted, does a band that has no loss table have room?** The audit says that the
+  room is the limit, as the ticket does, since nothing reaches the dish whatever the loss is. But an
+  application would be refused until there's a table, and the audit doesn't warn of that.
 
 ## Rules that must always hold
 1. Nothing is permitted if it and the equipment that's already permitted, added up as power, would
@@ -26,20 +14,30 @@
 5. The shielding that we're told to fit is enough.
 6. The dish and frequency that are named as the worst are the worst.
 7. No device gets credit for loss or shielding that the tables don't give.
+8. Every refit that we're offered really lets the device in, on the conditions given, in every band
+   at every dish. We're told that none would do only if none would.
+9. The room that the audit gives is really there, at every dish. Missing data never shows as room.
 
 ## Other rules
+- A limit is the total power in its band, and is the same at every dish. To protect narrow channels,
+  list each one as a band.
 - A range of frequencies includes its start and not its end, so ranges that only touch don't overlap.
   Frequencies are exact to the hertz. Enter a single tone as a narrow range.
 - A reading that's partly in a band counts there in full, and readings that overlap are both counted.
 - A total that's exactly at the limit passes. If the permitted equipment alone reaches the limit,
-  nothing more passes there. "Exactly" is to one part in a trillion, and with some 100,000 readings
-  in one band, the sum's own rounding can be more than that and tip it either way.
+  nothing more passes there, however quiet it is. "Exactly" is to one part in a trillion, and with
+  some 100,000 readings in one band, the sum's own rounding can be more than that and tip it either
+  way.
+- Loss goes by frequency and distance alone, so the tables have to describe the path with the least.
 - Loss isn't interpolated. Between two rows the smaller loss applies, and past the last row, that
   row's. Distances are rounded to the millimetre.
 - Loss is unknown nearer than a table's first row, and in a band that the tables only partly cover.
   A pair with an unknown loss or emission fails, and no shielding mends it.
+- A gap in an old permit blocks new ones. If a permitted device wasn't measured across a band, every
+  application is refused, and the report names that device.
 - Where several loss tables or enclosure ratings touch a band, the weakest applies to all of it. An
-  enclosure that isn't rated for all of a band counts as 0 dB there.
+  enclosure that isn't rated for all of a band counts as 0 dB there. So to get credit for a stronger
+  rating inside a weaker one, enter ratings that don't overlap.
 - An unknown pair is worse than any known excess, and a pair that fails is worse than one that
   passes. Otherwise the worst is the one with the largest share of its own limit, and of equals, the
   first by band and then by dish. Shares within one part in a trillion are equal. An unknown pair's
@@ -50,8 +48,9 @@
   ranked by cost.
 - The shielding needed is the whole rating, and not an amount to add to the proposed enclosure. It's
   given even if no listed enclosure is that good, in which case the verdict may still be refuse.
-- Reported levels are rounded up to 0.01 dB. The verdict uses the unrounded ones. A limit is shown
-  as it was given in JSON, and to the nearest 0.01 dB in text.
+- Reported levels are rounded up to 0.01 dB, and percentages up to two places. Room and margins are
+  rounded down to 0.01 dB. The verdict uses the unrounded figures. A limit is shown as it was given
+  in JSON, and to the nearest 0.01 dB in text.
 - A file is refused if it has a field that isn't known.
 - An application gets no judgement, from a file or as records, if two of its sites have one name, or
   its device has the name of a permitted one. To judge a change to a permitted device, take it out
@@ -63,3 +62,26 @@
   ratings with it, so that needn't be listed, but an applicant's can't differ from a listed one of
   its name.
 - A permit isn't recorded. Staff add the device to `permitted` themselves, with its conditions.
+
+### The audit
+- It judges the permitted equipment alone. A pair is unknown, is full (the equipment reaches the
+  limit), or has room. Each full or unknown pair is listed once, with the missing data.
+- Each band is shown at its worst dish, by the order above. Its room is the power that one more
+  device may put into that dish. Where dishes tie as the worst, it's the least room of any of them.
+- A full pair has no room. An unknown one has no total, room or devices. With nothing permitted
+  there's no total, and the room is the limit.
+- Devices go by their dBm as shown, largest first, and equals keep the file's order. The first five
+  in that order are named, and the others are counted and added up.
+- `--audit` is bad input with an application or `--make-room`. Without it, an application is needed.
+
+### Making room
+- `--make-room` changes no verdict, exit code or file. It adds refits to a refusal, and to nothing
+  else. The application stays refused until a refit has been made and recorded.
+- A refit puts one permitted device, where it stands, in one listed enclosure, which replaces its
+  own. It counts exactly when the application wouldn't be refused by the observatory so changed, and
+  is given with the verdict and conditions that it would then get.
+- A refit's margin is how many dB under the limit the permitted equipment alone would then be, at its
+  fullest band and dish.
+- Devices go by their largest margin as shown, and equals keep the file's order. The first five are
+  given, each with all of its refits in the order of the enclosures. The report says whether others
+  have a refit too, or else that no single refit would do.

@@ -182,7 +182,7 @@ test "a listed enclosure is still itself with a space after its name" {
   expect offered(judge_housed_in(enclosure("tin ", 10.0))) == ["here, steel"]
 }
 
-// NOTES.md asks the owner whether the first of these enclosures should pass too.
+// The first of these enclosures fails because the weaker of overlapping ratings counts.
 test "where bands overlap, an enclosure needs each one's figure in all the ratings that touch it" {
   line = Band { name: "line", mhz: Span { from: 1420, to: 1421 }, limit_dbm: -160.0 }
   observatory = Observatory { ..karoo(), bands: [hydrogen, line] }
