@@ -135,6 +135,27 @@ pub fn Survey.checks(self, source: Source) -> List<Check> {
   all
 }
 
+// Returns a check of the permitted equipment alone for each dish, in order. Nothing is proposed, so
+// each one is unknown, is already full, or passes because there's room.
+pub fn Survey.checks_alone(self) -> List<Check> {
+  claim identical(result, rules.pairs_alone(@observatory, @band))
+
+  limit = power.from_dbm(@band.limit_dbm)
+  var all = List<Check>()
+  for at, dish in @observatory.dishes {
+    permitted = @permitted[at]
+    all.push(Check {
+      band: @band,
+      dish,
+      permitted,
+      proposed: 0.0,
+      outcome: outcome(limit, permitted, 0.0),
+    })
+  }
+
+  all
+}
+
 // Whether the band is protected at every dish.
 pub fn Survey.admits(self, source: Source) -> Bool {
   claim result == protects(@observatory, source, @band)
@@ -147,6 +168,11 @@ pub fn Survey.admits(self, source: Source) -> Bool {
 }
 
 pub fn Check.passes(self) -> Bool { @outcome == :within_limit }
+
+// Whether the pair would pass if the proposed device put this much into the dish.
+pub fn Check.would_pass_with(self, proposed: Milliwatts) -> Bool {
+  outcome(power.from_dbm(@band.limit_dbm), @permitted, proposed) == :within_limit
+}
 
 pub fn Check.total(self) -> Milliwatts? { (try @permitted) + (try @proposed) }
 

@@ -1,7 +1,6 @@
 // Says what's missing when a check's outcome is unknown, so that staff can go and measure it.
 import json { Json }
 import ./checks { Check }
-import ./equipment { Device }
 import ./indexed { IndexedDevice, IndexedObservatory }
 import ./paths { BandLoss }
 
@@ -17,17 +16,21 @@ pub data TooClose { device: Text, dish: Text }
 
 pub Gap is Json { tag = :member("type") }
 
-// Lists each gap once, however many pairs it spoils. `failures` has to be grouped by band.
-pub fn find(indexed: IndexedObservatory, proposed: Device, failures: [Check]) -> List<Gap> {
+// Lists each gap once, however many pairs it spoils. `failures` has to be grouped by band. An
+// audit has no applicant.
+pub fn find(
+  indexed: IndexedObservatory,
+  applicant: IndexedDevice?,
+  failures: [Check],
+) -> List<Gap> {
   var found = Set<Gap>()
-  applicant = IndexedDevice.new(proposed)
   unknown = failures.filter(pair => pair.outcome == :unknown)
   for pairs in unknown.chunks_by(pair => pair.band.name[..]) {
     band = pairs[0].band
     loss = indexed.loss_in(band)
     if loss.tables.is_empty() { found.add(:no_loss_table(NoLossTable { band: band.name })) }
 
-    add_gaps_of(edit found, applicant, pairs, loss)
+    if applicant is some(proposed) { add_gaps_of(edit found, proposed, pairs, loss) }
     for device in indexed.permitted { add_gaps_of(edit found, device, pairs, loss) }
   }
 

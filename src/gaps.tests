@@ -1,3 +1,4 @@
+import ./equipment { Device }
 import ./observatory { Observatory }
 import ./permits { Application }
 import ./samples { device, half_measured, hydrogen, karoo }

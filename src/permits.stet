@@ -2,7 +2,7 @@
 import ./checks { Check }
 import ./equipment { Device }
 import ./gaps { Gap }
-import ./indexed { IndexedObservatory }
+import ./indexed { IndexedDevice, IndexedObservatory }
 import ./observatory { Observatory, repeated_name }
 import ./remedies { Remedy, Site, has_remedy, works }
 import ./rules { pairs_in }
@@ -82,7 +82,7 @@ pub fn judge(observatory: Observatory, application: Application) -> Judgement {
   Judgement {
     verdict: verdict(not failures.is_empty(), not offered.is_empty()),
     worst: checks.worst_of(all),
-    gaps: gaps.find(indexed, application.device, failures),
+    gaps: gaps.find(indexed, IndexedDevice.new(application.device), failures),
     failures,
     remedies: offered,
     shielding: studied.needs(),

@@ -23,12 +23,29 @@ pub fn to_decibels(ratio: F64) -> Rounded {
   Rounded.units(hundredths.to_int() else panic("the logarithm of a float is small"))
 }
 
+// The same, but rounded down, so that a report doesn't overstate what's left.
+pub fn to_decibels_down(ratio: F64) -> Rounded {
+  require ratio > 0.0 and ratio.is_finite()
+
+  Rounded.units(-to_decibels(1.0 / ratio).units)
+}
+
+pub fn from_rounded(level: Rounded) -> Milliwatts { 10.0.pow(F64(level.units) / 100.0 / 10.0) }
+
 test "a level is reported as it was given, and rounded up only if it has more places" {
   for hundredths in -40_000..=20_000 {
     expect to_decibels(from_dbm(F64(hundredths) / 100.0)) == Rounded.units(hundredths)
   }
 
   expect to_decibels(2.0) == 3.02 and to_decibels(0.5) == -3.01
+}
+
+test "room is reported as it was given, and rounded down only if it has more places" {
+  for hundredths in -52_000..=20_000 {
+    expect to_decibels_down(from_rounded(Rounded.units(hundredths))) == Rounded.units(hundredths)
+  }
+
+  expect to_decibels_down(2.0) == 3.01 and to_decibels_down(0.5) == -3.02
 }
 
 test "decibels are a power ratio" {

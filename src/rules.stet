@@ -9,7 +9,7 @@ import ./observatory { Band, Dish, Observatory }
 import ./paths { BandLoss, Position }
 import ./power { Milliwatts }
 
-spec fn ratio(db: F64) -> F64 { 10.0.pow(db / 10.0) }
+pub spec fn ratio(db: F64) -> F64 { 10.0.pow(db / 10.0) }
 
 spec fn distance(from: Position, to: Position) -> F64 {
   (from.east_m - to.east_m).hypot(from.north_m - to.north_m).round_to(3)
@@ -97,6 +97,22 @@ pub spec fn pairs_at(
   dishes: [Dish],
 ) -> [Check] {
   dishes.map(dish => pair_at(observatory, source, band, dish))
+}
+
+// One band at one dish, with nothing added to the permitted equipment.
+pub spec fn pair_alone(observatory: Observatory, band: Band, dish: Dish) -> Check {
+  permitted = permitted_at(observatory, band, dish)
+  Check {
+    band,
+    dish,
+    permitted,
+    proposed: 0.0,
+    outcome: outcome_of(ratio(band.limit_dbm), permitted, 0.0),
+  }
+}
+
+pub spec fn pairs_alone(observatory: Observatory, band: Band) -> [Check] {
+  observatory.dishes.map(dish => pair_alone(observatory, band, dish))
 }
 
 // Each of these bands at every dish, by band and then by dish.

@@ -1,0 +1,86 @@
+// Judges the permitted equipment alone, and says how much room it leaves in each band.
+import ./checks { Check, Survey }
+import ./gaps { Gap }
+import ./indexed { IndexedObservatory }
+import ./observatory { Band, Observatory }
+import ./power { Rounded }
+import ./rules { pairs_alone, permitted_at, ratio }
+
+// Nothing is proposed, so each check's `proposed` is 0, and it passes if the pair has room.
+pub data Audit {
+  bands: List<BandAudit>,  // There's one for each band, in order.
+  failures: List<Check>,   // The full and unknown pairs, by band and then by dish.
+  gaps: List<Gap>,
+}
+
+// A band at its worst dish.
+pub data BandAudit {
+  worst: Check,
+  room: Rounded?,  // The dBm that one more device may put in. It's none if it's full or unknown.
+}
+
+// Whether the total is known at every dish, and one more device could put `room` into each.
+spec fn is_there(room: Rounded, observatory: Observatory, band: Band) -> Bool {
+  every dish in observatory.dishes {
+    rules.fits(
+      ratio(band.limit_dbm),
+      permitted_at(observatory, band, dish),
+      ratio(F64(room.units) / 100.0),
+    )
+  }
+}
+
+spec fn is_audit_of(audited: BandAudit, observatory: Observatory, band: Band) -> Bool {
+  rules.is_worst(audited.worst, pairs_alone(observatory, band))
+    and (audited.room is none) == (audited.worst.outcome != :within_limit)
+}
+
+pub fn audit(observatory: Observatory) -> Audit {
+  claim result.bands.size == observatory.bands.size
+  claim every i, band in observatory.bands { is_audit_of(result.bands[i], observatory, band) }
+  claim identical(
+    result.failures,
+    observatory.bands
+      .flat_map(band => pairs_alone(observatory, band))
+      .filter(pair => pair.outcome != :within_limit),
+  )
+
+  // Whatever the rules above say, nobody is promised room that some dish doesn't have.
+  claim every i, band in observatory.bands {
+    if result.bands[i].room is some(room) { is_there(room, observatory, band) }
+  }
+
+  indexed = IndexedObservatory.new(observatory)
+  var bands = List<BandAudit>(), failures = List<Check>()
+  for band in observatory.bands {
+    pairs = Survey.new(indexed, band).checks_alone()
+    bands.push(BandAudit { worst: checks.worst_of(pairs), room: room_in(pairs) })
+    failures.append(pairs.filter(pair => not pair.passes()))
+  }
+
+  Audit { bands, gaps: gaps.find(indexed, none, failures), failures }
+}
+
+// Returns the room that's left at all of one band's dishes.
+fn room_in(pairs: [Check]) -> Rounded? {
+  claim (result is none) == pairs.any(pair => not pair.passes())
+  claim if result is some(room) {
+    every pair in pairs { pair.would_pass_with(power.from_rounded(room)) }
+  }
+
+  if pairs.any(pair => not pair.passes()) { return none }
+
+  // The worst dish is the first of those that tie, and another of them may be a little fuller.
+  left = pairs.map(
+    pair => power.from_dbm(pair.band.limit_dbm)
+      - (pair.permitted else panic("a pair that passes is known"))
+  )
+  var room = power.to_decibels_down(left.min() else panic("there's a dish"))
+
+  // Rounding forgives a float's error, and can forgive slightly more than a judgement does.
+  while not pairs.all(pair => pair.would_pass_with(power.from_rounded(room))) { room -= 0.01 }
+
+  room
+}
+
+pub fn Audit.has_room(self) -> Bool { @failures.is_empty() }

@@ -1,0 +1,43 @@
+// The site that the owner's cases for the audit and for refits share.
+import ./equipment { Device, Enclosure, Reading }
+import ./observatory { Band, Dish, Observatory }
+import ./paths { LossRow, LossTable, Position }
+import ./power { Dbm }
+import ./samples { at, enclosure }
+import ./spectrum { Span }
+
+const band_a = Band { name: "A", mhz: Span { from: 100, to: 200 }, limit_dbm: -100.0 }
+const band_b = Band { name: "B", mhz: Span { from: 200, to: 300 }, limit_dbm: -100.0 }
+const both = Span { from: 100, to: 300 }
+const box: Enclosure = enclosure("box", 10.0, both)
+
+pub fn site(permitted: [Device]) -> Observatory {
+  rows = [LossRow { distance_m: 0.0, db: 50.0 }, LossRow { distance_m: 1000.0, db: 60.0 }]
+  Observatory {
+    bands: [band_a, band_b],
+    dishes: [Dish { name: "D1", position: at(0.0) }, Dish { name: "D2", position: at(1000.0) }],
+    loss_tables: [LossTable { mhz: both, rows }],
+    enclosures: [enclosure("mesh", 20.0, band_a.mhz), box, enclosure("vault", 30.0, both)],
+    permitted,
+  }
+}
+
+// A bare device that's 50 dB from D1 and 60 dB from D2.
+pub fn near_d1(name: Str, in_a: Dbm, in_b: Dbm?) -> Device {
+  var emissions: List<Reading> = [Reading { mhz: band_a.mhz, dbm: in_a }]
+  if in_b is some(dbm) { emissions.push(Reading { mhz: band_b.mhz, dbm }) }
+  Device { name, position: Position { east_m: 0.0, north_m: 100.0 }, emissions }
+}
+
+pub fn gate(in_a: Dbm = -52.0, in_b: Dbm? = -53.0) -> Device {
+  Device { ..near_d1("gate", in_a, in_b), position: Position { east_m: 1000.0, north_m: 100.0 } }
+}
+
+pub fn fence(in_a: Dbm = -41.0) -> Device {
+  Device { ..near_d1("fence", in_a, -45.0), enclosure: box }
+}
+
+// L1, L2 and so on, which are all alike.
+pub fn lamps(count: Size) -> List<Device> {
+  List.filled_by(count, i => near_d1("L{i + 1}", -58.0, -70.0))
+}
