@@ -3,7 +3,8 @@ import ./checks { Check, Survey }
 import ./gaps { Gap }
 import ./indexed { IndexedObservatory }
 import ./observatory { Band, Observatory }
-import ./power { Rounded }
+import ./power { Milliwatts, Rounded }
+import ./ranking { most_named }
 import ./rules { pairs_alone, permitted_at, ratio }
 
 // Nothing is proposed, so each check's `proposed` is 0, and it passes if the pair has room.
@@ -17,7 +18,15 @@ pub data Audit {
 pub data BandAudit {
   worst: Check,
   room: Rounded?,  // The dBm that one more device may put in. It's none if it's full or unknown.
+  largest: List<Contribution>,  // Five at most, largest first. An unknown pair has none.
+  others: Others?,
 }
+
+// What one permitted device puts into the dish.
+pub data Contribution { device: Text, power: Milliwatts }
+
+// The devices that aren't among the largest, and what they put into the dish together.
+pub data Others { count: Size, power: Milliwatts }
 
 // Whether the total is known at every dish, and one more device could put `room` into each.
 spec fn is_there(room: Rounded, observatory: Observatory, band: Band) -> Bool {
@@ -54,11 +63,40 @@ pub fn audit(observatory: Observatory) -> Audit {
   var bands = List<BandAudit>(), failures = List<Check>()
   for band in observatory.bands {
     pairs = Survey.new(indexed, band).checks_alone()
-    bands.push(BandAudit { worst: checks.worst_of(pairs), room: room_in(pairs) })
+    bands.push(BandAudit.new(indexed, pairs))
     failures.append(pairs.filter(pair => not pair.passes()))
   }
 
   Audit { bands, gaps: gaps.find(indexed, none, failures), failures }
+}
+
+// `pairs` are one band's.
+fn BandAudit.new(indexed: IndexedObservatory, pairs: [Check]) -> BandAudit {
+  require pairs.size > 0
+
+  worst = checks.worst_of(pairs)
+  ranked: List<Contribution> = if worst.permitted is none { [] } else { ranked_at(indexed, worst) }
+  largest = ranked.first_items(most_named)
+  rest = ranked[largest.size..]
+  others = Others { count: rest.size, power: rest.sum(each => each.power) }
+  BandAudit {
+    worst,
+    room: room_in(pairs),
+    largest,
+    others: if rest.is_empty() { none } else { others },
+  }
+}
+
+// Ranks the permitted devices by what they put into a known pair, as a report would show it.
+fn ranked_at(indexed: IndexedObservatory, pair: Check) -> List<Contribution> {
+  loss = indexed.loss_in(pair.band)
+  all = indexed.permitted.map(each => Contribution {
+    device: each.device.name,
+    power: each.source_in(pair.band).received_at(pair.dish.position, loss)
+      else panic("each part of a known total is known"),
+  })
+
+  ranking.largest_first(all.map(each => power.to_decibels(each.power))).map(at => all[at])
 }
 
 // Returns the room that's left at all of one band's dishes.

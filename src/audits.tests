@@ -81,3 +81,39 @@ test "there can be less room than the quietest reading" {
   observatory.bands[0].limit_dbm = -400.0
   expect audit(observatory).bands[0].room == -426.39
 }
+
+fn largest(band: BandAudit) -> List<Text> {
+  band.largest.map(each => "{each.device} {power.to_decibels(each.power)}")
+}
+
+test "each band ranks the devices by what they put into its own worst dish" {
+  audited = audit(site([gate(), fence()]))
+  expect largest(audited.bands[0]) == ["fence -101.00", "gate -112.00"]
+  expect largest(audited.bands[1]) == ["gate -103.00", "fence -115.00"]
+  expect audited.bands.all(band => band.others is none)
+}
+
+test "a full pair names its devices, and an unknown one names none, though some are known" {
+  audited = audit(site([gate(in_b: none), fence(-40.0)]))
+  expect largest(audited.bands[0]) == ["fence -100.00", "gate -112.00"]
+  expect audited.bands[1].largest.is_empty() and audited.bands[1].others is none
+}
+
+test "five devices are named, and any others are counted and added up" {
+  count = each(5, 6, 7)
+  band = audit(site(lamps(count))).bands[0]
+  expect largest(band) == List.filled_by(5, i => "L{i + 1} -108.00")
+  expect band.others.map(rest => "{rest.count} {power.to_decibels(rest.power)}")
+    == [none, some("1 -108.00"), some("2 -104.98")][count - 5]
+}
+
+test "devices that are shown alike keep the file's order, though a later one is louder" {
+  quiet = List.filled_by(5, i => near_d1("L{i + 1}", -58.009, -70.0))
+  band = audit(site(quiet + [near_d1("louder", -58.001, -70.0), fence()])).bands[0]
+  expect band.largest.map(each => each.device) == ["fence", "L1", "L2", "L3", "L4"]
+}
+
+test "the others aren't lost beside devices that are far louder" {
+  band = audit(site(lamps(5) + [near_d1("faint", -400.0, -70.0)])).bands[0]
+  expect band.others.map(rest => power.to_decibels(rest.power)) == -450
+}
