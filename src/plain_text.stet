@@ -1,6 +1,7 @@
 // Writes a report for a person to read.
 import printf
 import unicode
+import ./audit_report { AuditReport }
 import ./checks { Outcome }
 import ./gaps { Gap }
 import ./permits { Verdict }
@@ -37,7 +38,11 @@ pub fn write(report: Report) -> Text {
   )
   if report.verdict == :refuse { lines += ["", "No listed enclosure or site would pass."] }
 
-  // Names come from the applicant, and mustn't be able to add a line or to move the cursor.
+  to_page(lines)
+}
+
+// Names come from the applicant, and mustn't be able to add a line or to move the cursor.
+fn to_page(lines: [Text]) -> Text {
   lines.map(line => printf.replace_control_chars(line) + "\n").join("")
 }
 
@@ -71,9 +76,11 @@ fn failure_table(failures: [Pair]) -> List<Text> {
     ])
   }
 
-  unicode.format_table(rows, [:left, :left, :right, :right, :right, :right])
-    .lines()
-    .map(line => "{line}")
+  table_lines(rows, [:left, :left, :right, :right, :right, :right])
+}
+
+fn table_lines(rows: [List<Text>], alignments: [unicode.Align]) -> List<Text> {
+  unicode.format_table(rows, alignments).lines().map(line => "{line}")
 }
 
 fn level(known: Rounded?) -> Text {
@@ -98,4 +105,59 @@ fn remedy_line(remedy: Remedy) -> Text {
   if remedy.site is some(site) { steps.push("move it to {site}") }
   if remedy.enclosure is some(enclosure) { steps.push("house it in {enclosure}") }
   steps.join(" and ")
+}
+
+pub fn write_audit(report: AuditReport) -> Text {
+  finding = if report.has_room { "every band has" } else { "not every band has" }
+  var lines: List<Text> = ["AUDIT: {finding} room at every dish"]
+  for band in report.bands {
+    lines += ["", "{band.worst.band} ({band.worst.mhz}), worst at dish {band.worst.dish}:"]
+    for line in [room_line(band)] + device_table(band) { lines.push("  {line}") }
+  }
+
+  add_section(edit lines, "Full or unknown:", no_room_table(report.failures))
+  add_section(edit lines, "Missing data:", report.missing.map(gap => gap_line(gap)))
+  to_page(lines)
+}
+
+fn room_line(band: audit_report.Band) -> Text {
+  limit = "limit {band.worst.limit_dbm.to_fixed(2)} dBm"
+  if band.worst.outcome == :unknown { return "Unknown, since data is missing; {limit}" }
+
+  total = if band.worst.total_dbm is some(dbm) { "Total {dbm} dBm" } else { "Nothing is permitted" }
+  room = if band.room_dbm is some(dbm) { "room {dbm} dBm" } else { "full, with no room" }
+  "{total}; {limit}; {room}"
+}
+
+fn device_table(band: audit_report.Band) -> List<Text> {
+  if band.devices.is_empty() { return [] }
+
+  var rows: List<List<Text>> = [["Device", "dBm", "Of the limit"]]
+  for device in band.devices {
+    rows.push([device.name, device.dbm.text(), "{device.percent_of_limit.to_fixed(2)}%"])
+  }
+
+  var lines = table_lines(rows, [:left, :right, :right])
+  if band.others is some(rest) {
+    lines.push("and {rest.count.with_noun("other")}, with {rest.total_dbm} dBm in all")
+  }
+
+  lines
+}
+
+fn no_room_table(failures: [audit_report.Pair]) -> List<Text> {
+  if failures.is_empty() { return [] }
+
+  var rows: List<List<Text>> = [["Dish", "Band", "Total dBm", "Limit dBm", "Why"]]
+  for pair in failures {
+    rows.push([
+      pair.dish,
+      pair.band,
+      level(pair.total_dbm),
+      pair.limit_dbm.to_fixed(2),
+      describe(pair.outcome),
+    ])
+  }
+
+  table_lines(rows, [:left, :left, :right, :right])
 }

@@ -32,6 +32,25 @@ pub fn to_decibels_down(ratio: F64) -> Rounded {
 
 pub fn from_rounded(level: Rounded) -> Milliwatts { 10.0.pow(F64(level.units) / 100.0 / 10.0) }
 
+// Rounds up to two places, once the float's own error is dropped. The result is a float because a
+// device can be too far over a limit for a Decimal to hold its percentage.
+pub fn to_percent(ratio: F64) -> F64 {
+  hundredths = ratio * 10_000.0
+  nearest = hundredths.round()
+  is_exact = (hundredths - nearest).abs() <= hundredths * 1e-13
+  (if is_exact { nearest } else { hundredths.ceil() }) / 100.0
+}
+
+test "a percentage is rounded up only if it has more places, and never to nothing" {
+  expect [0.07, 1.0, 1.000_000_1, 0.123_41, 1e-260].map(ratio => to_percent(ratio))
+    == [7.0, 100.0, 100.01, 12.35, 0.01]
+
+  for limit in -400..=150 {
+    share = reduced(from_dbm(F64(limit) + 50.0), 60.0) / from_dbm(F64(limit))
+    expect to_percent(share) == 10.0
+  }
+}
+
 test "a level is reported as it was given, and rounded up only if it has more places" {
   for hundredths in -40_000..=20_000 {
     expect to_decibels(from_dbm(F64(hundredths) / 100.0)) == Rounded.units(hundredths)
