@@ -3,6 +3,8 @@
 pub module
 
 import json
+import ./src/audit_report
+import ./src/audits
 import ./src/checks
 import ./src/equipment
 import ./src/gaps
@@ -23,6 +25,9 @@ pub fn judge(observatory: Observatory, application: Application) -> Judgement {
   permits.judge(observatory, application)
 }
 
+// Judges the permitted equipment alone.
+pub fn audit(observatory: Observatory) -> Audit { audits.audit(observatory) }
+
 pub fn read_observatory(source: [u8]) -> Observatory fails Problem | json.Error {
   input.read_observatory(source)
 }
@@ -34,6 +39,7 @@ pub fn read_application(source: [u8], observatory: Observatory) -> Application
 
 // The report as the command prints it.
 pub fn to_plain_text(report: Report) -> Text { plain_text.write(report) }
+pub fn audit_to_plain_text(report: AuditReport) -> Text { plain_text.write_audit(report) }
 
 // What staff supply.
 pub type Observatory = observatories.Observatory
@@ -62,12 +68,21 @@ pub type Gap = gaps.Gap
 pub type Unmeasured = gaps.Unmeasured
 pub type NoLossTable = gaps.NoLossTable
 pub type TooClose = gaps.TooClose
+pub type Audit = audits.Audit
+pub type BandAudit = audits.BandAudit
+pub type Contribution = audits.Contribution
+pub type Others = audits.Others
 
 // The same, in names and decibels.
 pub type Report = reports.Report
 pub type ReportedPair = reports.Pair
 pub type ReportedRemedy = reports.Remedy
 pub type ReportedShielding = reports.Shielding
+pub type AuditReport = audit_report.AuditReport
+pub type AuditedBand = audit_report.Band
+pub type AuditedPair = audit_report.Pair
+pub type AuditedDevice = audit_report.Device
+pub type AuditedOthers = audit_report.Others
 
 // Units.
 pub type Megahertz = spectrum.Megahertz

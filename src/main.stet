@@ -1,24 +1,32 @@
 // radio-quiet OBSERVATORY APPLICATION [--json]
+// radio-quiet OBSERVATORY --audit [--json]
 //
-// Reads the two files, has the library judge the application, and prints its report.
+// Reads the files, has the library judge the application or audit the site, and prints its report.
 import cli
 import io
 import system
+import ./audit_report { AuditReport }
+import ./audits
 import ./input
+import ./observatory { Observatory }
 import ./permits { Verdict }
 import ./plain_text
 import ./report { Report }
 
 // Judges whether a device may operate near the dishes. Exits with 0 for a permit, 1 for a refusal
-// and 3 for a permit with conditions.
+// and 3 for a permit with conditions. An audit exits with 0 if there's room everywhere, or else 1.
 data Options {
-  observatory: cli.File,  // bands, dishes, loss tables, enclosures and permitted devices
-  application: cli.File,  // the proposed device, and other sites for it
-  json: Bool,             // print the report as JSON
+  observatory: cli.File,   // bands, dishes, loss tables, enclosures and permitted devices
+  application: cli.File?,  // the proposed device, and other sites for it
+  audit: Bool,             // show who fills each band and the room that's left, with no application
+  json: Bool,              // print the report as JSON
 }
+  where audit or application is not none, "expected an APPLICATION, or --audit",
+    not audit or application is none, "--audit takes no APPLICATION"
 
 Options is cli.Cli { observatory as "OBSERVATORY", application as "APPLICATION" }
 
+type Answer { output: Text, exit_code: u8 }
 type BadInput { message: Text }
 
 // Only a plain permit gives 0, so that a script can't overlook the conditions.
@@ -36,11 +44,23 @@ fn read_file<T: Owned, E: Shown>(file: cli.File, parse: fn([u8]) -> T fails E) -
   parse(source) catch e { fail BadInput { message: "{file.text()}: {e}" } }
 }
 
-fn judge_files(options: Options) -> Report {
+fn answer_for(options: Options) -> Answer {
   observatory = read_file(options.observatory, source => input.read_observatory(source))
-  application =
-    read_file(options.application, source => input.read_application(source, observatory))
-  Report.new(application.device.name, permits.judge(observatory, application))
+  file = options.application else return audit(observatory, options)
+  application = read_file(file, source => input.read_application(source, observatory))
+  judged = Report.new(application.device.name, permits.judge(observatory, application))
+  Answer {
+    output: if options.json { judged.to_json() } else { plain_text.write(judged) },
+    exit_code: exit_code(judged.verdict),
+  }
+}
+
+fn audit(observatory: Observatory, options: Options) -> Answer {
+  audited = AuditReport.new(audits.audit(observatory))
+  Answer {
+    output: if options.json { audited.to_json() } else { plain_text.write_audit(audited) },
+    exit_code: if audited.has_room { 0 } else { 1 },
+  }
 }
 
 fn complain(code: u8, message: Str) -> u8 {
@@ -49,11 +69,10 @@ fn complain(code: u8, message: Str) -> u8 {
 
 fn main() -> u8 {
   options = cli.read<Options>("radio-quiet") catch e { return cli.report(e) }
-  judged = judge_files(options) catch e { return complain(bad_input, e.message) }
-  output = if options.json { judged.to_json() } else { plain_text.write(judged) }
-  io.with_stdout(printer => printer(output)) catch e {
+  answer = answer_for(options) catch e { return complain(bad_input, e.message) }
+  io.with_stdout(printer => printer(answer.output)) catch e {
     return complain(output_lost, "the report is incomplete: {e.text()}")
   }
 
-  exit_code(judged.verdict)
+  answer.exit_code
 }

@@ -54,6 +54,31 @@ test "bad input gets no verdict, and its file is named" with scenarios {
   })
 }
 
+test "an audit exits with 0 only if every pair has room" with scenarios {
+  with_tool(() => {
+    roomy = run_command("site.json --audit")
+    expect roomy.exit_code == 0 and roomy.stdout.starts_with("AUDIT: every band has room")
+    expect json.parse(run_command("site.json --audit --json").stdout).at("has_room").bool()
+
+    for (from, to) in [(`"dbm": -60`, `"dbm": 0`), (`"to": 1000}, "dbm"`, `"to": 610}, "dbm"`)] {
+      write_file("changed.json", observatory_json.replace(from, to))
+      failing = run_command("changed.json --audit")
+      expect failing.exit_code == 1 and failing.stdout.contains("Full or unknown:")
+    }
+  })
+}
+
+fn usage_error(message: Str) -> CommandResult {
+  CommandResult { exit_code: 2, stderr: "radio-quiet: {message} (see --help)\n" }
+}
+
+test "an application is needed unless it's an audit, which takes none" with scenarios {
+  with_tool(() => {
+    expect run_command("site.json") == usage_error("expected an APPLICATION, or --audit")
+    expect run_command("site.json pump.json --audit") == usage_error("--audit takes no APPLICATION")
+  })
+}
+
 // Changes one byte of a file, or truncates it there.
 fn damaged(text: Str, position: u16, new_byte: u8?) -> List<u8> {
   var bytes = copy text.bytes

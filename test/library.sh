@@ -26,6 +26,9 @@ fn main() {
   moved = radio_quiet.Application { device: radio_quiet.Device { ..application.device, position } }
   report = radio_quiet.Report.new(moved.device.name, radio_quiet.judge(observatory, moved))
   Console.print(radio_quiet.to_plain_text(report).lines()[0])
+
+  audited = radio_quiet.AuditReport.new(radio_quiet.audit(observatory))
+  Console.print(radio_quiet.audit_to_plain_text(audited).lines()[0])
 }
 END
 
@@ -33,4 +36,5 @@ stet run src/main.stet > out
 diff - out <<'END'
 permit_with_conditions: 1400-1427 MHz at M002
 PERMIT: pump controller
+AUDIT: every band has room at every dish
 END
