@@ -57,7 +57,7 @@ fn covers(spans: [Span], band: Band) -> Bool {
 }
 
 // The share of the band's limit that one device uses at a dish.
-fn share(world: Observatory, device: Device, band: Band, dish: Dish) -> F64? {
+pub fn share(world: Observatory, device: Device, band: Band, dish: Dish) -> F64? {
   loss = try loss_between(world, device, band, dish)
   ratings: List<Rating> = device.enclosure?.shielding else []
   shielding = least_in(band, ratings.map(each => (each.mhz, some(each.db)))) else 0.0
@@ -98,6 +98,34 @@ pub fn pairs_of(world: Observatory, device: Device, bands: [Band]) -> List<Model
   pairs
 }
 
+// The permitted equipment alone, in one band. A pair passes if it has room.
+pub fn pairs_alone(world: Observatory, band: Band) -> List<ModelPair> {
+  world.dishes.map(dish => {
+    total = sum_of(world.permitted.map(each => share(world, each, band, dish)))
+    ModelPair { band, dish, own: 0.0, others: total, total }
+  })
+}
+
+// Picks the largest figure five times over, and of equals, the first. Returns their positions.
+pub fn first_five(figures: [F64]) -> List<Int> {
+  var picked = List<Int>()
+  for _ in 0..min(5, figures.size) {
+    var best = -1
+    for at, figure in figures {
+      if not picked.has(at) and (best < 0 or figure > figures[best]) { best = at }
+    }
+
+    picked.push(best)
+  }
+
+  picked
+}
+
+// A share of the level `whole`, in decibels that are rounded up to a hundredth.
+pub fn rounded_up(ratio: F64, whole: F64) -> F64 {
+  ((whole + 10.0 * ratio.log10()) * 100.0 - 5e-10).ceil() / 100.0
+}
+
 pub fn worst_among(pairs: [ModelPair]) -> ModelPair {
   var rivals = pairs.filter(pair => pair.total is none)
   if rivals.is_empty() { rivals = pairs.filter(pair => not pair.passes()) }
@@ -109,12 +137,12 @@ pub fn worst_among(pairs: [ModelPair]) -> ModelPair {
 }
 
 // What's missing, in the report's words and in no particular order.
-pub fn gaps_of(world: Observatory, proposed: Device) -> Set<Text> {
+pub fn gaps_of(world: Observatory, proposed: [Device]) -> Set<Text> {
   var gaps = Set<Text>()
   for band in world.bands {
     has_tables = covers(world.loss_tables.map(each => each.mhz), band)
-    if not has_tables { gaps.add("the loss tables don't cover all of {band.name}") }
-    for device in world.permitted + [proposed] {
+    for device in world.permitted + proposed {
+      if not has_tables { gaps.add("the loss tables don't cover all of {band.name}") }
       if not covers(device.emissions.map(each => each.mhz), band) {
         gaps.add("{device.name} isn't measured across all of {band.name}")
       }
@@ -287,6 +315,16 @@ fn Draw.case(edit self) -> (Observatory, Application) {
 pub fn some_case(seed: Int, grain: Grain) -> (Observatory, Application) {
   var draw = Draw.new(seed, grain)
   draw.case()
+}
+
+// A case with up to ten more devices. Those have no gaps, or nearly every total would be unknown.
+pub fn crowded_case(seed: Int, grain: Grain) -> (Observatory, Application) {
+  var draw = Draw.new(seed, grain)
+  (world, application) = draw.case()
+  extras = List
+    .filled_by(draw.below(11), i => draw.device("extra {i}", -51, world.enclosures))
+    .filter(extra => gaps_of(Observatory { ..world, permitted: [] }, [extra]).is_empty())
+  (Observatory { ..world, permitted: world.permitted + extras }, application)
 }
 
 // The comparison. printed.tests does the same for what's printed.

@@ -72,11 +72,11 @@ data Row {
   excess_db: F64?,
 }
 
-data Missing { type: Text, device: Text = "", band: Text = "", dish: Text = "" }
+pub data Missing { type: Text, device: Text = "", band: Text = "", dish: Text = "" }
 data Need { band: Text, mhz: Span, db: F64? }
 data Condition { site: Text?, enclosure: Text? }
 
-fn Missing.in_words(self) -> Text {
+pub fn Missing.in_words(self) -> Text {
   match @type {
     "unmeasured" => "{@device} isn't measured across all of {@band}"
     "no_loss_table" => "the loss tables don't cover all of {@band}"
@@ -87,7 +87,7 @@ fn Missing.in_words(self) -> Text {
 
 // Expects a share of the level `whole` to be shown in decibels, rounded up to a hundredth. The two
 // small margins are for a float's error, and don't let an exact 20 dB be shown as 20.01.
-fn expect_level(shown: F64?, share: F64?, whole: F64) {
+pub fn expect_level(shown: F64?, share: F64?, whole: F64) {
   expect (shown is none) == (share is none)
   if shown is some(db) and share is some(ratio) {
     exact = whole + 10.0 * ratio.log10()
@@ -123,7 +123,7 @@ fn expect_json_agrees(printed: Printed, world: Observatory, application: Applica
   for i, pair in failing { expect_row(printed.failures[i], pair) }
   expect_row(printed.worst, model.worst_among(pairs))
   expect printed.missing.map(gap => gap.in_words()).sorted()
-    == model.gaps_of(world, application.device).keys().sorted()
+    == model.gaps_of(world, [application.device]).keys().sorted()
   expect_needs(printed.shielding, world, application.device)
 
   offered: List<Text> = if failing.is_empty() { [] } else { model.remedies_of(world, application) }

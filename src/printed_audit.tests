@@ -1,0 +1,108 @@
+// Compares the audit of a random site, as another program would read it, with the model.
+import json { Json }
+import ./audit_report { AuditReport }
+import ./audits
+import ./model { Grain, ModelPair }
+import ./observatory { Band, Observatory }
+import ./printed { Missing, expect_level }
+import ./spectrum { Span }
+
+data Printed is Json {
+  has_room: Bool,
+  bands: List<Section>,
+  failures: List<Row>,
+  missing: List<Missing>,
+}
+
+data Section { worst: Row, room_dbm: F64?, devices: List<Named>, others: Rest? }
+data Row { dish: Text, band: Text, mhz: Span, outcome: Text, limit_dbm: F64, total_dbm: F64? }
+data Named { name: Text, dbm: F64, percent_of_limit: F64 }
+data Rest { count: Int, total_dbm: F64 }
+
+fn expect_row(row: Row, pair: ModelPair, world: Observatory) {
+  expect (row.band, row.dish, row.outcome[..]) == (pair.band.name, pair.dish.name, pair.outcome())
+  expect row.mhz == pair.band.mhz and row.limit_dbm == pair.band.limit_dbm
+  total: F64? = if world.permitted.is_empty() { none } else { pair.total }
+  expect_level(row.total_dbm, total, pair.band.limit_dbm)
+}
+
+// The room fits at every dish, and a hundredth of a dB more doesn't.
+fn expect_room(room_dbm: F64?, pairs: [ModelPair]) {
+  expect (room_dbm is not none) == pairs.all(pair => pair.passes())
+  room = room_dbm else return
+  fits = [room, room + 0.01].map(
+    dbm => pairs.all(
+      pair => pair.total is some(total)
+        and total + 10.0.pow((dbm - pair.band.limit_dbm) / 10.0) <= 1.0 + 1e-12
+    )
+  )
+
+  expect fits == [true, false]
+}
+
+fn expect_devices(section: Section, worst: ModelPair, world: Observatory) {
+  if worst.total is none {
+    expect section.devices.is_empty() and section.others is none
+    return
+  }
+
+  limit = worst.band.limit_dbm
+  shares = world.permitted.map(
+    each => model.share(world, each, worst.band, worst.dish) else panic("the total is known")
+  )
+  named = model.first_five(shares.map(share => model.rounded_up(share, limit)))
+  expect section.devices.map(each => each.name) == named.map(at => world.permitted[at].name)
+  for i, at in named {
+    expect_level(section.devices[i].dbm, shares[at], limit)
+    exact = shares[at] * 100.0
+    percent = section.devices[i].percent_of_limit
+    expect exact * (1.0 - 1e-12) <= percent < exact + 0.01 - 1e-9
+      or percent == 0.01 and exact < 0.01
+    expect percent == percent.round_to(2)
+  }
+
+  var rest = List<F64>()
+  for at, share in shares {
+    if not named.has(at) { rest.push(share) }
+  }
+
+  expect (section.others?.count else 0) == rest.size
+  expect_level(section.others?.total_dbm, if rest.is_empty() { none } else { rest.sum() }, limit)
+}
+
+fn compare(seed: Int, grain: Grain) -> Printed {
+  (world, _) = model.crowded_case(seed, grain)
+  report = json.decode_strict<Printed>(AuditReport.new(audits.audit(world)).to_json())
+  expect report.bands.size == world.bands.size
+  for i, band in world.bands {
+    pairs = model.pairs_alone(world, band)
+    worst = model.worst_among(pairs)
+    expect_row(report.bands[i].worst, worst, world)
+    expect_room(report.bands[i].room_dbm, pairs)
+    expect_devices(report.bands[i], worst, world)
+  }
+
+  failing =
+    world.bands.flat_map(band => model.pairs_alone(world, band)).filter(pair => not pair.passes())
+  expect report.failures.size == failing.size and report.has_room == failing.is_empty()
+  for i, pair in failing { expect_row(report.failures[i], pair, world) }
+  expect report.missing.map(gap => gap.in_words()).sorted()
+    == model.gaps_of(world, []).keys().sorted()
+  report
+}
+
+test "an audit agrees with the model" (seed: Int, grain: Grain) { _ = compare(seed, grain) }
+
+test "the random sites reach every kind of band, and agree with the model" {
+  grain = each(Grain.all)
+  var seen = Map<Text, Int>()
+  for seed in 0..300 {
+    for band in compare(seed, grain).bands {
+      seen.increment(band.worst.outcome)
+      if band.others is not none { seen.increment("others") }
+      if band.room_dbm is not none and band.devices.is_empty() { seen.increment("empty") }
+    }
+  }
+
+  expect seen.size == 5 and seen.all((_, count) => count >= 10)
+}
