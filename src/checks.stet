@@ -109,6 +109,23 @@ pub fn Survey.new(indexed: IndexedObservatory, band: Band) -> Survey {
   Survey { observatory, band, loss, permitted }
 }
 
+// For totals that have been worked out some quicker way.
+pub fn Survey.of_totals(
+  observatory: Observatory,
+  band: Band,
+  loss: BandLoss,
+  take permitted: List<Milliwatts?>,
+) -> Survey {
+  proved require identical(loss, BandLoss.new(observatory.loss_tables, band.mhz))
+  proved require permitted.size == observatory.dishes.size and every i, dish in observatory.dishes {
+    identical(permitted[i], permitted_at(observatory, band, dish))
+  }
+
+  claim identical(result.observatory, observatory) and identical(result.band, band)
+
+  Survey { observatory, band, loss, permitted }
+}
+
 // Checks the band at the dish with this index.
 fn Survey.check_at(self, index: Size, source: Source) -> Check {
   require index < @observatory.dishes.size

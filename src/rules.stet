@@ -36,10 +36,14 @@ pub spec fn received(
   (try source.emitted) / ratio(source.shielding) / ratio(loss)
 }
 
+// What each permitted device puts into a dish, in order.
+pub spec fn powers_at(observatory: Observatory, band: Band, dish: Dish) -> [Milliwatts?] {
+  observatory.permitted.map(device => received(observatory, source_of(device, band), band, dish))
+}
+
 // Each permitted device counts once. If the power of any one isn't known, then nor is the total.
 pub spec fn permitted_at(observatory: Observatory, band: Band, dish: Dish) -> Milliwatts? {
-  powers =
-    observatory.permitted.map(device => received(observatory, source_of(device, band), band, dish))
+  powers = powers_at(observatory, band, dish)
   if powers.any(each => each is none) { none } else { powers.sum(each => each else 0.0) }
 }
 
@@ -180,4 +184,17 @@ pub spec fn is_worst(worst: Check, pairs: [Check]) -> Bool {
       any pair in pairs { outranks(pair, earlier) }
     }
   }
+}
+
+// Whether two observatories are the same, apart from the permitted device at this index.
+pub spec fn differs_only_at(changed: Observatory, observatory: Observatory, index: Int) -> Bool {
+  identical(changed.bands, observatory.bands)
+    and identical(changed.dishes, observatory.dishes)
+    and identical(changed.loss_tables, observatory.loss_tables)
+    and identical(changed.enclosures, observatory.enclosures)
+    and changed.permitted.size == observatory.permitted.size
+    and 0 <= index < observatory.permitted.size
+    and every i, device in observatory.permitted {
+      i == index or identical(changed.permitted[i], device)
+    }
 }

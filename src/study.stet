@@ -4,6 +4,7 @@ import ./checks { Check, Survey }
 import ./equipment { Device, Enclosure, Source }
 import ./indexed { IndexedDevice, IndexedObservatory }
 import ./observatory { Band, Observatory }
+import ./power { Rounded }
 import ./rules { pairs_in, protects, source_of }
 import ./shielding { Need }
 
@@ -92,6 +93,25 @@ pub fn Study.new(indexed: IndexedObservatory, device: Device) -> Study {
   surveys = observatory.bands.map(band => Survey.new(indexed, band))
   sources = observatory.bands.map(band => proposed.source_in(band))
   Study { observatory, device, surveys, sources }
+}
+
+// The same device, against other surveys of the same bands.
+pub fn Study.moved_to(self, changed: Observatory, take surveys: List<Survey>) -> Study {
+  proved require identical(changed.bands, @observatory.bands)
+  proved require surveys.size == changed.bands.size and every i, band in changed.bands {
+    identical(surveys[i].observatory, changed) and identical(surveys[i].band, band)
+  }
+
+  claim identical(result.observatory, changed) and identical(result.device, @device)
+
+  Study { observatory: changed, device: @device, surveys, sources: @sources }
+}
+
+// How many dB under the limit the permitted equipment alone is, at its fullest band and dish,
+// rounded down. There has to be some, and its totals have to be known.
+pub fn Study.margin(self) -> Rounded {
+  shares = @surveys.flat_map(survey => survey.checks_alone()).map(pair => pair.known_share())
+  -power.to_decibels(shares.max() else panic("there's a band and a dish"))
 }
 
 // Checks the device as it is, in every band at every dish.
