@@ -14,6 +14,7 @@ import ./src/paths
 import ./src/permits
 import ./src/plain_text
 import ./src/power
+import ./src/refits
 import ./src/remedies
 import ./src/report as reports
 import ./src/shielding
@@ -23,6 +24,11 @@ import ./src/spectrum
 // ratings. `read_application` rules out both.
 pub fn judge(observatory: Observatory, application: Application) -> Judgement {
   permits.judge(observatory, application)
+}
+
+// Judges as `judge` does, and adds to a refusal the refits that would let the device in.
+pub fn make_room(observatory: Observatory, application: Application) -> Advice {
+  refits.make_room(observatory, application)
 }
 
 // Judges the permitted equipment alone.
@@ -68,6 +74,10 @@ pub type Gap = gaps.Gap
 pub type Unmeasured = gaps.Unmeasured
 pub type NoLossTable = gaps.NoLossTable
 pub type TooClose = gaps.TooClose
+pub type Advice = refits.Advice
+pub type Refits = refits.Refits
+pub type DeviceRefits = refits.DeviceRefits
+pub type Refit = refits.Refit
 pub type Audit = audits.Audit
 pub type BandAudit = audits.BandAudit
 pub type Contribution = audits.Contribution
@@ -78,6 +88,9 @@ pub type Report = reports.Report
 pub type ReportedPair = reports.Pair
 pub type ReportedRemedy = reports.Remedy
 pub type ReportedShielding = reports.Shielding
+pub type ReportedRefits = reports.Refits
+pub type ReportedDeviceRefits = reports.DeviceRefits
+pub type ReportedRefit = reports.Refit
 pub type AuditReport = audit_report.AuditReport
 pub type AuditedBand = audit_report.Band
 pub type AuditedPair = audit_report.Pair

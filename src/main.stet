@@ -1,4 +1,4 @@
-// radio-quiet OBSERVATORY APPLICATION [--json]
+// radio-quiet OBSERVATORY APPLICATION [--make-room] [--json]
 // radio-quiet OBSERVATORY --audit [--json]
 //
 // Reads the files, has the library judge the application or audit the site, and prints its report.
@@ -11,6 +11,7 @@ import ./input
 import ./observatory { Observatory }
 import ./permits { Verdict }
 import ./plain_text
+import ./refits
 import ./report { Report }
 
 // Judges whether a device may operate near the dishes. Exits with 0 for a permit, 1 for a refusal
@@ -19,10 +20,12 @@ data Options {
   observatory: cli.File,   // bands, dishes, loss tables, enclosures and permitted devices
   application: cli.File?,  // the proposed device, and other sites for it
   audit: Bool,             // show who fills each band and the room that's left, with no application
+  make_room: Bool,         // if it's refused, show which permitted device to rehouse
   json: Bool,              // print the report as JSON
 }
   where audit or application is not none, "expected an APPLICATION, or --audit",
-    not audit or application is none, "--audit takes no APPLICATION"
+    not audit or application is none, "--audit takes no APPLICATION",
+    not (audit and make_room), "--audit can't be used with --make-room"
 
 Options is cli.Cli { observatory as "OBSERVATORY", application as "APPLICATION" }
 
@@ -48,7 +51,12 @@ fn answer_for(options: Options) -> Answer {
   observatory = read_file(options.observatory, source => input.read_observatory(source))
   file = options.application else return audit(observatory, options)
   application = read_file(file, source => input.read_application(source, observatory))
-  judged = Report.new(application.device.name, permits.judge(observatory, application))
+  judged = if options.make_room {
+    Report.of_advice(application.device.name, refits.make_room(observatory, application))
+  } else {
+    Report.new(application.device.name, permits.judge(observatory, application))
+  }
+
   Answer {
     output: if options.json { judged.to_json() } else { plain_text.write(judged) },
     exit_code: exit_code(judged.verdict),

@@ -79,6 +79,46 @@ test "an application is needed unless it's an audit, which takes none" with scen
   })
 }
 
+test "--make-room needs an application, and isn't for an audit" with scenarios {
+  with_tool(() => {
+    expect run_command("site.json --make-room")
+      == usage_error("expected an APPLICATION, or --audit")
+    expect run_command("site.json --audit --make-room")
+      == usage_error("--audit can't be used with --make-room")
+  })
+}
+
+test "--make-room adds nothing to a permit of either kind" with scenarios {
+  with_tool(() => {
+    write_file(
+      "boxed.json",
+      pump_json.replace(`"emissions"`, `"enclosure": "welded box", "emissions"`),
+    )
+    for arguments in ["pump.json", "pump.json --json", "boxed.json", "boxed.json --json"] {
+      expect run_command("site.json {arguments} --make-room")
+        == run_command("site.json {arguments}")
+    }
+  })
+}
+
+test "--make-room adds refits to a refusal, which is still one" with scenarios {
+  with_tool(() => {
+    full = observatory_json.replace(`"dbm": -60`, `"dbm": -50`)
+    write_file("full.json", full)
+    refused = run_command("full.json pump.json")
+    advised = run_command("full.json pump.json --make-room")
+    expect refused.exit_code == 1 and advised.exit_code == 1
+    expect not refused.stdout.contains("refit") and advised.stdout.starts_with(refused.stdout)
+    expect advised.stdout.contains("Refit weather station, where it stands:\n  in welded box")
+    expect scenarios.read_file("full.json") == full
+
+    expect not run_command("full.json pump.json --json").stdout.contains("make_room")
+    document = json.parse(run_command("full.json pump.json --make-room --json").stdout)
+    expect document.at("verdict").text() == "refuse"
+    expect document.at("make_room").at("devices").item(0).at("name").text() == "weather station"
+  })
+}
+
 // Changes one byte of a file, or truncates it there.
 fn damaged(text: Str, position: u16, new_byte: u8?) -> List<u8> {
   var bytes = copy text.bytes

@@ -6,7 +6,7 @@ import ./checks { Outcome }
 import ./gaps { Gap }
 import ./permits { Verdict }
 import ./power { Rounded }
-import ./report { Pair, Remedy, Report, Shielding }
+import ./report { Pair, Refit, Refits, Remedy, Report, Shielding }
 
 table heading(verdict: Verdict) -> Str {
   :permit                 => "PERMIT"
@@ -37,6 +37,7 @@ pub fn write(report: Report) -> Text {
     report.remedies.map(remedy => remedy_line(remedy)),
   )
   if report.verdict == :refuse { lines += ["", "No listed enclosure or site would pass."] }
+  if report.make_room is some(refits) { add_refits(edit lines, refits, report.device) }
 
   to_page(lines)
 }
@@ -105,6 +106,37 @@ fn remedy_line(remedy: Remedy) -> Text {
   if remedy.site is some(site) { steps.push("move it to {site}") }
   if remedy.enclosure is some(enclosure) { steps.push("house it in {enclosure}") }
   steps.join(" and ")
+}
+
+fn add_refits(edit lines: List<Text>, refits: Refits, applicant: Str) {
+  if refits.devices.is_empty() {
+    lines += ["", "No single refit of a permitted device would do."]
+    return
+  }
+
+  lines += ["", "Any one of these refits would make room."]
+  for device in refits.devices {
+    items = device.refits.flat_map(refit => refit_lines(refit, applicant))
+    add_section(edit lines, "Refit {device.name}, where it stands:", items)
+  }
+
+  lines += [
+    "",
+    if refits.has_more {
+      "Other devices have a refit too."
+    } else {
+      "No other device has a refit."
+    },
+    "The application stays refused until a refit has been made and recorded.",
+  ]
+}
+
+fn refit_lines(refit: Refit, applicant: Str) -> List<Text> {
+  lead = "in {refit.enclosure} (margin {refit.margin_db} dB), which would permit {applicant}"
+  if refit.verdict == :permit { return [lead] }
+
+  ["{lead} on any one of these conditions:"]
+    + refit.remedies.map(remedy => "  {remedy_line(remedy)}")
 }
 
 pub fn write_audit(report: AuditReport) -> Text {

@@ -4,6 +4,7 @@ import ./remedies { Site }
 import ./samples { at, device, enclosure, half_measured, karoo }
 import ./small_site { fence, gate, lamps, near_d1, site }
 import ./audits
+import ./refits
 
 fn text_for(permitted: [Device], proposed: Device) -> Text {
   sites = [
@@ -159,4 +160,57 @@ test "a name can't forge a line of an audit" {
   var observatory = site([near_d1("gate\nAUDIT", -70.0, -70.0)])
   observatory.dishes[0].name = "D1\nAUDIT"
   expect write_audit(AuditReport.new(audits.audit(observatory))).count("\nAUDIT") == 0
+}
+
+// Returns what making room adds to the refusal's report.
+fn refits_for(permitted: [Device], in_a: power.Dbm) -> Text {
+  advice = refits.make_room(site(permitted), Application { device: near_d1("pump", in_a, -70.0) })
+  refusal = write(Report.new("pump", advice.judgement))
+  write(Report.of_advice("pump", advice)).strip_prefix(refusal) else panic("it only adds lines")
+}
+
+test "refits are grouped by device, and the application stays refused" {
+  expect refits_for([gate(), fence()], -27.5) == """
+
+    Any one of these refits would make room.
+
+    Refit fence, where it stands:
+      in vault (margin 1.99 dB), which would permit pump on any one of these conditions:
+        house it in vault
+
+    Refit gate, where it stands:
+      in mesh (margin 0.99 dB), which would permit pump on any one of these conditions:
+        house it in vault
+      in box (margin 0.96 dB), which would permit pump on any one of these conditions:
+        house it in vault
+      in vault (margin 0.99 dB), which would permit pump on any one of these conditions:
+        house it in vault
+
+    No other device has a refit.
+    The application stays refused until a refit has been made and recorded.
+
+    """
+}
+
+test "a refit may give a plain permit, and other devices may have one too" {
+  expect refits_for(lamps(7), -70.0).ends_with("""
+    Refit L5, where it stands:
+      in mesh (margin 0.21 dB), which would permit pump
+      in box (margin 0.14 dB), which would permit pump
+      in vault (margin 0.21 dB), which would permit pump
+
+    Other devices have a refit too.
+    The application stays refused until a refit has been made and recorded.
+
+    """)
+}
+
+test "a refusal says so if no single refit would do" {
+  expect refits_for([gate(-49.0), fence(-39.0)], -70.0)
+    == "\nNo single refit of a permitted device would do.\n"
+}
+
+test "a permitted device's name can't forge a line about refits" {
+  forger = Device { ..fence(-40.0), name: "fence\nPERMIT: pump" }
+  expect refits_for([forger], -70.0).contains("Refit fence\u{fffd}PERMIT: pump,")
 }

@@ -4,6 +4,8 @@ import ./checks { Check, Outcome }
 import ./gaps { Gap }
 import ./permits { Judgement, Verdict }
 import ./power { Dbm, Rounded }
+import ./refits { Advice }
+import ./remedies
 import ./rules
 import ./shielding { Needed }
 import ./spectrum { Span }
@@ -16,6 +18,7 @@ pub data Report {
   missing: List<Gap>,
   shielding: List<Shielding>,  // It leaves out the bands that need none.
   remedies: List<Remedy>,
+  make_room: Refits? = none,  // It's only there if it was asked for, and the verdict is to refuse.
 }
 
 // One band at one dish. A level is none if it isn't known.
@@ -32,6 +35,11 @@ pub data Pair {
 
 pub data Shielding { band: Text, mhz: Span, db: Needed? }
 pub data Remedy { site: Text?, enclosure: Text? }
+
+// If there are no devices, no single refit would do.
+pub data Refits { devices: List<DeviceRefits>, has_more: Bool }
+pub data DeviceRefits { name: Text, refits: List<Refit> }
+pub data Refit { enclosure: Text, margin_db: Rounded, verdict: Verdict, remedies: List<Remedy> }
 
 pub Report is Json
 Pair is Json { writes_null = true }
@@ -93,11 +101,34 @@ pub fn Report.new(device: Str, judgement: Judgement) -> Report {
     shielding: judgement.shielding
       .filter(need => need.db != 0)
       .map(need => Shielding { band: need.band.name, mhz: need.band.mhz, db: need.db }),
-    remedies: judgement.remedies.map(each => Remedy {
-      site: each.site?.name,
-      enclosure: each.enclosure?.name,
-    }),
+    remedies: judgement.remedies.map(each => Remedy.new(each)),
   }
+}
+
+// The judgement's report, with the refits added if there's a refusal.
+pub fn Report.of_advice(device: Str, advice: Advice) -> Report {
+  make_room = advice.refits.map(found => Refits {
+    devices: found.devices.map(each => DeviceRefits {
+      name: each.name,
+      refits: each.refits.map(refit => Refit.new(refit)),
+    }),
+    has_more: found.has_more,
+  })
+
+  Report { ..Report.new(device, advice.judgement), make_room }
+}
+
+fn Refit.new(refit: refits.Refit) -> Refit {
+  Refit {
+    enclosure: refit.enclosure.name,
+    margin_db: refit.margin,
+    verdict: refit.verdict,
+    remedies: refit.remedies.map(each => Remedy.new(each)),
+  }
+}
+
+fn Remedy.new(remedy: remedies.Remedy) -> Remedy {
+  Remedy { site: remedy.site?.name, enclosure: remedy.enclosure?.name }
 }
 
 fn Pair.new(checked: Check) -> Pair {

@@ -29,6 +29,11 @@ fn main() {
 
   audited = radio_quiet.AuditReport.new(radio_quiet.audit(observatory))
   Console.print(radio_quiet.audit_to_plain_text(audited).lines()[0])
+
+  // With a louder weather station, the pump is refused.
+  full = radio_quiet.read_observatory(observatory_json.replace("-60", "-50"))
+  advised = radio_quiet.Report.of_advice("pump", radio_quiet.make_room(full, application))
+  if advised.make_room is some(refits) { Console.print("refit {refits.devices[0].name}") }
 }
 END
 
@@ -37,4 +42,5 @@ diff - out <<'END'
 permit_with_conditions: 1400-1427 MHz at M002
 PERMIT: pump controller
 AUDIT: every band has room at every dish
+refit weather station
 END
