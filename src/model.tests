@@ -158,7 +158,7 @@ pub fn gaps_of(world: Observatory, proposed: [Device]) -> Set<Text> {
   gaps
 }
 
-fn passes(world: Observatory, device: Device) -> Bool {
+pub fn passes(world: Observatory, device: Device) -> Bool {
   pairs_of(world, device, world.bands).all(pair => pair.passes())
 }
 

@@ -74,7 +74,7 @@ data Row {
 
 pub data Missing { type: Text, device: Text = "", band: Text = "", dish: Text = "" }
 data Need { band: Text, mhz: Span, db: F64? }
-data Condition { site: Text?, enclosure: Text? }
+pub data Condition { site: Text?, enclosure: Text? }
 
 pub fn Missing.in_words(self) -> Text {
   match @type {

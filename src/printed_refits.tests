@@ -1,0 +1,118 @@
+// Compares the refits for a random case, as another program would read them, with the model, which
+// judges each changed observatory from the start.
+import json { Json }
+import ./equipment { Device }
+import ./model { Grain }
+import ./observatory { Observatory }
+import ./permits { Application }
+import ./printed { Condition }
+import ./refits
+import ./report { Report }
+
+data Printed is Json { make_room: Offer? }
+data Offer { devices: List<Group>, has_more: Bool }
+data Group { name: Text, refits: List<Entry> }
+data Entry { enclosure: Text, margin_db: F64, verdict: Text, remedies: List<Condition> }
+
+fn is_refused(world: Observatory, application: Application) -> Bool {
+  not model.passes(world, application.device) and model.remedies_of(world, application).is_empty()
+}
+
+fn margin_of(world: Observatory) -> F64 {
+  var fullest = 0.0
+  for band in world.bands {
+    for pair in model.pairs_alone(world, band) {
+      fullest = max(fullest, pair.total else panic("a device has been let in"))
+    }
+  }
+
+  -model.rounded_up(fullest, 0.0)
+}
+
+// The model gives a condition as "site, enclosure".
+fn condition_from(words: Str) -> Condition {
+  (site, some(enclosure)) = words.cut_text(", ") else panic("it has both")
+  Condition {
+    site: if site == "here" { none } else { site },
+    enclosure: if enclosure == "as is" { none } else { enclosure },
+  }
+}
+
+fn entries_for(world: Observatory, application: Application, at: Size) -> List<Entry> {
+  world.enclosures.filter_map(enclosure => {
+    var changed = copy world
+    changed.permitted[at] = Device { ..world.permitted[at], enclosure }
+    if is_refused(changed, application) { return none }
+
+    is_plain = model.passes(changed, application.device)
+    Entry {
+      enclosure: enclosure.name,
+      margin_db: margin_of(changed),
+      verdict: if is_plain { "permit" } else { "permit_with_conditions" },
+      remedies: if is_plain {
+        []
+      } else {
+        model.remedies_of(changed, application).map(each => condition_from(each))
+      },
+    }
+  })
+}
+
+fn offer_for(world: Observatory, application: Application) -> Offer? {
+  if not is_refused(world, application) { return none }
+
+  groups = List
+    .filled_by(world.permitted.size, at => Group {
+      name: world.permitted[at].name,
+      refits: entries_for(world, application, at),
+    })
+    .filter(group => not group.refits.is_empty())
+  margins = groups.map(group => group.refits.map(each => each.margin_db).max() else 0.0)
+  Offer { devices: model.first_five(margins).map(at => groups[at]), has_more: groups.size > 5 }
+}
+
+fn compare(world: Observatory, application: Application) -> Offer? {
+  advised = Report.of_advice("new", refits.make_room(world, application))
+  expect Report { ..advised, make_room: none }
+    == Report.new("new", permits.judge(world, application))
+
+  offer = json.decode<Printed>(advised.to_json()).make_room
+  expect offer == offer_for(world, application)
+  offer
+}
+
+// Moves each known band's limit so that the permitted equipment is this many dB over it at its
+// fullest, and quietens the applicant. Otherwise a refit would seldom make the difference.
+fn nearly_full(seed: Int, grain: Grain, over_db: F64) -> (Observatory, Application) {
+  (drawn, application) = model.crowded_case(seed, grain)
+  var world = drawn, device = copy application.device
+  for at, band in drawn.bands {
+    fullest = model.worst_among(model.pairs_alone(drawn, band)).total else continue
+    if fullest > 0.0 {
+      world.bands[at].limit_dbm += 10.0 * fullest.log10() - over_db
+    }
+  }
+
+  for edit reading in device.emissions { reading.dbm -= 20.0 }
+  (world, Application { ..application, device })
+}
+
+test "the refits agree with the model" (seed: Int, grain: Grain) {
+  (world, application) = model.crowded_case(seed, grain)
+  _ = compare(world, application)
+}
+
+test "nearly full sites reach every kind of answer, and agree with the model" {
+  grain = each(Grain.all)
+  var seen = Map<Text, Int>()
+  for seed in 0..600 {
+    (world, application) = nearly_full(seed, grain, [-0.01, 0.0, 0.01, 1.0][seed % 4])
+    offer = compare(world, application) else continue
+    seen.increment(
+      if offer.has_more { "more" } else if offer.devices.is_empty() { "none" } else { "all" }
+    )
+    for entry in offer.devices.flat_map(group => group.refits) { seen.increment(entry.verdict) }
+  }
+
+  expect seen.size == 5 and seen.all((_, count) => count >= 5)
+}
