@@ -84,7 +84,7 @@ fn study_again(
 
 // Returns none if the application would still be refused.
 fn outcome_of(refitted: Study, enclosure: Enclosure, sites: [Site]) -> Refit? {
-  if refitted.passes(refitted.device) {
+  if refitted.passes(refitted.device.position, refitted.device.enclosure) {
     return Refit { enclosure, verdict: :permit, remedies: [], margin: refitted.margin() }
   }
 

@@ -75,6 +75,13 @@ pub spec fn all_of(observatory: Observatory, device: Device, sites: [Site]) -> [
   all_at(observatory, device, none) + sites.flat_map(site => all_at(observatory, device, site))
 }
 
+fn Remedy.passes(self, studied: Study) -> Bool {
+  claim result == works(studied.observatory, studied.device, self)
+
+  device = studied.device
+  studied.passes(@site?.position else device.position, @enclosure else device.enclosure)
+}
+
 // If the move is enough, there's no need to list enclosures with it.
 fn find_at(studied: Study, site: Site?) -> List<Remedy> {
   claim every remedy in result { works(studied.observatory, studied.device, remedy) }
@@ -82,7 +89,7 @@ fn find_at(studied: Study, site: Site?) -> List<Remedy> {
   claim identical(result, all_at(studied.observatory, studied.device, site))
 
   move = Remedy { site, enclosure: none }
-  if studied.passes(move.applied_to(studied.device)) { return [move] }
+  if move.passes(studied) { return [move] }
 
   var found = List<Remedy>()
   for at, enclosure in studied.observatory.enclosures {
@@ -96,7 +103,7 @@ fn find_at(studied: Study, site: Site?) -> List<Remedy> {
     )
 
     remedy = Remedy { site, enclosure }
-    if studied.passes(remedy.applied_to(studied.device)) { found.push(remedy) }
+    if remedy.passes(studied) { found.push(remedy) }
   }
 
   found

@@ -4,6 +4,7 @@ import ./checks { Check, Survey }
 import ./equipment { Device, Enclosure, Source }
 import ./indexed { IndexedDevice, IndexedObservatory }
 import ./observatory { Band, Observatory }
+import ./paths { Position }
 import ./power { Rounded }
 import ./rules { pairs_in, protects, source_of }
 import ./shielding { Need }
@@ -133,18 +134,14 @@ pub fn Study.checks(self) -> List<Check> {
 }
 
 // Whether the device would pass at another site, or in another enclosure.
-pub fn Study.passes(self, changed: Device) -> Bool {
-  proved require identical(changed.emissions, @device.emissions)
-  claim result == is_quiet_enough(@observatory, changed)
+pub fn Study.passes(self, position: Position, enclosure: Enclosure?) -> Bool {
+  claim result == is_quiet_enough(@observatory, Device { ..@device, position, enclosure })
 
-  housed = IndexedDevice.new(changed)
+  // The readings are left out, since they've been added up already and may be long.
+  outline = Device { name: @device.name, position, emissions: [], enclosure }
+  housed = IndexedDevice.new(outline)
   for at, band in @observatory.bands {
-    source = Source {
-      ..@sources[at],
-      position: changed.position,
-      shielding: housed.shielding_in(band),
-    }
-
+    source = Source { ..@sources[at], position, shielding: housed.shielding_in(band) }
     if not @surveys[at].admits(source) { return false }
   }
 

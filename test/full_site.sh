@@ -1,15 +1,16 @@
 #!/bin/sh
 # Audits, and makes room at, a site of the size that has to be answered within two seconds: 64
 # dishes, 4 bands, 150 permitted devices, 3 enclosures and 5 alternative sites. It's laid out so that
-# each of the 450 refits has every condition tried in every band.
+# each of the 450 refits has every condition tried in every band, and the applicant has a sweep of
+# 40,000 readings.
 set -eu
 
-awk 'function span(from, to) { return sprintf("\"mhz\":{\"from\":%d,\"to\":%d}", from, to) }
+awk 'function span(from, to) { return sprintf("\"mhz\":{\"from\":%.2f,\"to\":%.2f}", from, to) }
 function place(east, north) { return sprintf("\"position\":{\"east_m\":%d,\"north_m\":%d}", east, north) }
 function put(i, item) { printf "%s%s", (i ? "," : ""), item > file }
-function sweep(dbm,   i) {
+function sweep(per_mhz, dbm,   i) {
   put(0, "\"emissions\":[")
-  for (i = 0; i < 400; i++) put(i, "{" span(i, i + 1) ",\"dbm\":" dbm "}")
+  for (i = 0; i < 400 * per_mhz; i++) put(i, "{" span(i / per_mhz, (i + 1) / per_mhz) ",\"dbm\":" dbm "}")
   put(0, "]}")
 }
 BEGIN {
@@ -23,12 +24,12 @@ BEGIN {
   put(0, "]}],\"enclosures\":[")
   for (i = 0; i < 3; i++) put(i, "{\"name\":\"e" i "\",\"shielding\":[{" span(0, 400) ",\"db\":" 30 + i "}]}")
   put(0, "],\"permitted\":[")
-  for (i = 0; i < 150; i++) { put(i, "{\"name\":\"p" i "\"," place(i, -1000) ","); sweep(-80) }
+  for (i = 0; i < 150; i++) { put(i, "{\"name\":\"p" i "\"," place(i, -1000) ","); sweep(1, -80) }
   put(0, "]}")
 
   file = "application.json"
   put(0, "{\"device\":{\"name\":\"pump\"," place(0, 1000) ",")
-  sweep(-75)
+  sweep(100, -95)
   put(0, ",\"alternative_sites\":[")
   for (i = 0; i < 5; i++) put(i, "{\"name\":\"s" i "\"," place(i, 2000) "}")
   put(0, "]}")
