@@ -30,6 +30,8 @@ pub data Others { count: Size, power: Milliwatts }
 
 // Whether the total is known at every dish, and one more device could put `room` into each.
 spec fn is_there(room: Rounded, observatory: Observatory, band: Band) -> Bool {
+  opaque
+
   every dish in observatory.dishes {
     rules.fits(
       ratio(band.limit_dbm),
@@ -40,19 +42,22 @@ spec fn is_there(room: Rounded, observatory: Observatory, band: Band) -> Bool {
 }
 
 spec fn is_audit_of(audited: BandAudit, observatory: Observatory, band: Band) -> Bool {
+  opaque
+
   rules.is_worst(audited.worst, pairs_alone(observatory, band))
     and (audited.room is none) == (audited.worst.outcome != :within_limit)
+}
+
+spec fn failures_in(observatory: Observatory, bands: [Band]) -> [Check] {
+  bands
+    .flat_map(band => pairs_alone(observatory, band))
+    .filter(pair => pair.outcome != :within_limit)
 }
 
 pub fn audit(observatory: Observatory) -> Audit {
   claim result.bands.size == observatory.bands.size
   claim every i, band in observatory.bands { is_audit_of(result.bands[i], observatory, band) }
-  claim identical(
-    result.failures,
-    observatory.bands
-      .flat_map(band => pairs_alone(observatory, band))
-      .filter(pair => pair.outcome != :within_limit),
-  )
+  claim identical(result.failures, failures_in(observatory, observatory.bands))
 
   // Whatever the rules above say, nobody is promised room that some dish doesn't have.
   claim every i, band in observatory.bands {
@@ -61,18 +66,27 @@ pub fn audit(observatory: Observatory) -> Audit {
 
   indexed = IndexedObservatory.new(observatory)
   var bands = List<BandAudit>(), failures = List<Check>()
-  for band in observatory.bands {
+  for at, band in observatory.bands {
+    invariant bands.size == at
+    invariant every i in 0..at { is_audit_of(bands[i], observatory, observatory.bands[i]) }
+    invariant every i in 0..at {
+      if bands[i].room is some(room) { is_there(room, observatory, observatory.bands[i]) }
+    }
+
+    invariant identical(failures, failures_in(observatory, observatory.bands[..at]))
+
     pairs = Survey.new(indexed, band).checks_alone()
-    bands.push(BandAudit.new(indexed, pairs))
+    bands.push(BandAudit.new(indexed, band, pairs))
     failures.append(pairs.filter(pair => not pair.passes()))
   }
 
   Audit { bands, gaps: gaps.find(indexed, none, failures), failures }
 }
 
-// `pairs` are one band's.
-fn BandAudit.new(indexed: IndexedObservatory, pairs: [Check]) -> BandAudit {
-  require pairs.size > 0
+fn BandAudit.new(indexed: IndexedObservatory, band: Band, pairs: [Check]) -> BandAudit {
+  proved require identical(pairs, pairs_alone(indexed.observatory, band))
+  claim is_audit_of(result, indexed.observatory, band)
+  claim if result.room is some(room) { is_there(room, indexed.observatory, band) }
 
   worst = checks.worst_of(pairs)
   ranked: List<Contribution> = if worst.permitted is none { [] } else { ranked_at(indexed, worst) }
@@ -81,7 +95,7 @@ fn BandAudit.new(indexed: IndexedObservatory, pairs: [Check]) -> BandAudit {
   others = Others { count: rest.size, power: rest.sum(each => each.power) }
   BandAudit {
     worst,
-    room: room_in(pairs),
+    room: room_in(band, pairs),
     largest,
     others: if rest.is_empty() { none } else { others },
   }
@@ -100,17 +114,19 @@ fn ranked_at(indexed: IndexedObservatory, pair: Check) -> List<Contribution> {
 }
 
 // Returns the room that's left at all of one band's dishes.
-fn room_in(pairs: [Check]) -> Rounded? {
+fn room_in(band: Band, pairs: [Check]) -> Rounded? {
   claim (result is none) == pairs.any(pair => not pair.passes())
   claim if result is some(room) {
-    every pair in pairs { pair.would_pass_with(power.from_rounded(room)) }
+    every pair in pairs {
+      rules.fits(ratio(pair.band.limit_dbm), pair.permitted, ratio(F64(room.units) / 100.0))
+    }
   }
 
   if pairs.any(pair => not pair.passes()) { return none }
 
   // The worst dish is the first of those that tie, and another of them may be a little fuller.
   left = pairs.map(
-    pair => power.from_dbm(pair.band.limit_dbm)
+    pair => power.from_dbm(band.limit_dbm)
       - (pair.permitted else panic("a pair that passes is known"))
   )
   var room = power.to_decibels_down(left.min() else panic("there's a dish"))

@@ -26,8 +26,16 @@ pub fn Breakdown.new(indexed: IndexedObservatory, band: Band) -> Breakdown {
   observatory = indexed.observatory
   loss = indexed.loss_in(band)
   sources = indexed.permitted.map(device => device.source_in(band))
-  powers =
-    observatory.dishes.map(dish => sources.map(source => source.received_at(dish.position, loss)))
+  var powers = List<List<Milliwatts?>>()
+  for at, dish in observatory.dishes {
+    invariant powers.size == at
+    invariant every i in 0..at {
+      identical(powers[i], powers_at(observatory, band, observatory.dishes[i]))
+    }
+
+    powers.push(sources.map(source => source.received_at(dish.position, loss)))
+  }
+
   Breakdown { observatory, band, loss, powers }
 }
 
@@ -39,15 +47,25 @@ pub fn Breakdown.survey_of(self, changed: Observatory, index: Size, source: Sour
 
   var totals = List<Milliwatts?>()
   for at, dish in changed.dishes {
+    invariant totals.size == at
+    invariant every i in 0..at {
+      identical(totals[i], permitted_at(changed, @band, changed.dishes[i]))
+    }
+
     // Subtracting the old part would lose the small ones, and wouldn't round as a judgement does.
     var parts = copy @powers[at]
     parts[index] = source.received_at(dish.position, @loss)
-    totals.push(total_of(parts))
+    prove identical(parts, powers_at(changed, @band, dish))
+    total = total_of(parts)
+    prove identical(total, permitted_at(changed, @band, dish))
+    totals.push(total)
   }
 
   Survey.of_totals(changed, @band, @loss, totals)
 }
 
 fn total_of(parts: [Milliwatts?]) -> Milliwatts? {
+  claim identical(result, rules.total_of(parts))
+
   if parts.any(part => part is none) { none } else { parts.sum(part => part else 0.0) }
 }

@@ -188,6 +188,8 @@ pub fn Check.passes(self) -> Bool { @outcome == :within_limit }
 
 // Whether the pair would pass if the proposed device put this much into the dish.
 pub fn Check.would_pass_with(self, proposed: Milliwatts) -> Bool {
+  claim result == fits(rules.ratio(@band.limit_dbm), @permitted, proposed)
+
   outcome(power.from_dbm(@band.limit_dbm), @permitted, proposed) == :within_limit
 }
 

@@ -1,13 +1,14 @@
 // Finds the permitted devices whose rehousing would let a refused device in.
 import ./breakdown { Breakdown }
-import ./equipment { Enclosure }
+import ./equipment { Device, Enclosure }
 import ./indexed { IndexedDevice, IndexedObservatory }
 import ./observatory { Observatory }
 import ./permits { Application, Judgement, Verdict }
 import ./power { Rounded }
 import ./ranking { most_named }
-import ./remedies { Remedy, Site }
-import ./study { Study }
+import ./remedies { Remedy, Site, has_remedy, works }
+import ./rules
+import ./study { Study, is_quiet_enough }
 
 // `refits` is none unless the judgement is a refusal.
 pub data Advice { judgement: Judgement, refits: Refits? }
@@ -29,7 +30,119 @@ pub data Refit {
   margin: Rounded,  // How many dB under the limit the permitted equipment would be, at its fullest.
 }
 
+// The observatory as it would be with this permitted device in this enclosure.
+spec fn with_refit(observatory: Observatory, index: Int, enclosure: Enclosure) -> Observatory {
+  opaque
+
+  var changed = observatory
+  if 0 <= index < observatory.permitted.size { changed.permitted[index].enclosure = enclosure }
+  changed
+}
+
+// `judge` is proved to refuse exactly when this is false.
+spec fn lets_in(observatory: Observatory, device: Device, sites: [Site]) -> Bool {
+  is_quiet_enough(observatory, device) or has_remedy(observatory, device, sites)
+}
+
+spec fn counts(
+  observatory: Observatory,
+  application: Application,
+  index: Int,
+  enclosure: Enclosure,
+) -> Bool {
+  opaque
+
+  lets_in(
+    with_refit(observatory, index, enclosure),
+    application.device,
+    application.alternative_sites,
+  )
+}
+
+spec fn has_refit(observatory: Observatory, application: Application, index: Int) -> Bool {
+  opaque
+
+  any enclosure in observatory.enclosures { counts(observatory, application, index, enclosure) }
+}
+
+// Whether the refit has the verdict and the conditions that the changed observatory would give, and
+// each of those passes in every band at every dish.
+spec fn is_borne_out(refit: Refit, changed: Observatory, device: Device, sites: [Site]) -> Bool {
+  opaque
+
+  if is_quiet_enough(changed, device) {
+    refit.verdict == :permit and refit.remedies.is_empty()
+  } else {
+    refit.verdict == :permit_with_conditions
+      and not refit.remedies.is_empty()
+      and identical(refit.remedies, remedies.all_of(changed, device, sites))
+      and every remedy in refit.remedies { works(changed, device, remedy) }
+  }
+}
+
+// Whether these are exactly the refits that count for a permitted device, among these enclosures.
+spec fn are_refits_of(
+  refits: [Refit],
+  observatory: Observatory,
+  application: Application,
+  index: Int,
+  enclosures: [Enclosure],
+) -> Bool {
+  opaque
+
+  identical(
+    refits.map(refit => refit.enclosure),
+    enclosures.filter(enclosure => counts(observatory, application, index, enclosure)),
+  )
+    and every refit in refits {
+      is_borne_out(
+        refit,
+        with_refit(observatory, index, refit.enclosure),
+        application.device,
+        application.alternative_sites,
+      )
+    }
+}
+
+spec fn is_offer(offer: DeviceRefits, observatory: Observatory, application: Application) -> Bool {
+  opaque
+
+  offer.index < observatory.permitted.size
+    and offer.name == observatory.permitted[offer.index].name
+    and not offer.refits.is_empty()
+    and are_refits_of(offer.refits, observatory, application, offer.index, observatory.enclosures)
+}
+
+// The indexes of those of the first `count` permitted devices that have a refit.
+spec fn refittable(observatory: Observatory, application: Application, count: Int) -> [Int] {
+  range_list(0, count).filter(index => has_refit(observatory, application, index))
+}
+
 pub fn make_room(observatory: Observatory, application: Application) -> Advice {
+  spec is_refused = not lets_in(observatory, application.device, application.alternative_sites)
+  spec able = refittable(observatory, application, observatory.permitted.size)
+
+  claim (result.judgement.verdict == :refuse) == is_refused
+  claim (result.refits is not none) == is_refused
+  claim if result.refits is some(found) {
+    found.devices.size == min(able.size, 5) and found.has_more == (able.size > 5)
+  }
+
+  claim if result.refits is some(found) {
+    every j in 0..found.devices.size {
+      every i in 0..j { found.devices[i].index != found.devices[j].index }
+    }
+  }
+
+  // Nobody is sent to rehouse a device for nothing, or is turned away when one refit would do.
+  claim if result.refits is some(found) {
+    every offer in found.devices { is_offer(offer, observatory, application) }
+  }
+
+  claim if result.refits is some(found) and found.devices.is_empty() {
+    every index in 0..observatory.permitted.size { not has_refit(observatory, application, index) }
+  }
+
   judgement = permits.judge(observatory, application)
   if judgement.verdict != :refuse { return Advice { judgement, refits: none } }
 
@@ -45,6 +158,12 @@ fn DeviceRefits.largest_margin(self) -> Rounded {
 
 // Returns each device that has a refit, in the observatory's order.
 fn find_all(observatory: Observatory, application: Application) -> List<DeviceRefits> {
+  claim every offer in result { is_offer(offer, observatory, application) }
+  claim result.size == refittable(observatory, application, observatory.permitted.size).size
+  claim every j in 0..result.size {
+    every i in 0..j { result[i].index < result[j].index }
+  }
+
   indexed = IndexedObservatory.new(observatory)
   studied = Study.new(indexed, application.device)
   breakdowns = observatory.bands.map(band => Breakdown.new(indexed, band))
@@ -52,22 +171,74 @@ fn find_all(observatory: Observatory, application: Application) -> List<DeviceRe
   // One copy is changed and changed back, since all the readings are too much to copy each time.
   var changed = copy observatory, found = List<DeviceRefits>()
   for index, device in observatory.permitted {
-    var refits = List<Refit>()
-    for enclosure in observatory.enclosures {
-      changed.permitted[index].enclosure = enclosure
-      refitted = study_again(studied, breakdowns, changed, index)
-      if outcome_of(refitted, enclosure, application.alternative_sites) is some(refit) {
-        refits.push(refit)
-      }
+    invariant identical(changed, observatory)
+    invariant every offer in found { is_offer(offer, observatory, application) }
+    invariant found.size == refittable(observatory, application, index).size
+    invariant every offer in found { offer.index < index }
+    invariant every j in 0..found.size {
+      every i in 0..j { found[i].index < found[j].index }
     }
 
-    changed.permitted[index].enclosure = device.enclosure
+    refits = refits_of(index, application, studied, breakdowns, edit changed)
     if not refits.is_empty() {
       found.push(DeviceRefits { index, name: device.name, refits })
     }
   }
 
   found
+}
+
+// Tries one permitted device in each enclosure. `changed` is a copy of the studied observatory, and
+// is left as it was.
+fn refits_of(
+  index: Size,
+  application: Application,
+  studied: Study,
+  breakdowns: [Breakdown],
+  edit changed: Observatory,
+) -> List<Refit> {
+  proved require index < studied.observatory.permitted.size
+  proved require identical(changed, studied.observatory)
+    and identical(studied.device, application.device)
+  proved require are_breakdowns_of(breakdowns, studied.observatory)
+  claim identical(changed, studied.observatory)
+  claim are_refits_of(
+    result, studied.observatory, application, index, studied.observatory.enclosures,
+  )
+
+  claim result.is_empty() == not has_refit(studied.observatory, application, index)
+
+  observatory = studied.observatory
+  var refits = List<Refit>()
+  for at, enclosure in observatory.enclosures {
+    invariant identical(changed, observatory)
+    invariant are_refits_of(refits, observatory, application, index, observatory.enclosures[..at])
+
+    changed.permitted[index].enclosure = enclosure
+    prove identical(changed, with_refit(observatory, index, enclosure))
+    refitted = study_again(studied, breakdowns, changed, index)
+    outcome = outcome_of(refitted, enclosure, application.alternative_sites)
+    prove (outcome is not none) == counts(observatory, application, index, enclosure)
+    if outcome is some(refit) {
+      prove is_borne_out(
+        refit,
+        with_refit(observatory, index, refit.enclosure),
+        application.device,
+        application.alternative_sites,
+      )
+      refits.push(refit)
+    }
+
+    changed.permitted[index].enclosure = observatory.permitted[index].enclosure
+  }
+
+  refits
+}
+
+spec fn are_breakdowns_of(breakdowns: [Breakdown], observatory: Observatory) -> Bool {
+  breakdowns.size == observatory.bands.size and every i, band in observatory.bands {
+    identical(breakdowns[i].observatory, observatory) and identical(breakdowns[i].band, band)
+  }
 }
 
 // Studies the same applicant at an observatory in which only the device at this index has changed.
@@ -77,6 +248,10 @@ fn study_again(
   changed: Observatory,
   index: Size,
 ) -> Study {
+  proved require rules.differs_only_at(changed, studied.observatory, index)
+  proved require are_breakdowns_of(breakdowns, studied.observatory)
+  claim identical(result.observatory, changed) and identical(result.device, studied.device)
+
   device = IndexedDevice.new(changed.permitted[index])
   surveys = breakdowns.map(each => each.survey_of(changed, index, device.source_in(each.band)))
   studied.moved_to(changed, surveys)
@@ -84,6 +259,12 @@ fn study_again(
 
 // Returns none if the application would still be refused.
 fn outcome_of(refitted: Study, enclosure: Enclosure, sites: [Site]) -> Refit? {
+  claim (result is not none) == lets_in(refitted.observatory, refitted.device, sites)
+  claim if result is some(refit) {
+    identical(refit.enclosure, enclosure)
+      and is_borne_out(refit, refitted.observatory, refitted.device, sites)
+  }
+
   if refitted.passes(refitted.device.position, refitted.device.enclosure) {
     return Refit { enclosure, verdict: :permit, remedies: [], margin: refitted.margin() }
   }

@@ -105,20 +105,54 @@ pub fn Report.new(device: Str, judgement: Judgement) -> Report {
   }
 }
 
+spec fn shows_refit(shown: Refit, refit: refits.Refit) -> Bool {
+  opaque
+
+  shown.enclosure == refit.enclosure.name
+    and shown.margin_db == refit.margin
+    and shown.verdict == refit.verdict
+    and shown.remedies.size == refit.remedies.size
+    and every i, remedy in refit.remedies {
+      shown.remedies[i].site == remedy.site?.name
+        and shown.remedies[i].enclosure == remedy.enclosure?.name
+    }
+}
+
+spec fn shows_offer(shown: DeviceRefits, offer: refits.DeviceRefits) -> Bool {
+  opaque
+
+  shown.name == offer.name
+    and shown.refits.size == offer.refits.size
+    and every i, refit in offer.refits { shows_refit(shown.refits[i], refit) }
+}
+
 // The judgement's report, with the refits added if there's a refusal.
 pub fn Report.of_advice(device: Str, advice: Advice) -> Report {
+  claim identical(Report { ..result, make_room: none }, Report.new(device, advice.judgement))
+  claim (result.make_room is none) == (advice.refits is none)
+  claim if result.make_room is some(shown) and advice.refits is some(found) {
+    shown.has_more == found.has_more
+      and shown.devices.size == found.devices.size
+      and every i, offer in found.devices { shows_offer(shown.devices[i], offer) }
+  }
+
   make_room = advice.refits.map(found => Refits {
-    devices: found.devices.map(each => DeviceRefits {
-      name: each.name,
-      refits: each.refits.map(refit => Refit.new(refit)),
-    }),
+    devices: found.devices.map(each => DeviceRefits.new(each)),
     has_more: found.has_more,
   })
 
   Report { ..Report.new(device, advice.judgement), make_room }
 }
 
+fn DeviceRefits.new(offer: refits.DeviceRefits) -> DeviceRefits {
+  claim shows_offer(result, offer)
+
+  DeviceRefits { name: offer.name, refits: offer.refits.map(refit => Refit.new(refit)) }
+}
+
 fn Refit.new(refit: refits.Refit) -> Refit {
+  claim shows_refit(result, refit)
+
   Refit {
     enclosure: refit.enclosure.name,
     margin_db: refit.margin,

@@ -43,7 +43,10 @@ pub spec fn powers_at(observatory: Observatory, band: Band, dish: Dish) -> [Mill
 
 // Each permitted device counts once. If the power of any one isn't known, then nor is the total.
 pub spec fn permitted_at(observatory: Observatory, band: Band, dish: Dish) -> Milliwatts? {
-  powers = powers_at(observatory, band, dish)
+  total_of(powers_at(observatory, band, dish))
+}
+
+pub spec fn total_of(powers: [Milliwatts?]) -> Milliwatts? {
   if powers.any(each => each is none) { none } else { powers.sum(each => each else 0.0) }
 }
 
