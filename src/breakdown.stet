@@ -48,6 +48,8 @@ pub fn Breakdown.survey_of(self, changed: Observatory, index: Size, source: Sour
   var totals = List<Milliwatts?>()
   for at, dish in changed.dishes {
     invariant totals.size == at
+
+    // Each total is the one that a fresh survey would find, to the last bit.
     invariant every i in 0..at {
       identical(totals[i], permitted_at(changed, @band, changed.dishes[i]))
     }
@@ -56,9 +58,7 @@ pub fn Breakdown.survey_of(self, changed: Observatory, index: Size, source: Sour
     var parts = copy @powers[at]
     parts[index] = source.received_at(dish.position, @loss)
     prove identical(parts, powers_at(changed, @band, dish))
-    total = total_of(parts)
-    prove identical(total, permitted_at(changed, @band, dish))
-    totals.push(total)
+    totals.push(total_of(parts))
   }
 
   Survey.of_totals(changed, @band, @loss, totals)
