@@ -3,7 +3,8 @@
 A library, and a small command, that judge whether a device may operate near radio telescopes. It
 adds the device's power to that of the equipment already permitted, in every protected band at every
 dish. The answer is **permit**, **permit with conditions** or **refuse**, with the worst dish and
-band, the shielding that the device would need, and the enclosures and sites that would pass.
+band, the shielding that the device would need, and the enclosures and sites that would pass. It can
+also show who fills each band, and which permitted device to rehouse to let a refused one in.
 
 ## The command
 
@@ -34,8 +35,75 @@ Permitted on any one of these conditions:
 Add `--json` for the same report as JSON. The exit code is 0 for a permit, 1 for a refusal, 3 for a
 permit with conditions, 2 for bad input and 4 if the report couldn't be written.
 
+### Who fills a band
+`--audit` takes no application, and judges the permitted equipment alone.
+
+    tmp/main example/busy.json --audit
+
+```text
+AUDIT: not every band has room at every dish
+
+UHF (606-614 MHz), worst at dish M001:
+  Total -166.39 dBm; limit -165.00 dBm; room -170.63 dBm
+  Device               dBm  Of the limit
+  gate motor       -170.00        31.63%
+  weather station  -171.00        25.12%
+  fence charger    -173.00        15.85%
+
+hydrogen (1400-1427 MHz), worst at dish M001:
+  Total -168.10 dBm; limit -170.00 dBm; full, with no room
+  Device               dBm  Of the limit
+  gate motor       -171.00        79.44%
+  weather station  -173.00        50.12%
+  fence charger    -176.00        25.12%
+
+Full or unknown:
+  Dish  Band      Total dBm  Limit dBm  Why
+  M001  hydrogen    -168.10    -170.00  permitted equipment leaves no room
+```
+
+The room is the power that one more device may put into the dish, after its shielding and its path's
+loss. Five devices are named at most, and any others are added up. The exit code is 0 if every band
+has room at every dish, and otherwise 1. In JSON, each of `bands` has its `worst` pair, `room_dbm`,
+`devices` and `others`. A pair's `outcome` is `within_limit` if it has room, and otherwise
+`already_full` or `unknown`.
+
+### Making room
+`--make-room` gives the usual report and exit code. To a refusal it adds refits, each of which puts
+one permitted device, where it stands, in a listed enclosure in place of its own.
+
+    tmp/main example/busy.json example/pump.json --make-room
+
+```text
+REFUSE: pump controller
+...
+No listed enclosure or site would pass.
+
+Any one of these refits would make room.
+
+Refit gate motor, where it stands:
+  in steel cabinet (margin 1.09 dB), which would permit pump controller on any one of these conditions:
+    house it in welded box
+    move it to north borehole and house it in steel cabinet
+    move it to north borehole and house it in welded box
+    move it to farmhouse
+  in welded box (margin 1.23 dB), which would permit pump controller on any one of these conditions:
+    house it in welded box
+    move it to north borehole and house it in steel cabinet
+    move it to north borehole and house it in welded box
+    move it to farmhouse
+
+No other device has a refit.
+The application stays refused until a refit has been made and recorded.
+```
+
+The margin is how far under the limit the permitted equipment alone would then be, at its fullest
+band and dish. Five devices are given at most, from the largest margin down. No file is changed: to
+record a refit, set that device's `enclosure` in `permitted`. In JSON, a refusal gains `make_room`,
+with `devices` and `has_more`. If `devices` is empty, no single refit would do.
+
 ## The files
-Start from the two in example/, whose figures are made up. The observatory's file has:
+Start from those in example/, whose figures are made up. The observatory's file has:
 
 | Field | What it lists |
 |-|-|
@@ -70,6 +138,10 @@ If you build the records from other people's data, check them as the readers do,
 under "Checked at run time" panics. A judgement's powers are in milliwatts. `Report.new` turns it
 into names and decibels, for `to_json` or `to_plain_text`.
 
+`make_room` takes the same arguments as `judge`, and gives the judgement and any refits, for
+`Report.of_advice`. `audit` takes just the observatory, and its result is for `AuditReport.new`, and
+then `to_json` or `audit_to_plain_text`.
+
 ## How far it's checked
 **Proved** of the library, for every call that returns. The claims work out each power for
 themselves, in src/rules.stet, and the numbers in brackets are NOTES.md's rules.
@@ -96,6 +168,17 @@ themselves, in src/rules.stet, and the numbers in brackets are NOTES.md's rules.
   equal. (6)
 - A `Report` has its judgement's verdict, worst pair, failures, missing data, conditions and
   shielding other than 0 dB, with each name and level in the right place.
+- Room that the audit gives is there at every dish: the permitted total is known, and with that much
+  more it's within the limit, to one part in a trillion. A band is given room exactly when its worst
+  pair has some, and that pair is the worst by the same order. The audit's failures are exactly the
+  full and unknown pairs, each once and in order. (3, 6, 9)
+- `make_room` adds refits exactly when `judge` would refuse. A device that's given has exactly the
+  listed enclosures that would let the applicant in, in order. Each has the verdict and conditions
+  that `judge` would then give, so each condition passes in every band at every dish. (8)
+- Every device that has a refit is given, or five different ones if there are more, and others are
+  said to have one exactly then. So none is given only if no single refit would do. (8)
+- A `Report` has the refits that were found, and an `AuditReport` its audit's pairs, totals, room and
+  missing data, with each name and level in the right place.
 - Once a file's JSON is decoded, nothing in it is dropped or changed, and each device gets the listed
   enclosure that it names.
 
@@ -105,12 +188,16 @@ themselves, in src/rules.stet, and the numbers in brackets are NOTES.md's rules.
 - That more shielding than the figure is enough too. Bands that overlap can depend on this, since an
   enclosure needs the larger figure where they do. Don't copy their figures into ratings that
   overlap, or the smaller will count.
+- That the audit's room is all that there is, to 0.01 dB, and its figures for the devices.
+- A refit's margin. In both reports, which five devices are given, and in what order.
 - Naming the missing data, and which spellings count as one name.
 - Decoding the files, accepting every valid one, writing a report as text or JSON, and the exit codes.
 
 The tests write random observatories as JSON, read and judge them, and compare both printed reports
 with a separate, plain model. Some have whole numbers, so that ties are common. The rest have
 frequencies to the hertz, any fraction of a decibel, and distances within a millimetre of a row.
+Audits and refits are compared with that model as JSON, and it judges each refit from the start. Their
+text is tested on examples.
 
 **Checked at run time:** each number's range, the order of a loss table's rows, and that there are
 bands and dishes. No two bands, dishes, enclosures, permitted devices or alternative sites have the
@@ -122,3 +209,8 @@ test/large.sh judges 200 dishes, 200 bands and 500 permitted devices, with over 
 of site and enclosure. That takes about 7 seconds and 25 MB. test/channels.sh judges 32,768 bands
 at one dish, with a reading, a rating and a loss table for each, in about a second. Lists that long
 are slower if they're shuffled. test/library.sh adds the library to another program.
+
+test/full_site.sh has 64 dishes, 4 bands, 150 permitted devices, 3 enclosures and 5 other sites, and
+allows each option two seconds. Making room takes under half a second there, and the audit much less.
+An audit of large.sh's site takes 2 seconds, but making room tries every condition for every refit.
+With 200 dishes, 40 bands, 500 devices, 5 enclosures and 10 sites, it can take two minutes.

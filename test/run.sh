@@ -23,6 +23,16 @@ example=$(dirname "$0")/../example
 expect_exit 3 "$PROGRAM" "$example/observatory.json" "$example/pump.json"
 diff "$example/pump.txt" out
 
+expect_exit 1 "$PROGRAM" "$example/busy.json" --audit
+diff "$example/busy_audit.txt" out
+expect_exit 1 "$PROGRAM" "$example/busy.json" "$example/pump.json" --make-room
+diff "$example/busy_refits.txt" out
+
+# Once the refit in that report is recorded, there's room, and the pump gets its conditions.
+sed 's/"name": "gate motor",/& "enclosure": "steel cabinet",/' "$example/busy.json" > refitted.json
+expect_exit 0 "$PROGRAM" refitted.json --audit
+expect_exit 3 "$PROGRAM" refitted.json "$example/pump.json"
+
 # The device passes once it's moved to the farmhouse, as that report says.
 sed 's/"east_m": 3000, "north_m": 0/"east_m": 9000, "north_m": 0/' "$example/pump.json" > moved.json
 expect_exit 0 "$PROGRAM" "$example/observatory.json" moved.json --json
