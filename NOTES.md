@@ -80,8 +80,8 @@
 - A refit puts one permitted device, where it stands, in one listed enclosure, which replaces its
   own. It counts exactly when the application wouldn't be refused by the observatory so changed, and
   is given with the verdict and conditions that it would then get.
-- A refit's margin is how many dB under the limit the permitted equipment alone would then be, at its
-  fullest band and dish.
+- A refit's margin is how many dB under the limit the permitted equipment alone would then be, at
+  its fullest band and dish.
 - Devices go by their largest margin as shown, and equals keep the file's order. The first five are
   given, each with all of its refits in the order of the enclosures. The report says whether others
   have a refit too, or else that no single refit would do.

@@ -177,8 +177,8 @@ themselves, in src/rules.stet, and the numbers in brackets are NOTES.md's rules.
   that `judge` would then give, so each condition passes in every band at every dish. (8)
 - Every device that has a refit is given, or five different ones if there are more, and others are
   said to have one exactly then. So none is given only if no single refit would do. (8)
-- A `Report` has the refits that were found, and an `AuditReport` its audit's pairs, totals, room and
-  missing data, with each name and level in the right place.
+- A `Report` has the refits that were found, and an `AuditReport` its audit's pairs, totals, room
+  and missing data, with each name and level in the right place.
 - Once a file's JSON is decoded, nothing in it is dropped or changed, and each device gets the listed
   enclosure that it names.
 
@@ -196,8 +196,8 @@ themselves, in src/rules.stet, and the numbers in brackets are NOTES.md's rules.
 The tests write random observatories as JSON, read and judge them, and compare both printed reports
 with a separate, plain model. Some have whole numbers, so that ties are common. The rest have
 frequencies to the hertz, any fraction of a decibel, and distances within a millimetre of a row.
-Audits and refits are compared with that model as JSON, and it judges each refit from the start. Their
-text is tested on examples.
+Audits and refits are compared with that model as JSON, and it judges each refit from the start.
+Their text is tested on examples.
 
 **Checked at run time:** each number's range, the order of a loss table's rows, and that there are
 bands and dishes. No two bands, dishes, enclosures, permitted devices or alternative sites have the
@@ -211,6 +211,6 @@ at one dish, with a reading, a rating and a loss table for each, in about a seco
 are slower if they're shuffled. test/library.sh adds the library to another program.
 
 test/full_site.sh has 64 dishes, 4 bands, 150 permitted devices, 3 enclosures and 5 other sites, and
-allows each option two seconds. Making room takes under half a second there, and the audit much less.
-An audit of large.sh's site takes 2 seconds, but making room tries every condition for every refit.
-With 200 dishes, 40 bands, 500 devices, 5 enclosures and 10 sites, it can take two minutes.
+allows each option two seconds. Making room takes under half a second there, and the audit much
+less. An audit of large.sh's site takes 2 seconds, but making room tries every condition for every
+refit. With 200 dishes, 40 bands, 500 devices, 5 enclosures and 10 sites, it can take two minutes.
