@@ -1,9 +1,10 @@
 # Notes
 
 ## Open questions about the spec
-- **With nothing permitted, does a band that has no loss table have room?** The audit says that the
-  room is the limit, as the ticket does, since nothing reaches the dish whatever the loss is. But an
-  application would be refused until there's a table, and the audit doesn't warn of that.
+- **Should the audit name the dish that sets a band's room?** A stricter dish can have the least
+  room and not be the worst. Say that D1 is at half of -100 dBm, and D2 at a tenth of -115. The
+  audit shows D1, with its total and its limit, but with D2's room of -115.46, since D1's -103.02
+  isn't there at every dish (rule 9). Nothing in the report says that the figure is D2's.
 
 ## Rules that must always hold
 1. Nothing is permitted if it and the equipment that's already permitted, added up as power, would
@@ -17,10 +18,14 @@
 8. Every refit that we're offered really lets the device in, on the conditions given, in every band
    at every dish. We're told that none would do only if none would.
 9. The room that the audit gives is really there, at every dish. Missing data never shows as room.
+10. No permit, condition, shielding figure or refit leaves any dish over its own limit.
+11. A site that has no stricter dish gets the same answers as before there were any, as quickly.
 
 ## Other rules
-- A limit is the total power in its band, and is the same at every dish. To protect narrow channels,
-  list each one as a band.
+- A limit is the total power in its band. To protect narrow channels, list each one as a band.
+- A dish's own limit in a band is the band's, less the dish's `stricter_db`. That's from 0 to 100, is
+  0 if it's left out, and mustn't take any band's limit below -400 dBm. Wherever these rules or a
+  report speak of a pair's limit, excess or percentage, that's by the dish's own limit.
 - A range of frequencies includes its start and not its end, so ranges that only touch don't overlap.
   Frequencies are exact to the hertz. Enter a single tone as a narrow range.
 - A reading that's partly in a band counts there in full, and readings that overlap are both counted.
@@ -49,8 +54,8 @@
 - The shielding needed is the whole rating, and not an amount to add to the proposed enclosure. It's
   given even if no listed enclosure is that good, in which case the verdict may still be refuse.
 - Reported levels are rounded up to 0.01 dB, and percentages up to two places. Room and margins are
-  rounded down to 0.01 dB. The verdict uses the unrounded figures. A limit is shown as it was given
-  in JSON, and to the nearest 0.01 dB in text.
+  rounded down to 0.01 dB. The verdict uses the unrounded figures. A limit is shown to the nearest
+  0.01 dB, except that JSON shows one that hasn't been lowered as it was given.
 - A file is refused if it has a field that isn't known.
 - An application gets no judgement, from a file or as records, if two of its sites have one name, or
   its device has the name of a permitted one. To judge a change to a permitted device, take it out
@@ -67,9 +72,11 @@
 - It judges the permitted equipment alone. A pair is unknown, is full (the equipment reaches the
   limit), or has room. Each full or unknown pair is listed once, with the missing data.
 - Each band is shown at its worst dish, by the order above. Its room is the power that one more
-  device may put into that dish. Where dishes tie as the worst, it's the least room of any of them.
+  device may put into any dish, so it's the least that any dish has. That may not be the worst dish,
+  if dishes tie or another is stricter.
 - A full pair has no room. An unknown one has no total, room or devices. With nothing permitted
-  there's no total, and the room is the limit.
+  there's no total, and the room is the strictest dish's limit.
+- With nothing permitted, a band with no loss table still has room, since nothing reaches the dishes.
 - Devices go by their dBm as shown, largest first, and equals keep the file's order. The first five
   in that order are named, and the others are counted and added up.
 - `--audit` is bad input with an application or `--make-room`. Without it, an application is needed.
@@ -81,7 +88,7 @@
   own. It counts exactly when the application wouldn't be refused by the observatory so changed, and
   is given with the verdict and conditions that it would then get.
 - A refit's margin is how many dB under the limit the permitted equipment alone would then be, at
-  its fullest band and dish.
+  the band and dish where it has the largest share of that dish's own limit.
 - Devices go by their largest margin as shown, and equals keep the file's order. The first five are
   given, each with all of its refits in the order of the enclosures. The report says whether others
   have a refit too, or else that no single refit would do.

@@ -19,7 +19,7 @@ test "with nothing permitted, the room is the limit" {
   var empty = site([])
   expect rooms(audit(empty)) == [("A at D1: within_limit", -100), ("B at D1: within_limit", -100)]
 
-  // NOTES.md asks the owner about this.
+  // Nothing reaches the dishes, whatever the loss is.
   empty.loss_tables = []
   expect audit(empty) == audit(site([]))
 }
