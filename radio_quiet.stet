@@ -103,6 +103,7 @@ pub type Coordinate = paths.Coordinate
 pub type Metres = paths.Metres
 pub type Dbm = power.Dbm
 pub type Decibels = power.Decibels
+pub type Strictness = observatories.Strictness
 pub type Milliwatts = power.Milliwatts
 pub type Needed = shielding.Needed
 pub type Rounded = power.Rounded

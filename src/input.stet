@@ -3,7 +3,7 @@
 // A field that isn't known is refused, since a misspelled one would leave something out unnoticed.
 import json { Json }
 import ./equipment { Device, Enclosure, Reading }
-import ./observatory { Band, Dish, Observatory, is_same_name, repeated_name }
+import ./observatory { Band, Dish, Observatory, is_same_name, repeated_name, too_strict }
 import ./paths { LossTable, Position }
 import ./permits { Application }
 import ./remedies { Site }
@@ -13,6 +13,7 @@ pub type Problem =
   | repeated(list: Text, name: Text)
   | no_such_enclosure(device: Text, enclosure: Text)
   | already_permitted(device: Text)
+  | too_strict(dish_index: Size, band: Text)
 
 pub Problem is Shown {
   fn text(self) -> Text {
@@ -23,6 +24,8 @@ pub Problem is Shown {
         "\"{device}\" is in the enclosure \"{enclosure}\", which the observatory doesn't list"
       :already_permitted(device) =>
         "\"{device}\" is already permitted, so it would be counted twice"
+      :too_strict(dish_index, band) =>
+        "\"dishes[{dish_index}].stricter_db\": takes the limit of \"{band}\" below -400 dBm"
     }
   }
 }
@@ -84,6 +87,9 @@ fn observatory_from(file: ObservatoryFile) -> Observatory {
   refuse_repeats("dishes", file.dishes.map(dish => dish.name))
   refuse_repeats("enclosures", file.enclosures.map(enclosure => enclosure.name))
   refuse_repeats("permitted", file.permitted.map(entry => entry.name))
+  if too_strict(file.bands, file.dishes) is some((dish, band)) {
+    fail Problem.too_strict(dish, file.bands[band].name)
+  }
 
   Observatory {
     bands: file.bands,

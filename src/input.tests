@@ -1,4 +1,4 @@
-import ./samples { observatory_json, pump_json }
+import ./samples { observatory_json, pump_json, stricter_json }
 
 // Returns the complaint about the example files, once `from` is replaced by `to` in both.
 fn complaint(from: Str, to: Str) -> Text {
@@ -81,4 +81,16 @@ test "an enclosure is found by any name that counts as its own" {
   observatory = read_observatory(observatory_json.replace("welded box", "welded box "))
   source = pump_json.replace(`"emissions"`, `"enclosure": "welded box", "emissions"`)
   expect read_application(source, observatory).device.enclosure == observatory.enclosures[1]
+}
+
+test "a dish may be stricter by 0 to 100 dB, and isn't unless it says so" {
+  db = each(0.0, 0.001, 15.0, 100.0)
+  expect read_observatory(stricter_json("{db}")).dishes.map(dish => dish.stricter_db) == [0.0, db]
+}
+
+test "a figure that takes a limit to exactly -400 dBm is allowed" {
+  for hundredths in 0..=10_000 by 7 {
+    (db, limit) = (F64(hundredths) / 100.0, F64(hundredths - 40_000) / 100.0)
+    expect read_observatory(stricter_json("{db}", "{limit}")).dishes[1].stricter_db == db
+  }
 }

@@ -54,6 +54,33 @@ test "bad input gets no verdict, and its file is named" with scenarios {
   })
 }
 
+table complaint_about(figure: Str) -> Str {
+  "15" or "10.01" => `takes the limit of "hydrogen" below -400 dBm`
+  `"15"`          => "must be a number"
+  "null"          => "is null"
+  else            => "must be 0.0 to 100.0"
+}
+
+test "a bad stricter_db gets no report, and the message says where it is" with scenarios {
+  (figure, limit) = each(
+    ("-1", "-170"),
+    ("100.01", "-170"),
+    (`"15"`, "-170"),
+    (`"NaN"`, "-170"),
+    ("null", "-170"),
+    ("15", "-390"),
+    ("10.01", "-390"),
+  )
+
+  with_tool(() => {
+    write_file("bad.json", samples.stricter_json(figure, limit))
+    stderr = "radio-quiet: bad.json: \"dishes[1].stricter_db\": {complaint_about(figure)}\n"
+    for arguments in ["pump.json", "pump.json --make-room --json", "--audit"] {
+      expect run_command("bad.json {arguments}") == CommandResult { exit_code: 2, stderr }
+    }
+  })
+}
+
 test "an audit exits with 0 only if every pair has room" with scenarios {
   with_tool(() => {
     roomy = run_command("site.json --audit")

@@ -5,10 +5,14 @@ import ./paths { LossTable, Position }
 import ./power { Dbm }
 import ./spectrum { Span }
 
-// `limit_dbm` is the most power that a dish may receive in the whole band, from all equipment.
+// `limit_dbm` is the most power that a dish may receive in the whole band, from all equipment,
+// unless that dish is stricter.
 pub data Band { name: Text, mhz: Span, limit_dbm: Dbm }
 
-pub data Dish { name: Text, position: Position }
+pub type Strictness = F64 where 0.0 <= it <= 100.0
+
+// At this dish, the limit in every band is `stricter_db` lower than the band's.
+pub data Dish { name: Text, position: Position, stricter_db: Strictness = 0.0 }
 
 // With no bands or no dishes, anything at all would be permitted. A name that's used twice would
 // make a report ambiguous.
@@ -24,7 +28,18 @@ pub data Observatory {
     repeated_name(bands.map(band => band.name)) is none,
     repeated_name(dishes.map(dish => dish.name)) is none,
     repeated_name(enclosures.map(enclosure => enclosure.name)) is none,
-    repeated_name(permitted.map(device => device.name)) is none
+    repeated_name(permitted.map(device => device.name)) is none,
+    too_strict(bands, dishes) is none
+
+// Returns the index of the first dish that takes a limit out of Dbm's range, and of the band that
+// has the lowest limit.
+pub fn too_strict(bands: [Band], dishes: [Dish]) -> (Size, Size)? {
+  lowest = try bands.find_min_by(band => band.limit_dbm)
+  (
+    try dishes.find_where(dish => Dbm.of(bands[lowest].limit_dbm - dish.stricter_db) is none),
+    lowest,
+  )
+}
 
 pub fn Observatory.has_permitted(self, name: Str) -> Bool {
   @permitted.any(device => is_same_name(device.name, name))

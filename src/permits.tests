@@ -166,6 +166,21 @@ test "two sites with one name get no judgement, since only one of them may pass"
   expect not is_rejected(() => judge_with_sites([ridge, town]))
 }
 
+fn judge_with_east_stricter(db: F64, limit_dbm: F64) -> Judgement {
+  var observatory = karoo()
+  observatory.bands[1].limit_dbm = limit_dbm
+  observatory.dishes[1].stricter_db = db
+  judge_alone(observatory, device("pump", -30.0))
+}
+
+test "a dish can't be laxer than its bands, or take a limit below -400 dBm" {
+  sim.allow_panics(3)
+  expect is_rejected(() => judge_with_east_stricter(-1.0, -140.0))
+  expect is_rejected(() => judge_with_east_stricter(100.01, -140.0))
+  expect is_rejected(() => judge_with_east_stricter(15.0, -390.0))
+  expect not is_rejected(() => judge_with_east_stricter(10.0, -390.0))
+}
+
 fn judge_housed_in(own: Enclosure) -> Judgement {
   judge_alone(karoo([], catalogue), Device { ..device("pump", -30.0), enclosure: own })
 }

@@ -54,3 +54,8 @@ pub fn enclosure(name: Str, db: Decibels, mhz: Span = everywhere) -> Enclosure {
 // The files that README.md uses.
 pub const observatory_json: Str = embed "../example/observatory.json"
 pub const pump_json: Str = embed "../example/pump.json"
+
+// The example, with this `stricter_db` at its second dish and this limit in its second band.
+pub fn stricter_json(figure: Str, limit: Str = "-170") -> Text {
+  observatory_json.replace(`"M002",`, "\"M002\", \"stricter_db\": {figure},").replace("-170", limit)
+}
