@@ -3,7 +3,7 @@ import ./equipment { Device, Source }
 import ./indexed { IndexedObservatory }
 import ./observatory { Band, Dish, Observatory }
 import ./paths { BandLoss }
-import ./power { Milliwatts }
+import ./power { Dbm, Milliwatts }
 import ./rules {
   fits, is_protected, pair_at, pairs_at, permitted_at, protects, received, source_of,
 }
@@ -136,7 +136,7 @@ fn Survey.check_at(self, index: Size, source: Source) -> Check {
   dish = @observatory.dishes[index]
   permitted = @permitted[index]
   proposed = source.received_at(dish.position, @loss)
-  limit = power.from_dbm(@band.limit_dbm)
+  limit = power.from_dbm(dish.limit_in(@band))
   Check { band: @band, dish, permitted, proposed, outcome: outcome(limit, permitted, proposed) }
 }
 
@@ -157,10 +157,10 @@ pub fn Survey.checks(self, source: Source) -> List<Check> {
 pub fn Survey.checks_alone(self) -> List<Check> {
   claim identical(result, rules.pairs_alone(@observatory, @band))
 
-  limit = power.from_dbm(@band.limit_dbm)
   var all = List<Check>()
   for at, dish in @observatory.dishes {
     permitted = @permitted[at]
+    limit = power.from_dbm(dish.limit_in(@band))
     all.push(Check {
       band: @band,
       dish,
@@ -186,11 +186,23 @@ pub fn Survey.admits(self, source: Source) -> Bool {
 
 pub fn Check.passes(self) -> Bool { @outcome == :within_limit }
 
+// The dish's own limit in the band.
+pub fn Check.limit(self) -> Milliwatts { power.from_dbm(@dish.limit_in(@band)) }
+
+// The same, as a report gives it.
+pub fn Check.reported_limit(self) -> Dbm {
+  claim rules.is_limit_of(result, self)
+
+  if @dish.stricter_db == 0.0 { return @band.limit_dbm }
+  lowered = @dish.limit_in(@band).round_to(2)
+  if lowered == 0.0 { 0.0 } else { lowered }  // JSON would show the sign of -0.0.
+}
+
 // Whether the pair would pass if the proposed device put this much into the dish.
 pub fn Check.would_pass_with(self, proposed: Milliwatts) -> Bool {
-  claim result == fits(rules.ratio(@band.limit_dbm), @permitted, proposed)
+  claim result == fits(rules.limit_at(@band, @dish), @permitted, proposed)
 
-  outcome(power.from_dbm(@band.limit_dbm), @permitted, proposed) == :within_limit
+  outcome(@limit(), @permitted, proposed) == :within_limit
 }
 
 pub fn Check.total(self) -> Milliwatts? { (try @permitted) + (try @proposed) }
@@ -199,10 +211,11 @@ pub fn Check.total(self) -> Milliwatts? { (try @permitted) + (try @proposed) }
 pub fn Check.known_share(self) -> F64 {
   claim identical(result, rules.share_of_limit(self))
 
-  ((@permitted else 0.0) + (@proposed else 0.0)) / power.from_dbm(@band.limit_dbm)
+  ((@permitted else 0.0) + (@proposed else 0.0)) / @limit()
 }
 
-// Bands have different limits, so it's the share of the limit that counts, and not the power.
+// Bands and dishes have different limits, so it's the share of the limit that counts, and not the
+// power.
 fn Check.is_worse_than(self, other: Check) -> Bool {
   if @outcome.severity != other.outcome.severity {
     return @outcome.severity > other.outcome.severity

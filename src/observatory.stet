@@ -14,6 +14,9 @@ pub type Strictness = F64 where 0.0 <= it <= 100.0
 // At this dish, the limit in every band is `stricter_db` lower than the band's.
 pub data Dish { name: Text, position: Position, stricter_db: Strictness = 0.0 }
 
+// An Observatory keeps this in range for its own bands and dishes.
+pub fn Dish.limit_in(self, band: Band) -> Dbm { band.limit_dbm - @stricter_db }
+
 // With no bands or no dishes, anything at all would be permitted. A name that's used twice would
 // make a report ambiguous.
 pub data Observatory {

@@ -27,7 +27,7 @@ pub data Pair {
   band: Text,
   mhz: Span,
   outcome: Outcome,
-  limit_dbm: Dbm,
+  limit_dbm: Dbm,  // It's the dish's own.
   device_dbm: Rounded?,
   total_dbm: Rounded?,
   excess_db: Rounded?,  // It's negative if the total is under the limit.
@@ -62,7 +62,7 @@ spec fn shows(pair: Pair, checked: Check) -> Bool {
     and pair.band == checked.band.name
     and pair.mhz == checked.band.mhz
     and pair.outcome == checked.outcome
-    and identical(pair.limit_dbm, checked.band.limit_dbm)
+    and rules.is_limit_of(pair.limit_dbm, checked)
     and is_level_of(pair.device_dbm, checked.proposed)
     and if checked.permitted is some(existing) and checked.proposed is some(added) {
       is_level_of(pair.total_dbm, existing + added)
@@ -174,7 +174,7 @@ fn Pair.new(checked: Check) -> Pair {
     band: checked.band.name,
     mhz: checked.band.mhz,
     outcome: checked.outcome,
-    limit_dbm: checked.band.limit_dbm,
+    limit_dbm: checked.reported_limit(),
     device_dbm: checked.proposed.map(own => power.to_decibels(own)),
     total_dbm: total.map(sum => power.to_decibels(sum)),
     excess_db: total.map(_ => power.to_decibels(checked.known_share())),

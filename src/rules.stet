@@ -11,6 +11,21 @@ import ./power { Milliwatts }
 
 pub spec fn ratio(db: F64) -> F64 { 10.0.pow(db / 10.0) }
 
+// The most power that this dish may receive in the band.
+pub spec fn limit_at(band: Band, dish: Dish) -> Milliwatts {
+  ratio(band.limit_dbm - dish.stricter_db)
+}
+
+// Whether a report's limit is the dish's own: the band's as it was given, or else the lowered one
+// to two places.
+pub spec fn is_limit_of(shown_dbm: F64, pair: Check) -> Bool {
+  if pair.dish.stricter_db == 0.0 {
+    identical(shown_dbm, pair.band.limit_dbm)
+  } else {
+    shown_dbm == (pair.band.limit_dbm - pair.dish.stricter_db).round_to(2)
+  }
+}
+
 spec fn distance(from: Position, to: Position) -> F64 {
   (from.east_m - to.east_m).hypot(from.north_m - to.north_m).round_to(3)
 }
@@ -61,7 +76,7 @@ pub spec fn fits(limit: Milliwatts, permitted: Milliwatts?, proposed: Milliwatts
 // What it means for a pair to pass.
 pub spec fn is_protected(observatory: Observatory, source: Source, band: Band, dish: Dish) -> Bool {
   fits(
-    ratio(band.limit_dbm),
+    limit_at(band, dish),
     permitted_at(observatory, band, dish),
     received(observatory, source, band, dish),
   )
@@ -93,7 +108,7 @@ pub spec fn pair_at(observatory: Observatory, source: Source, band: Band, dish: 
     dish,
     permitted,
     proposed,
-    outcome: outcome_of(ratio(band.limit_dbm), permitted, proposed),
+    outcome: outcome_of(limit_at(band, dish), permitted, proposed),
   }
 }
 
@@ -114,7 +129,7 @@ pub spec fn pair_alone(observatory: Observatory, band: Band, dish: Dish) -> Chec
     dish,
     permitted,
     proposed: 0.0,
-    outcome: outcome_of(ratio(band.limit_dbm), permitted, 0.0),
+    outcome: outcome_of(limit_at(band, dish), permitted, 0.0),
   }
 }
 
@@ -166,7 +181,7 @@ pub proof fn no_pair_is_left_out(observatory: Observatory, device: Device, bands
 }
 
 pub spec fn share_of_limit(pair: Check) -> F64 {
-  ((pair.permitted else 0.0) + (pair.proposed else 0.0)) / ratio(pair.band.limit_dbm)
+  ((pair.permitted else 0.0) + (pair.proposed else 0.0)) / limit_at(pair.band, pair.dish)
 }
 
 // An unknown pair is worse than a known one, and one that fails is worse than one that passes.

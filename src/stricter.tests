@@ -1,0 +1,119 @@
+// The owner's cases for a dish that has a stricter limit, and some that they leave out.
+import json
+import ./equipment { Device }
+import ./observatory { Observatory, Strictness }
+import ./paths { Position }
+import ./permits { Application }
+import ./plain_text
+import ./power { Dbm }
+import ./refits
+import ./remedies { Site }
+import ./report { Pair, Report }
+import ./small_site { gate, near_d1, site }
+
+// The small site without its mesh, and with D2 stricter.
+fn strict_site(permitted: [Device] = [], stricter_db: Strictness = 15.0) -> Observatory {
+  var observatory = site(permitted)
+  observatory.enclosures.retain(enclosure => enclosure.name != "mesh")
+  observatory.dishes[1].stricter_db = stricter_db
+  observatory
+}
+
+fn pump(in_a: Dbm, sites: [Site] = []) -> Application {
+  Application { device: near_d1("pump", in_a, -70.0), alternative_sites: sites }
+}
+
+fn report_on(observatory: Observatory, application: Application) -> Report {
+  Report.new("pump", permits.judge(observatory, application))
+}
+
+fn figures(pair: Pair) -> Text {
+  "{pair.band} at {pair.dish}: total {pair.total_dbm else panic("it's known")}, "
+    + "limit {pair.limit_dbm}, excess {pair.excess_db else panic("it's known")}"
+}
+
+fn failures(judged: Report) -> List<Text> { judged.failures.map(pair => figures(pair)) }
+
+fn needs(judged: Report) -> List<Text> {
+  judged.shielding.map(need => "{need.band} {need.db else panic("some would do")}")
+}
+
+fn conditions(judged: Report) -> List<Text> {
+  judged.remedies.map(each => "{each.site else "here"}, {each.enclosure else "as is"}")
+}
+
+test "a device that would pass elsewhere needs shielding for a stricter dish" {
+  judged = report_on(strict_site(), pump(-52.0))
+  expect judged.verdict == :permit_with_conditions
+  expect failures(judged) == ["A at D2: total -112.00, limit -115, excess 3.00"]
+  expect needs(judged) == ["A 3.00"] and conditions(judged) == ["here, box", "here, vault"]
+}
+
+test "a dish that's stricter by 0 dB is like any other" {
+  judged = report_on(strict_site([], 0.0), pump(-52.0))
+  expect judged.verdict == :permit
+  expect figures(judged.worst) == "A at D1: total -102.00, limit -100, excess -2.00"
+  expect judged == report_on(site([]), pump(-52.0))
+}
+
+test "a device passes exactly at a lowered limit, and fails just above it" {
+  judged = report_on(strict_site(), pump(-55.0))
+  expect judged.verdict == :permit
+  expect figures(judged.worst) == "A at D2: total -115.00, limit -115, excess 0.00"
+  expect report_on(strict_site(), pump(-54.999_999)).verdict == :permit_with_conditions
+}
+
+test "the worst dish is the furthest over its own limit, though another receives more" {
+  ridge = Site { name: "ridge", position: Position { east_m: 0.0, north_m: 2000.0 } }
+  judged = report_on(strict_site(), pump(-44.0, [ridge]))
+  expect failures(judged) == [
+    "A at D1: total -94.00, limit -100, excess 6.00",
+    "A at D2: total -104.00, limit -115, excess 11.00",
+  ]
+  expect judged.worst == judged.failures[1] and needs(judged) == ["A 11.00"]
+  expect conditions(judged) == ["here, vault", "ridge, vault"]
+}
+
+test "of two dishes with equal shares of their own limits, the first is the worst" {
+  expect report_on(strict_site([], 10.0), pump(-44.0)).worst.dish == "D1"
+}
+
+test "permitted equipment counts against the lowered limit" {
+  judged = report_on(strict_site([gate(-68.0, -80.0)]), pump(-57.0))
+  expect failures(judged) == ["A at D2: total -114.46, limit -115, excess 0.54"]
+  expect judged.failures[0].device_dbm == -117
+  expect needs(judged) == ["A 1.03"] and conditions(judged) == ["here, box", "here, vault"]
+}
+
+test "a lowered limit is shown to the nearest hundredth, and any other as it was given" {
+  (limit, db, shown) = each(
+    (-100.1, 15.1, "-115.2"),  // As floats, the difference is -115.19999999999999.
+    (-100.001, 15.003, "-115"),
+    (-100.001, 15.006, "-115.01"),
+    (0.001, 0.002, "0"),
+  )
+
+  var observatory = strict_site([], db)
+  observatory.bands[0].limit_dbm = limit
+  judged = report_on(observatory, pump(100.0))
+  expect json.encode(judged.failures[0]).contains("\"limit_dbm\":{limit},")
+  expect json.encode(judged.failures[1]).contains("\"limit_dbm\":{shown},")
+
+  row = plain_text.write(judged).lines()[6].words().list()
+  expect row[0] == "D2" and row[4] == (shown.to_float() else panic("it's a number")).to_fixed(2)
+}
+
+test "the verdict goes by the lowered limit, and not by the one that's shown" {
+  expect failures(report_on(strict_site([], 15.004), pump(-55.0)))
+    == ["A at D2: total -115.00, limit -115, excess 0.01"]
+}
+
+test "a refit has to bring a stricter dish under its own limit, and its margin is from that" {
+  advice = refits.make_room(strict_site([gate(-68.0, -64.0)]), pump(-70.0))
+  expect advice.judgement.verdict == :refuse
+
+  found = advice.refits else panic("it's a refusal")
+  expect found.devices.map(device => device.name) == ["gate"] and not found.has_more
+  expect found.devices[0].refits.map(each => "{each.enclosure.name} {each.margin}: {each.verdict}")
+    == ["box 9.00: permit", "vault 29.00: permit"]
+}
