@@ -4,6 +4,7 @@ import ./audits { Audit, BandAudit }
 import ./checks { Check, Outcome }
 import ./gaps { Gap }
 import ./power { Dbm, Rounded }
+import ./rules
 import ./spectrum { Span }
 
 pub data AuditReport {
@@ -21,7 +22,7 @@ pub data Pair {
   band: Text,
   mhz: Span,
   outcome: Outcome,
-  limit_dbm: Dbm,
+  limit_dbm: Dbm,  // It's the dish's own.
   total_dbm: Rounded?,
 }
 
@@ -37,7 +38,7 @@ spec fn shows(pair: Pair, checked: Check) -> Bool {
     and pair.band == checked.band.name
     and pair.mhz == checked.band.mhz
     and pair.outcome == checked.outcome
-    and identical(pair.limit_dbm, checked.band.limit_dbm)
+    and rules.is_limit_of(pair.limit_dbm, checked)
     and if checked.permitted is some(total) and total != 0.0 {
       pair.total_dbm is some(db) and db == power.to_decibels(total)
     } else {
@@ -63,7 +64,7 @@ pub fn AuditReport.new(audit: Audit) -> AuditReport {
 }
 
 fn Band.new(audited: BandAudit) -> Band {
-  limit = power.from_dbm(audited.worst.band.limit_dbm)
+  limit = audited.worst.limit()
   Band {
     worst: Pair.new(audited.worst),
     room_dbm: audited.room,
@@ -87,7 +88,7 @@ fn Pair.new(checked: Check) -> Pair {
     band: checked.band.name,
     mhz: checked.band.mhz,
     outcome: checked.outcome,
-    limit_dbm: checked.band.limit_dbm,
+    limit_dbm: checked.reported_limit(),
     total_dbm: total.map(sum => power.to_decibels(sum)),
   }
 }

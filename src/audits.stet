@@ -5,7 +5,7 @@ import ./indexed { IndexedObservatory }
 import ./observatory { Band, Observatory }
 import ./power { Milliwatts, Rounded }
 import ./ranking { most_named }
-import ./rules { pairs_alone, permitted_at, ratio }
+import ./rules { limit_at, pairs_alone, permitted_at, ratio }
 
 // Nothing is proposed, so each check's `proposed` is 0, and it passes if the pair has room.
 pub data Audit {
@@ -17,7 +17,7 @@ pub data Audit {
 // A band at its worst dish.
 pub data BandAudit {
   worst: Check,
-  room: Rounded?,  // The dBm that one more device may put in. It's none if it's full or unknown.
+  room: Rounded?,  // The dBm that one more device may put into any dish, or none if one has none.
   largest: List<Contribution>,  // Five at most, largest first. An unknown pair has none.
   others: Others?,
 }
@@ -34,7 +34,7 @@ spec fn is_there(room: Rounded, observatory: Observatory, band: Band) -> Bool {
 
   every dish in observatory.dishes {
     rules.fits(
-      ratio(band.limit_dbm),
+      limit_at(band, dish),
       permitted_at(observatory, band, dish),
       ratio(F64(room.units) / 100.0),
     )
@@ -95,7 +95,7 @@ fn BandAudit.new(indexed: IndexedObservatory, band: Band, pairs: [Check]) -> Ban
   others = Others { count: rest.size, power: rest.sum(each => each.power) }
   BandAudit {
     worst,
-    room: room_in(band, pairs),
+    room: room_in(pairs),
     largest,
     others: if rest.is_empty() { none } else { others },
   }
@@ -114,21 +114,19 @@ fn ranked_at(indexed: IndexedObservatory, pair: Check) -> List<Contribution> {
 }
 
 // Returns the room that's left at all of one band's dishes.
-fn room_in(band: Band, pairs: [Check]) -> Rounded? {
+fn room_in(pairs: [Check]) -> Rounded? {
   claim (result is none) == pairs.any(pair => not pair.passes())
   claim if result is some(room) {
     every pair in pairs {
-      rules.fits(ratio(pair.band.limit_dbm), pair.permitted, ratio(F64(room.units) / 100.0))
+      rules.fits(limit_at(pair.band, pair.dish), pair.permitted, ratio(F64(room.units) / 100.0))
     }
   }
 
   if pairs.any(pair => not pair.passes()) { return none }
 
-  // The worst dish is the first of those that tie, and another of them may be a little fuller.
-  left = pairs.map(
-    pair => power.from_dbm(band.limit_dbm)
-      - (pair.permitted else panic("a pair that passes is known"))
-  )
+  // The worst dish needn't have the least. Another may be stricter, or tie and be a little fuller.
+  left =
+    pairs.map(pair => pair.limit() - (pair.permitted else panic("a pair that passes is known")))
   var room = power.to_decibels_down(left.min() else panic("there's a dish"))
 
   // Rounding forgives a float's error, and can forgive slightly more than a judgement does.

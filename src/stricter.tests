@@ -1,5 +1,7 @@
 // The owner's cases for a dish that has a stricter limit, and some that they leave out.
 import json
+import ./audit_report { AuditReport }
+import ./audits
 import ./equipment { Device }
 import ./observatory { Observatory, Strictness }
 import ./paths { Position }
@@ -116,4 +118,55 @@ test "a refit has to bring a stricter dish under its own limit, and its margin i
   expect found.devices.map(device => device.name) == ["gate"] and not found.has_more
   expect found.devices[0].refits.map(each => "{each.enclosure.name} {each.margin}: {each.verdict}")
     == ["box 9.00: permit", "vault 29.00: permit"]
+}
+
+fn audit_of(observatory: Observatory) -> List<Text> {
+  plain_text.write_audit(AuditReport.new(audits.audit(observatory))).lines().map(line => "{line}")
+}
+
+test "an audit gives the limit, the room and the percentages by the dish's own limit" {
+  expect audit_of(strict_site([gate(-68.0, -64.0)])) == [
+    "AUDIT: not every band has room at every dish",
+    "",
+    "A (100-200 MHz), worst at dish D2:",
+    "  Total -118.00 dBm; limit -115.00 dBm; room -118.03 dBm",
+    "  Device      dBm  Of the limit",
+    "  gate    -118.00        50.12%",
+    "",
+    "B (200-300 MHz), worst at dish D2:",
+    "  Total -114.00 dBm; limit -115.00 dBm; full, with no room",
+    "  Device      dBm  Of the limit",
+    "  gate    -114.00       125.90%",
+    "",
+    "Full or unknown:",
+    "  Dish  Band  Total dBm  Limit dBm  Why",
+    "  D2    B       -114.00    -115.00  permitted equipment leaves no room",
+  ]
+}
+
+test "a percentage goes by the lowered limit, and not by the one that's shown" {
+  band = AuditReport.new(audits.audit(strict_site([gate(-65.0, -80.0)], 15.004))).bands[0]
+  expect band.worst.limit_dbm == -115.0 and band.devices[0].percent_of_limit == 100.1
+}
+
+// The fence uses half of D1's limit, which leaves -103.03 dBm, and 16% of D2's.
+test "the room is there at a stricter dish too, when that isn't the worst" {
+  observatory = strict_site([near_d1("fence", -53.0, -70.0)], 5.0)
+  expect audit_of(observatory)[2..4] == [
+    "A (100-200 MHz), worst at dish D1:",
+    "  Total -103.00 dBm; limit -100.00 dBm; room -105.75 dBm",
+  ]
+
+  // A device beside D2 can use all of that, and no more.
+  for (in_a, is_permitted) in [(-55.75, true), (-55.74, false)] {
+    judged = report_on(observatory, Application { device: gate(in_a, -80.0) })
+    expect (judged.verdict == :permit) == is_permitted
+  }
+}
+
+test "with nothing permitted, the room is the strictest dish's limit" {
+  expect audit_of(strict_site())[2..4] == [
+    "A (100-200 MHz), worst at dish D1:",
+    "  Nothing is permitted; limit -100.00 dBm; room -115.00 dBm",
+  ]
 }
