@@ -56,7 +56,9 @@ fn covers(spans: [Span], band: Band) -> Bool {
   least_in(band, spans.map(span => (span, some(0.0)))) is not none
 }
 
-// The share of the band's limit that one device uses at a dish.
+pub fn own_limit(band: Band, dish: Dish) -> F64 { band.limit_dbm - dish.stricter_db }
+
+// The share of a dish's own limit that one device uses.
 pub fn share(world: Observatory, device: Device, band: Band, dish: Dish) -> F64? {
   loss = try loss_between(world, device, band, dish)
   ratings: List<Rating> = device.enclosure?.shielding else []
@@ -65,13 +67,15 @@ pub fn share(world: Observatory, device: Device, band: Band, dish: Dish) -> F64?
   if not covers(device.emissions.map(each => each.mhz), band) { return none }
   device.emissions
     .filter(each => meet(each.mhz, band.mhz))
-    .sum(each => 10.0.pow((each.dbm - shielding - loss - band.limit_dbm) / 10.0))
+    .sum(each => 10.0.pow((each.dbm - shielding - loss - own_limit(band, dish)) / 10.0))
 }
 
-// The figures are shares of the band's limit.
+// The figures are shares of the dish's own limit.
 pub data ModelPair { band: Band, dish: Dish, own: F64?, others: F64?, total: F64? }
 
 pub fn ModelPair.name(self) -> Text { "{@band.name} at {@dish.name}" }
+
+pub fn ModelPair.limit_dbm(self) -> F64 { own_limit(@band, @dish) }
 
 pub fn ModelPair.outcome(self) -> Str {
   total = @total else return "unknown"
@@ -194,6 +198,9 @@ pub fn passes_with(world: Observatory, device: Device, band: Band, db: F64) -> B
 // table's rows by a millimetre or less.
 pub type Grain = coarse | fine
 
+// With `mixed`, about half of the dishes are stricter than their bands.
+pub type Dishes = alike | mixed
+
 // Spans start and end at or beside the `edges`, which are in hertz.
 type Draw { rng: random.Rng, grain: Grain, edges: List<Int>, origin: F64 }
 
@@ -286,14 +293,19 @@ fn Draw.loss_rows(edit self) -> List<LossRow> {
   })
 }
 
-fn Draw.case(edit self) -> (Observatory, Application) {
+fn Draw.case(edit self, kind: Dishes) -> (Observatory, Application) {
   bands = List.filled_by(1 + @below(3), i => {
     from = @below(4)
     to = from + 1 + @below(3)
     Band { name: "band {i}", mhz: @span(from, to), limit_dbm: @decibels(-105, -95) }
   })
 
-  dishes = List.filled_by(1 + @below(3), i => Dish { name: "dish {i}", position: @position() })
+  dishes = List.filled_by(1 + @below(3), i => Dish {
+    name: "dish {i}",
+    position: @position(),
+    stricter_db: if kind == :mixed and @below(2) == 0 { @decibels(0, 8) } else { 0.0 },
+  })
+
   loss_tables = @spans().map(mhz => LossTable { mhz, rows: @loss_rows() })
   enclosures = List.filled_by(@below(3), i => Enclosure {
     name: "box {i}",
@@ -312,15 +324,15 @@ fn Draw.case(edit self) -> (Observatory, Application) {
   (Observatory { bands, dishes, loss_tables, enclosures, permitted }, application)
 }
 
-pub fn some_case(seed: Int, grain: Grain) -> (Observatory, Application) {
+pub fn some_case(seed: Int, grain: Grain, dishes: Dishes) -> (Observatory, Application) {
   var draw = Draw.new(seed, grain)
-  draw.case()
+  draw.case(dishes)
 }
 
 // A case with up to ten more devices. Those have no gaps, or nearly every total would be unknown.
-pub fn crowded_case(seed: Int, grain: Grain) -> (Observatory, Application) {
+pub fn crowded_case(seed: Int, grain: Grain, dishes: Dishes) -> (Observatory, Application) {
   var draw = Draw.new(seed, grain)
-  (world, application) = draw.case()
+  (world, application) = draw.case(dishes)
   extras = List
     .filled_by(draw.below(11), i => draw.device("extra {i}", -51, world.enclosures))
     .filter(extra => gaps_of(Observatory { ..world, permitted: [] }, [extra]).is_empty())
@@ -369,16 +381,17 @@ fn expect_agreement(world: Observatory, application: Application, judgement: Jud
   }
 }
 
-test "a judgement agrees with the model" (seed: Int, grain: Grain) {
-  (world, application) = some_case(seed, grain)
+test "a judgement agrees with the model" (seed: Int, grain: Grain, dishes: Dishes) {
+  (world, application) = some_case(seed, grain, dishes)
   expect_agreement(world, application, permits.judge(world, application))
 }
 
 test "the random cases reach every verdict and outcome, and agree with the model" {
   grain = each(Grain.all)
+  dishes = each(Dishes.all)
   var seen = Map<Text, Int>()
   for seed in 0..500 {
-    (world, application) = some_case(seed, grain)
+    (world, application) = some_case(seed, grain, dishes)
     judgement = permits.judge(world, application)
     expect_agreement(world, application, judgement)
     seen.increment(judgement.verdict.name)
@@ -388,18 +401,37 @@ test "the random cases reach every verdict and outcome, and agree with the model
   expect seen.size == 7 and seen.all((_, count) => count >= 10)
 }
 
-test "more equipment on the site never makes a permit easier to get" (seed: Int, grain: Grain) {
+test "more equipment on the site never makes a permit easier to get" (
+  seed: Int,
+  grain: Grain,
+  dishes: Dishes,
+) {
   var draw = Draw.new(seed, grain)
-  (world, application) = draw.case()
+  (world, application) = draw.case(dishes)
   busier = Observatory { ..world, permitted: world.permitted + [draw.device("extra", -50, [])] }
   expect Int(permits.judge(busier, application).verdict)
     >= Int(permits.judge(world, application).verdict)
 }
 
+test "making one dish stricter never eases a verdict, or changes what fails at another" (
+  seed: Int,
+  grain: Grain,
+  db: observatory.Strictness,
+) {
+  (world, application) = some_case(seed, grain, :alike)
+  var stricter = copy world
+  stricter.dishes[0].stricter_db = db
+  (before, after) = (permits.judge(world, application), permits.judge(stricter, application))
+  expect Int(after.verdict) >= Int(before.verdict)
+  expect after.failures.filter(pair => pair.dish.name != "dish 0")
+    == before.failures.filter(pair => pair.dish.name != "dish 0")
+}
+
 test "a judgement doesn't depend on how the device's enclosure is written" {
   grain = each(Grain.all)
+  dishes = each(Dishes.all)
   for seed in 0..200 {
-    (world, application) = some_case(seed, grain)
+    (world, application) = some_case(seed, grain, dishes)
     own = application.device.enclosure else continue
     enclosure = Enclosure {
       name: " {own.name.replace(" ", "\u{a0}")}",
@@ -432,9 +464,10 @@ fn built_to(needs: [Need]) -> Enclosure? {
 
 test "an enclosure that's built to the figures gets a permit, even where bands overlap" {
   grain = each(Grain.all)
+  dishes = each(Dishes.all)
   var with_overlap = 0
   for seed in 0..500 {
-    (world, application) = some_case(seed, grain)
+    (world, application) = some_case(seed, grain, dishes)
     enclosure = built_to(permits.judge(world, application).shielding) else continue
     housed = Application { device: Device { ..application.device, enclosure } }
     expect permits.judge(world, housed).verdict == :permit

@@ -2,7 +2,7 @@
 import json { Json }
 import ./equipment { Device, Enclosure, Reading }
 import ./input
-import ./model { Grain, ModelPair }
+import ./model { Dishes, Grain, ModelPair }
 import ./observatory { Band, Dish, Observatory }
 import ./paths { LossTable, Position }
 import ./permits { Application }
@@ -95,11 +95,21 @@ pub fn expect_level(shown: F64?, share: F64?, whole: F64) {
   }
 }
 
+// A lowered limit is shown to the nearest hundredth, and any other as it was given.
+pub fn expect_limit(shown: F64, pair: ModelPair) {
+  if pair.dish.stricter_db == 0.0 {
+    expect shown == pair.band.limit_dbm
+  } else {
+    expect shown == pair.limit_dbm().to_fixed(2).to_float()
+  }
+}
+
 fn expect_row(row: Row, pair: ModelPair) {
   expect (row.band, row.dish, row.outcome[..]) == (pair.band.name, pair.dish.name, pair.outcome())
-  expect row.mhz == pair.band.mhz and row.limit_dbm == pair.band.limit_dbm
-  expect_level(row.device_dbm, pair.own, pair.band.limit_dbm)
-  expect_level(row.total_dbm, pair.total, pair.band.limit_dbm)
+  expect row.mhz == pair.band.mhz
+  expect_limit(row.limit_dbm, pair)
+  expect_level(row.device_dbm, pair.own, pair.limit_dbm())
+  expect_level(row.total_dbm, pair.total, pair.limit_dbm())
   expect_level(row.excess_db, pair.total, 0.0)
 }
 
@@ -196,8 +206,8 @@ fn expected_lines(printed: Printed) -> List<Text> {
   lines
 }
 
-fn expect_reports_agree(seed: Int, grain: Grain) {
-  (world, application) = model.some_case(seed, grain)
+fn expect_reports_agree(seed: Int, grain: Grain, dishes: Dishes) {
+  (world, application) = model.some_case(seed, grain, dishes)
   judged = report_from_files(world, application)
   printed = json.decode_strict<Printed>(judged.to_json())
   expect_json_agrees(printed, world, application)
@@ -207,11 +217,12 @@ fn expect_reports_agree(seed: Int, grain: Grain) {
     == expected_lines(printed)
 }
 
-test "both reports agree with the model" (seed: Int, grain: Grain) {
-  expect_reports_agree(seed, grain)
+test "both reports agree with the model" (seed: Int, grain: Grain, dishes: Dishes) {
+  expect_reports_agree(seed, grain, dishes)
 }
 
 test "they agree on the cases that are known to reach every verdict and outcome" {
   grain = each(Grain.all)
-  for seed in 0..500 { expect_reports_agree(seed, grain) }
+  dishes = each(Dishes.all)
+  for seed in 0..500 { expect_reports_agree(seed, grain, dishes) }
 }

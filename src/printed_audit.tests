@@ -2,9 +2,9 @@
 import json { Json }
 import ./audit_report { AuditReport }
 import ./audits
-import ./model { Grain, ModelPair }
+import ./model { Dishes, Grain, ModelPair }
 import ./observatory { Band, Observatory }
-import ./printed { Missing, expect_level }
+import ./printed { Missing, expect_level, expect_limit }
 import ./spectrum { Span }
 
 data Printed is Json {
@@ -21,9 +21,10 @@ data Rest { count: Int, total_dbm: F64 }
 
 fn expect_row(row: Row, pair: ModelPair, world: Observatory) {
   expect (row.band, row.dish, row.outcome[..]) == (pair.band.name, pair.dish.name, pair.outcome())
-  expect row.mhz == pair.band.mhz and row.limit_dbm == pair.band.limit_dbm
+  expect row.mhz == pair.band.mhz
+  expect_limit(row.limit_dbm, pair)
   total: F64? = if world.permitted.is_empty() { none } else { pair.total }
-  expect_level(row.total_dbm, total, pair.band.limit_dbm)
+  expect_level(row.total_dbm, total, pair.limit_dbm())
 }
 
 // The room fits at every dish, and a hundredth of a dB more doesn't.
@@ -33,7 +34,7 @@ fn expect_room(room_dbm: F64?, pairs: [ModelPair]) {
   fits = [room, room + 0.01].map(
     dbm => pairs.all(
       pair => pair.total is some(total)
-        and total + 10.0.pow((dbm - pair.band.limit_dbm) / 10.0) <= 1.0 + 1e-12
+        and total + 10.0.pow((dbm - pair.limit_dbm()) / 10.0) <= 1.0 + 1e-12
     )
   )
 
@@ -46,7 +47,7 @@ fn expect_devices(section: Section, worst: ModelPair, world: Observatory) {
     return
   }
 
-  limit = worst.band.limit_dbm
+  limit = worst.limit_dbm()
   shares = world.permitted.map(
     each => model.share(world, each, worst.band, worst.dish) else panic("the total is known")
   )
@@ -70,8 +71,8 @@ fn expect_devices(section: Section, worst: ModelPair, world: Observatory) {
   expect_level(section.others?.total_dbm, if rest.is_empty() { none } else { rest.sum() }, limit)
 }
 
-fn compare(seed: Int, grain: Grain) -> Printed {
-  (world, _) = model.crowded_case(seed, grain)
+fn compare(seed: Int, grain: Grain, dishes: Dishes) -> Printed {
+  (world, _) = model.crowded_case(seed, grain, dishes)
   report = json.decode_strict<Printed>(AuditReport.new(audits.audit(world)).to_json())
   expect report.bands.size == world.bands.size
   for i, band in world.bands {
@@ -91,13 +92,16 @@ fn compare(seed: Int, grain: Grain) -> Printed {
   report
 }
 
-test "an audit agrees with the model" (seed: Int, grain: Grain) { _ = compare(seed, grain) }
+test "an audit agrees with the model" (seed: Int, grain: Grain, dishes: Dishes) {
+  _ = compare(seed, grain, dishes)
+}
 
 test "the random sites reach every kind of band, and agree with the model" {
   grain = each(Grain.all)
+  dishes = each(Dishes.all)
   var seen = Map<Text, Int>()
   for seed in 0..300 {
-    for band in compare(seed, grain).bands {
+    for band in compare(seed, grain, dishes).bands {
       seen.increment(band.worst.outcome)
       if band.others is not none { seen.increment("others") }
       if band.room_dbm is not none and band.devices.is_empty() { seen.increment("empty") }

@@ -2,7 +2,7 @@
 // judges each changed observatory from the start.
 import json { Json }
 import ./equipment { Device }
-import ./model { Grain }
+import ./model { Dishes, Grain }
 import ./observatory { Observatory }
 import ./permits { Application }
 import ./printed { Condition }
@@ -83,8 +83,13 @@ fn compare(world: Observatory, application: Application) -> Offer? {
 
 // Moves each known band's limit so that the permitted equipment is this many dB over it at its
 // fullest, and quietens the applicant. Otherwise a refit would seldom make the difference.
-fn nearly_full(seed: Int, grain: Grain, over_db: F64) -> (Observatory, Application) {
-  (drawn, application) = model.crowded_case(seed, grain)
+fn nearly_full(
+  seed: Int,
+  grain: Grain,
+  dishes: Dishes,
+  over_db: F64,
+) -> (Observatory, Application) {
+  (drawn, application) = model.crowded_case(seed, grain, dishes)
   var world = drawn, device = copy application.device
   for at, band in drawn.bands {
     fullest = model.worst_among(model.pairs_alone(drawn, band)).total else continue
@@ -97,16 +102,17 @@ fn nearly_full(seed: Int, grain: Grain, over_db: F64) -> (Observatory, Applicati
   (world, Application { ..application, device })
 }
 
-test "the refits agree with the model" (seed: Int, grain: Grain) {
-  (world, application) = model.crowded_case(seed, grain)
+test "the refits agree with the model" (seed: Int, grain: Grain, dishes: Dishes) {
+  (world, application) = model.crowded_case(seed, grain, dishes)
   _ = compare(world, application)
 }
 
 test "nearly full sites reach every kind of answer, and agree with the model" {
   grain = each(Grain.all)
+  dishes = each(Dishes.all)
   var seen = Map<Text, Int>()
   for seed in 0..600 {
-    (world, application) = nearly_full(seed, grain, [-0.01, 0.0, 0.01, 1.0][seed % 4])
+    (world, application) = nearly_full(seed, grain, dishes, [-0.01, 0.0, 0.01, 1.0][seed % 4])
     offer = compare(world, application) else continue
     seen.increment(
       if offer.has_more { "more" } else if offer.devices.is_empty() { "none" } else { "all" }
