@@ -14,8 +14,8 @@ pub type Strictness = F64 where 0.0 <= it <= 100.0
 // At this dish, the limit in every band is `stricter_db` lower than the band's.
 pub data Dish { name: Text, position: Position, stricter_db: Strictness = 0.0 }
 
-// An Observatory keeps this in range for its own bands and dishes.
-pub fn Dish.limit_in(self, band: Band) -> Dbm { band.limit_dbm - @stricter_db }
+// In dBm. An Observatory keeps it in Dbm's range for its own bands and dishes.
+pub fn Dish.limit_in(self, band: Band) -> F64 { band.limit_dbm - @stricter_db }
 
 // With no bands or no dishes, anything at all would be permitted. A name that's used twice would
 // make a report ambiguous.
@@ -37,6 +37,10 @@ pub data Observatory {
 // Returns the index of the first dish that takes a limit out of Dbm's range, and of the band that
 // has the lowest limit.
 pub fn too_strict(bands: [Band], dishes: [Dish]) -> (Size, Size)? {
+  claim (result is none) == every dish in dishes {
+    every band in bands { band.limit_dbm - dish.stricter_db >= -400.0 }
+  }
+
   lowest = try bands.find_min_by(band => band.limit_dbm)
   (
     try dishes.find_where(dish => Dbm.of(bands[lowest].limit_dbm - dish.stricter_db) is none),

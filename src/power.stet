@@ -7,7 +7,7 @@ pub type Decibels = F64 where 0.0 <= it <= 1000.0  // How much a path or an encl
 
 pub type Milliwatts = F64
 
-pub fn from_dbm(level: Dbm) -> Milliwatts { 10.0.pow(level / 10.0) }
+pub fn from_dbm(level: F64) -> Milliwatts { 10.0.pow(level / 10.0) }
 
 pub fn reduced(power: Milliwatts, loss: Decibels) -> Milliwatts { power / 10.0.pow(loss / 10.0) }
 
