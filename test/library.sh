@@ -30,6 +30,13 @@ fn main() {
   audited = radio_quiet.AuditReport.new(radio_quiet.audit(observatory))
   Console.print(radio_quiet.audit_to_plain_text(audited).lines()[0])
 
+  // A dish is built with or without `stricter_db`.
+  plain = radio_quiet.Dish { name: "plain", position: observatory.dishes[1].position }
+  sensitive = radio_quiet.Dish { ..plain, name: "sensitive", stricter_db: 3.0 }
+  both = radio_quiet.Observatory { ..observatory, dishes: [plain, sensitive] }
+  worst = radio_quiet.Report.new("pump", radio_quiet.judge(both, application)).worst
+  Console.print("{worst.dish}: {worst.limit_dbm}")
+
   // With a louder weather station, the pump is refused.
   full = radio_quiet.read_observatory(observatory_json.replace("-60", "-50"))
   advised = radio_quiet.Report.of_advice("pump", radio_quiet.make_room(full, application))
@@ -42,5 +49,6 @@ diff - out <<'END'
 permit_with_conditions: 1400-1427 MHz at M002
 PERMIT: pump controller
 AUDIT: every band has room at every dish
+sensitive: -173
 refit weather station
 END

@@ -38,6 +38,13 @@ sed 's/"east_m": 3000, "north_m": 0/"east_m": 9000, "north_m": 0/' "$example/pum
 expect_exit 0 "$PROGRAM" "$example/observatory.json" moved.json --json
 expect_text out '"verdict": "permit"'
 
+# If M002 is 15 dB stricter, the weather station fills it, and only a refit lets the pump in there.
+sed 's/"name": "M002",/& "stricter_db": 15,/' "$example/observatory.json" > stricter.json
+expect_exit 1 "$PROGRAM" stricter.json --audit
+expect_text out 'limit -185.00 dBm; full, with no room'
+expect_exit 1 "$PROGRAM" stricter.json moved.json --make-room
+expect_text out 'in welded box (margin'
+
 expect_exit 2 "$PROGRAM" "$example/observatory.json" missing
 expect_text err 'no such file or folder'
 
