@@ -62,9 +62,10 @@ Full or unknown:
   M001  hydrogen    -168.10    -170.00  permitted equipment leaves no room
 ```
 
-The room is the power that one more device may put into the dish, after its shielding and its path's
-loss. Five devices are named at most, and any others are added up. The exit code is 0 if every band
-has room at every dish, and otherwise 1. In JSON, each of `bands` has its `worst` pair, `room_dbm`,
+The room is the power that one more device may put into any dish, after its shielding and its path's
+loss. So where another dish is stricter, it can be less than what's left at the dish that's shown.
+Five devices are named at most, and any others are added up. The exit code is 0 if every band has
+room at every dish, and otherwise 1. In JSON, each of `bands` has its `worst` pair, `room_dbm`,
 `devices` and `others`. A pair's `outcome` is `within_limit` if it has room, and otherwise
 `already_full` or `unknown`.
 
@@ -108,7 +109,7 @@ Start from those in example/, whose figures are made up. The observatory's file 
 | Field | What it lists |
 |-|-|
 | `bands` | Each protected band, with the most power in dBm that a dish may receive in all of it |
-| `dishes` | Positions in metres, on any flat grid |
+| `dishes` | Positions in metres, on any flat grid. A sensitive dish may also have a `stricter_db` |
 | `loss_tables` | For a range of frequencies, the loss in dB at each distance, nearest first. Include the dish's gain in it |
 | `enclosures` | Optional. Each one's shielding in dB, by range of frequencies |
 | `permitted` | The devices that are already there. Write `[]` if there are none |
@@ -117,6 +118,19 @@ The application has a `device`, and may have `alternative_sites`. A device has a
 its `emissions`, and perhaps the name of an `enclosure`. Each emission is the total power in dBm that
 the bare device radiates in a range of frequencies. Where the instrument saw nothing, enter its noise
 floor: a range that's left out is unknown, and not silent. NOTES.md has the finer rules.
+
+### A stricter dish
+To protect one dish more than the rest, give it a `stricter_db`, in the file or in a `Dish` record.
+
+```json
+{"name": "M002", "position": {"east_m": 1500, "north_m": 0}, "stricter_db": 15}
+```
+
+At that dish, the limit in every band is the band's limit less that many dB. It's a number from 0 to
+100, is 0 if it's left out, and mustn't take any band's limit below -400 dBm. Judgements, audits and
+refits all go by each dish's own limit, and so does each limit, excess, percentage and margin in a
+report. A lowered limit is shown to the nearest 0.01 dB. The worst pair has the largest share of its
+own limit, so it needn't be the one that receives most power.
 
 ## The library
 Add it to your Stet program with `stet add THIS_FOLDER karoo/radio_quiet`. radio_quiet.stet lists all
@@ -144,7 +158,8 @@ then `to_json` or `audit_to_plain_text`.
 
 ## How far it's checked
 **Proved** of the library, for every call that returns. The claims work out each power for
-themselves, in src/rules.stet, and the numbers in brackets are NOTES.md's rules.
+themselves, in src/rules.stet, and the numbers in brackets are NOTES.md's rules. "The limit" is
+always the dish's own: the band's, less that dish's `stricter_db`. (10)
 - What a device puts into a dish is the sum of its readings that touch the band, less its own
   enclosure's shielding and its own path's loss, once each. Each permitted device counts once. (1, 7)
 - An enclosure's shielding in a band is its weakest rating there, or nothing if its ratings leave a
@@ -179,6 +194,8 @@ themselves, in src/rules.stet, and the numbers in brackets are NOTES.md's rules.
   said to have one exactly then. So none is given only if no single refit would do. (8)
 - A `Report` has the refits that were found, and an `AuditReport` its audit's pairs, totals, room
   and missing data, with each name and level in the right place.
+- A limit in either report is the dish's own. It's rounded to two places if it has been lowered, and
+  is otherwise the band's, unchanged.
 - Once a file's JSON is decoded, nothing in it is dropped or changed, and each device gets the listed
   enclosure that it names.
 
@@ -190,20 +207,21 @@ themselves, in src/rules.stet, and the numbers in brackets are NOTES.md's rules.
   overlap, or the smaller will count.
 - That the audit's room is all that there is, to 0.01 dB, and its figures for the devices.
 - A refit's margin. In both reports, which five devices are given, and in what order.
+- That making a dish stricter never eases a verdict, or changes what fails at another dish.
 - Naming the missing data, and which spellings count as one name.
 - Decoding the files, accepting every valid one, writing a report as text or JSON, and the exit codes.
 
 The tests write random observatories as JSON, read and judge them, and compare both printed reports
 with a separate, plain model. Some have whole numbers, so that ties are common. The rest have
 frequencies to the hertz, any fraction of a decibel, and distances within a millimetre of a row.
-Audits and refits are compared with that model as JSON, and it judges each refit from the start.
-Their text is tested on examples.
+Both kinds are drawn with and without stricter dishes. Audits and refits are compared with that model
+as JSON, and it judges each refit from the start. Their text is tested on examples.
 
 **Checked at run time:** each number's range, the order of a loss table's rows, and that there are
-bands and dishes. No two bands, dishes, enclosures, permitted devices or alternative sites have the
-same name. The applicant's device doesn't have a permitted one's name, nor its enclosure a listed
-one's name with other ratings. In a file, breaking one of these is an error that says where. In
-records that you build, it's a panic.
+bands and dishes. No dish's own limit is below -400 dBm. No two bands, dishes, enclosures, permitted
+devices or alternative sites have the same name. The applicant's device doesn't have a permitted
+one's name, nor its enclosure a listed one's name with other ratings. In a file, breaking one of
+these is an error that says where. In records that you build, it's a panic.
 
 test/large.sh judges 200 dishes, 200 bands and 500 permitted devices, with over a thousand pairings
 of site and enclosure. That takes about 7 seconds and 25 MB. test/channels.sh judges 32,768 bands
