@@ -224,7 +224,7 @@ one's name, nor its enclosure a listed one's name with other ratings. In a file,
 these is an error that says where. In records that you build, it's a panic.
 
 test/large.sh judges 200 dishes, 200 bands and 500 permitted devices, with over a thousand pairings
-of site and enclosure. That takes about 7 seconds and 25 MB. test/channels.sh judges 32,768 bands
+of site and enclosure. That takes about 7 seconds and 30 MB. test/channels.sh judges 32,768 bands
 at one dish, with a reading, a rating and a loss table for each, in about a second. Lists that long
 are slower if they're shuffled. test/library.sh adds the library to another program.
 
