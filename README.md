@@ -157,45 +157,53 @@ into names and decibels, for `to_json` or `to_plain_text`.
 then `to_json` or `audit_to_plain_text`.
 
 ## How far it's checked
-**Proved** of the library, for every call that returns. The claims work out each power for
-themselves, in src/rules.stet, and the numbers in brackets are NOTES.md's rules. "The limit" is
-always the dish's own: the band's, less that dish's `stricter_db`. (10)
-- What a device puts into a dish is the sum of its readings that touch the band, less its own
-  enclosure's shielding and its own path's loss, once each. Each permitted device counts once. (1, 7)
+**Proved** of the library, for every call that returns. A *pair* is one band at one dish, and its
+*limit* is always the dish's own: the band's, less that dish's `stricter_db`. Powers are worked out
+in floating point, and a total may be over its limit by one part in a trillion. The numbers in
+brackets are NOTES.md's rules, and src/rules.stet has the arithmetic that the claims go by.
+
+Of the power that reaches a dish:
+- A device's power is the sum of its readings that touch the band, less its own enclosure's
+  shielding and its own path's loss, once each. Each permitted device counts once. (1, 7)
 - An enclosure's shielding in a band is its weakest rating there, or nothing if its ratings leave a
   gap. The loss is the least that any of the band's tables gives, and between two rows a table
   gives the smaller. (7)
-- A device gets a plain permit exactly when, in every band at every dish, every device's power is
-  known, the permitted ones leave some room, and the sum of them all is within the limit. That's
-  the sum as floating point rounds it, and it may be over by one part in a trillion. (1)
+
+Of `judge`:
+- A pair passes exactly when every device's power there is known, the permitted ones leave some
+  room, and the sum of them all is within the limit. A device gets a plain permit exactly when every
+  pair passes. (1, 10)
 - No permit, with or without conditions, is given unless the device and every permitted one have
   readings for every hertz of every band. (2)
-- The failures are exactly the pairs of band and dish that fail, each once and in order, and each
-  has the powers and the outcome of its own band and dish. (3)
-- The conditions are exactly the listed enclosures, sites and pairings of the two that pass in every
-  band at every dish, except that no enclosure is listed with a site that passes without it. A
-  device is refused exactly when it fails and there are none. (4)
-- The shielding given for a band passes at every dish, and 0.01 dB less doesn't. Where it says that
-  none would pass, 1000 dB doesn't. An enclosure gets a permit if its shielding in every band, as
-  worked out above, is exactly that band's figure. (5)
-- The worst pair is one of the observatory's, with its own powers and outcome. No pair is worse, by
-  the order in NOTES.md, and no earlier one is as bad. Shares within one part in a trillion are
-  equal. (6)
-- A `Report` has its judgement's verdict, worst pair, failures, missing data, conditions and
-  shielding other than 0 dB, with each name and level in the right place.
-- Room that the audit gives is there at every dish: the permitted total is known, and with that much
-  more it's within the limit, to one part in a trillion. A band is given room exactly when its worst
-  pair has some, and that pair is the worst by the same order. The audit's failures are exactly the
-  full and unknown pairs, each once and in order. (3, 6, 9)
-- `make_room` adds refits exactly when `judge` would refuse. A device that's given has exactly the
-  listed enclosures that would let the applicant in, in order. Each has the verdict and conditions
-  that `judge` would then give, so each condition passes in every band at every dish. (8)
-- Every device that has a refit is given, or five different ones if there are more, and others are
-  said to have one exactly then. So none is given only if no single refit would do. (8)
-- A `Report` has the refits that were found, and an `AuditReport` its audit's pairs, totals, room
-  and missing data, with each name and level in the right place.
-- A limit in either report is the dish's own. It's rounded to two places if it has been lowered, and
-  is otherwise the band's, unchanged.
+- Each failing pair is listed once, in order, with its own powers and outcome. No other is. (3)
+- The conditions are exactly the listed enclosures and sites, alone or together, with which every
+  pair passes. But no enclosure is listed with a site that passes without it. A device is refused
+  exactly when it fails as proposed and no condition would do. (4, 10)
+- At the proposed site, the shielding given for a band passes at every dish, and 0.01 dB less
+  doesn't. An enclosure that counts as exactly that figure in every band gets the device a permit.
+  Where no shielding is said to pass, 1000 dB doesn't. (5, 10)
+- The pair that's named as the worst is the worst, by the order in NOTES.md, and is the first of any
+  that tie. It has its own powers and outcome. (6)
+
+Of `audit`:
+- The room that's given is there at every dish: the permitted total is known, and with that much
+  more it's within the limit. (9)
+- Each band is shown at its worst dish, and is given room exactly when that dish has some. (6)
+- Each full or unknown pair is listed once, in order. No other is. (3)
+
+Of `make_room`:
+- It refuses, and looks for refits, exactly when `judge` would refuse. (8)
+- Every device that has a refit is named, or five of them if there are more, and it says whether
+  there are. So it names none only if no single refit would do. (8)
+- A named device's refits are exactly the listed enclosures that would let the applicant in, in
+  order. Each has the verdict and conditions that `judge` would then give. (8, 10)
+
+Of reports and files:
+- A `Report` carries over the verdict, worst pair, failures, missing data, conditions, refits and
+  any shielding other than 0 dB. An `AuditReport` carries over the pairs, totals, room and missing
+  data. Each name and level is in the right place.
+- In both records, a limit that has been lowered is rounded to two places, and any other is the
+  band's, unchanged.
 - Once a file's JSON is decoded, nothing in it is dropped or changed, and each device gets the listed
   enclosure that it names.
 
@@ -206,6 +214,8 @@ always the dish's own: the band's, less that dish's `stricter_db`. (10)
   enclosure needs the larger figure where they do. Don't copy their figures into ratings that
   overlap, or the smaller will count.
 - That the audit's room is all that there is, to 0.01 dB, and its figures for the devices.
+- That the rest of `make_room`'s judgement is the same as `judge`'s: whether a permit has conditions,
+  which they are, the worst pair, the failures and the shielding.
 - A refit's margin. In both reports, which five devices are given, and in what order.
 - That making a dish stricter never eases a verdict, or changes what fails at another dish.
 - Naming the missing data, and which spellings count as one name.
