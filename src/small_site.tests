@@ -41,3 +41,11 @@ pub fn fence(in_a: Dbm = -41.0) -> Device {
 pub fn lamps(count: Size) -> List<Device> {
   List.filled_by(count, i => near_d1("L{i + 1}", -58.0, -70.0))
 }
+
+// The site without its mesh, and with 80 dB of loss from 5 km.
+pub fn wide_site(permitted: [Device] = []) -> Observatory {
+  var observatory = site(permitted)
+  observatory.enclosures.retain(each => each.name != "mesh")
+  observatory.loss_tables[0].rows.push(LossRow { distance_m: 5000.0, db: 80.0 })
+  observatory
+}

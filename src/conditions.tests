@@ -1,0 +1,71 @@
+// The owner's cases for how a condition is written, and some that they leave out.
+import json
+import ./equipment { Device }
+import ./paths { Coordinate, Position }
+import ./permits { Application }
+import ./plain_text
+import ./refits
+import ./remedies { Site }
+import ./report { Report }
+import ./small_site { gate, near_d1, wide_site }
+
+fn site_at(name: Str, east_m: Coordinate, north_m: Coordinate) -> Site {
+  Site { name, position: Position { east_m, north_m } }
+}
+
+fn report_on(sites: [Site], permitted: [Device] = []) -> Report {
+  application = Application { device: near_d1("pump", -25.0, -70.0), alternative_sites: sites }
+  Report.of_advice("pump", refits.make_room(wide_site(permitted), application))
+}
+
+fn conditions(judged: Report) -> List<Text> {
+  text = plain_text.write(judged)
+  (_, some(listed)) = text.cut_text("these conditions:\n") else panic("there are some")
+  listed.lines().map(line => "{line.trim()}")
+}
+
+test "a site's name can't read as a condition" {
+  judged =
+    report_on([site_at("ridge", 0.0, 10.0), site_at("ridge and house it in box", 0.0, 9000.0)])
+  expect judged.verdict == :permit_with_conditions
+  expect conditions(judged) == [
+    "house it in vault",
+    `move it to east 0 m, north 10 m and house it in vault (site "ridge")`,
+    `move it to east 0 m, north 9000 m (site "ridge and house it in box")`,
+  ]
+  expect json.encode(judged.remedies)
+    == `[{"site":null,"position":null,"enclosure":"vault"},`
+      + `{"site":"ridge","position":{"east_m":0,"north_m":10},"enclosure":"vault"},`
+      + `{"site":"ridge and house it in box","position":{"east_m":0,"north_m":9000},`
+      + `"enclosure":null}]`
+}
+
+test "sites whose names look alike are told apart by their positions" {
+  judged = report_on([
+    site_at("ridge", 0.0, 10.0),
+    site_at("r\u{456}dge", -20.5, 9000.0),
+    site_at(`Jan se "dam"`, 0.0, 2000.0),
+  ])
+  expect conditions(judged) == [
+    "house it in vault",
+    `move it to east 0 m, north 10 m and house it in vault (site "ridge")`,
+    "move it to east -20.5 m, north 9000 m (site \"r\u{456}dge\")",
+    `move it to east 0 m, north 2000 m and house it in vault (site "Jan se \"dam\"")`,
+  ]
+}
+
+test "a refit's conditions give the position too" {
+  judged = report_on([site_at("ridge", 0.0, 9000.0)], [gate(-49.0, -70.0)])
+  expect judged.verdict == :refuse
+  expect plain_text.write(judged).contains("""
+    Refit gate, where it stands:
+      in box (margin 9.00 dB), which would permit pump on any one of these conditions:
+        house it in vault
+        move it to east 0 m, north 9000 m (site "ridge")
+      in vault (margin 29.00 dB), which would permit pump on any one of these conditions:
+        house it in vault
+        move it to east 0 m, north 9000 m (site "ridge")
+
+    No other device has a refit.
+    """)
+}
