@@ -83,7 +83,7 @@ fn compare(world: Observatory, application: Application) -> Offer? {
 
 // Moves each known band's limit so that the permitted equipment is this many dB over it at its
 // fullest, and quietens the applicant. Otherwise a refit would seldom make the difference.
-fn nearly_full(
+pub fn nearly_full(
   seed: Int,
   grain: Grain,
   dishes: Dishes,
