@@ -19,7 +19,10 @@
    at every dish. We're told that none would do only if none would.
 9. The room that the audit gives is really there, at every dish. Missing data never shows as room.
 10. No permit, condition, shielding figure or refit leaves any dish over its own limit.
-11. A site that has no stricter dish gets the same answers as before there were any, as quickly.
+11. A site that has no stricter dish gets the same verdicts and figures as before there were any, as
+    quickly.
+12. Every condition that moves a device gives the position at which it really passes, whatever the
+    sites are called.
 
 ## Other rules
 - A limit is the total power in its band. To protect narrow channels, list each one as a band.

@@ -27,13 +27,17 @@ Shielding needed at the proposed site, in all:
 
 Permitted on any one of these conditions:
   house it in welded box
-  move it to north borehole and house it in steel cabinet
-  move it to north borehole and house it in welded box
-  move it to farmhouse
+  move it to east 3000 m, north 2500 m and house it in steel cabinet (site "north borehole")
+  move it to east 3000 m, north 2500 m and house it in welded box (site "north borehole")
+  move it to east 9000 m, north 0 m (site "farmhouse")
 ```
 
-Add `--json` for the same report as JSON. The exit code is 0 for a permit, 1 for a refusal, 3 for a
-permit with conditions, 2 for bad input and 4 if the report couldn't be written.
+A condition that moves the device gives the position, unrounded. The site's name comes last, with a
+backslash before each `"` or `\` in it. Go by the position, since the applicant chooses the names.
+
+Add `--json` for the same report as JSON. There each condition has a `site`, its `position` and an
+`enclosure`, which are null for what stays as proposed. The exit code is 0 for a permit, 1 for a
+refusal, 3 for a permit with conditions, 2 for bad input and 4 if the report couldn't be written.
 
 ### Who fills a band
 `--audit` takes no application, and judges the permitted equipment alone.
@@ -85,14 +89,14 @@ Any one of these refits would make room.
 Refit gate motor, where it stands:
   in steel cabinet (margin 1.09 dB), which would permit pump controller on any one of these conditions:
     house it in welded box
-    move it to north borehole and house it in steel cabinet
-    move it to north borehole and house it in welded box
-    move it to farmhouse
+    move it to east 3000 m, north 2500 m and house it in steel cabinet (site "north borehole")
+    move it to east 3000 m, north 2500 m and house it in welded box (site "north borehole")
+    move it to east 9000 m, north 0 m (site "farmhouse")
   in welded box (margin 1.23 dB), which would permit pump controller on any one of these conditions:
     house it in welded box
-    move it to north borehole and house it in steel cabinet
-    move it to north borehole and house it in welded box
-    move it to farmhouse
+    move it to east 3000 m, north 2500 m and house it in steel cabinet (site "north borehole")
+    move it to east 3000 m, north 2500 m and house it in welded box (site "north borehole")
+    move it to east 9000 m, north 0 m (site "farmhouse")
 
 No other device has a refit.
 The application stays refused until a refit has been made and recorded.
@@ -201,7 +205,7 @@ Of `make_room`:
 Of reports and files:
 - A `Report` carries over the verdict, worst pair, failures, missing data, conditions, refits and
   any shielding other than 0 dB. An `AuditReport` carries over the pairs, totals, room and missing
-  data. Each name and level is in the right place.
+  data. Each name and level is in the right place, and each condition has its own site's position.
 - In both records, a limit that has been lowered is rounded to two places, and any other is the
   band's, unchanged.
 - Once a file's JSON is decoded, nothing in it is dropped or changed, and each device gets the listed
@@ -225,7 +229,9 @@ The tests write random observatories as JSON, read and judge them, and compare b
 with a separate, plain model. Some have whole numbers, so that ties are common. The rest have
 frequencies to the hertz, any fraction of a decibel, and distances within a millimetre of a row.
 Both kinds are drawn with and without stricter dishes. Audits and refits are compared with that model
-as JSON, and it judges each refit from the start. Their text is tested on examples.
+as JSON, and it judges each refit from the start. Their text is tested on examples. Another test
+gives the sites misleading names, does just what each condition in the text says, and has the model
+judge the result.
 
 **Checked at run time:** each number's range, the order of a loss table's rows, and that there are
 bands and dishes. No dish's own limit is below -400 dBm. No two bands, dishes, enclosures, permitted

@@ -19,14 +19,14 @@ Any one of these refits would make room.
 Refit gate motor, where it stands:
   in steel cabinet (margin 1.09 dB), which would permit pump controller on any one of these conditions:
     house it in welded box
-    move it to north borehole and house it in steel cabinet
-    move it to north borehole and house it in welded box
-    move it to farmhouse
+    move it to east 3000 m, north 2500 m and house it in steel cabinet (site "north borehole")
+    move it to east 3000 m, north 2500 m and house it in welded box (site "north borehole")
+    move it to east 9000 m, north 0 m (site "farmhouse")
   in welded box (margin 1.23 dB), which would permit pump controller on any one of these conditions:
     house it in welded box
-    move it to north borehole and house it in steel cabinet
-    move it to north borehole and house it in welded box
-    move it to farmhouse
+    move it to east 3000 m, north 2500 m and house it in steel cabinet (site "north borehole")
+    move it to east 3000 m, north 2500 m and house it in welded box (site "north borehole")
+    move it to east 9000 m, north 0 m (site "farmhouse")
 
 No other device has a refit.
 The application stays refused until a refit has been made and recorded.

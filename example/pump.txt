@@ -13,6 +13,6 @@ Shielding needed at the proposed site, in all:
 
 Permitted on any one of these conditions:
   house it in welded box
-  move it to north borehole and house it in steel cabinet
-  move it to north borehole and house it in welded box
-  move it to farmhouse
+  move it to east 3000 m, north 2500 m and house it in steel cabinet (site "north borehole")
+  move it to east 3000 m, north 2500 m and house it in welded box (site "north borehole")
+  move it to east 9000 m, north 0 m (site "farmhouse")

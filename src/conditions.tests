@@ -69,3 +69,27 @@ test "a refit's conditions give the position too" {
     No other device has a refit.
     """)
 }
+
+test "a position isn't rounded, and has no exponent and no sign on zero" {
+  judged = report_on([site_at("a", -0.0, 1e8), site_at("b", 1e-7, -9000.123_456_789)])
+  expect conditions(judged)[1..] == [
+    `move it to east 0 m, north 100000000 m (site "a")`,
+    `move it to east 0.0000001 m, north -9000.123456789 m (site "b")`,
+  ]
+}
+
+test "a name can't close its quotes or add a line, and may be blank" {
+  judged = report_on([site_at("a\\\")\nb\\", 0.0, 9000.0), site_at("", 1.0, 9000.0)])
+  expect conditions(judged)[1..] == [
+    `move it to east 0 m, north 9000 m (site "a\\\")` + "\u{fffd}" + `b\\")`,
+    `move it to east 1 m, north 9000 m (site "")`,
+  ]
+}
+
+test "a report that was saved without positions still opens, and still says to move" {
+  saved = json.encode(report_on([site_at("ridge", 0.0, 10.0)]))
+    .replace(`"position":null,`, "")
+    .replace(`"position":{"east_m":0,"north_m":10},`, "")
+  expect conditions(json.decode<Report>(saved))
+    == ["house it in vault", `move it and house it in vault (site "ridge")`]
+}

@@ -9,7 +9,7 @@ import ./rules { pairs_in }
 import ./shielding { Need }
 import ./study { Study, are_needs_of, is_quiet_enough }
 
-// A condition gives only a site's name, so that name mustn't also stand for a site that fails.
+// A condition names a site, so that name mustn't also stand for a site that fails.
 pub data Application { device: Device, alternative_sites: List<Site> = [] }
   where repeated_name(alternative_sites.map(site => site.name)) is none
 

@@ -4,6 +4,7 @@ import unicode
 import ./audit_report { AuditReport }
 import ./checks { Outcome }
 import ./gaps { Gap }
+import ./paths { Coordinate }
 import ./permits { Verdict }
 import ./power { Rounded }
 import ./report { Pair, Refit, Refits, Remedy, Report, Shielding }
@@ -101,12 +102,27 @@ fn shielding_line(need: Shielding) -> Text {
   "{need.band} ({need.mhz}): {amount}"
 }
 
+// The applicant chooses a site's name, so it comes last and in quotes, where it can't read as a
+// step.
 fn remedy_line(remedy: Remedy) -> Text {
   var steps = List<Text>()
-  if remedy.site is some(site) { steps.push("move it to {site}") }
+  if remedy.position is some(to) {
+    steps.push("move it to east {metres(to.east_m)}, north {metres(to.north_m)}")
+  } else if remedy.site is not none {
+    steps.push("move it")  // A report that was saved as JSON by an older version has no position.
+  }
+
   if remedy.enclosure is some(enclosure) { steps.push("house it in {enclosure}") }
-  steps.join(" and ")
+  site = remedy.site else return steps.join(" and ")
+  "{steps.join(" and ")} (site {quoted(site)})"
 }
+
+// It isn't rounded, since a millimetre can change the loss.
+fn metres(along: Coordinate) -> Text {
+  if along == 0.0 { "0 m" } else { "{along.without_exponent()} m" }  // Zero has no sign.
+}
+
+fn quoted(name: Str) -> Text { `"` + name.replace(`\`, `\\`).replace(`"`, `\"`) + `"` }
 
 fn add_refits(edit lines: List<Text>, refits: Refits, applicant: Str) {
   if refits.devices.is_empty() {

@@ -41,8 +41,8 @@ test "a permit with conditions lists what fails, and what would mend it" {
 
     Permitted on any one of these conditions:
       house it in steel
-      move it to ridge and house it in steel
-      move it to town
+      move it to east 3000 m, north 0 m and house it in steel (site "ridge")
+      move it to east 11000 m, north 0 m (site "town")
 
     """
 }

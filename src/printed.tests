@@ -74,7 +74,18 @@ data Row {
 
 pub data Missing { type: Text, device: Text = "", band: Text = "", dish: Text = "" }
 data Need { band: Text, mhz: Span, db: F64? }
-pub data Condition { site: Text?, enclosure: Text? }
+pub data Condition { site: Text?, position: Position?, enclosure: Text? }
+
+// The model gives a condition as "site, enclosure".
+pub fn condition_from(words: Str, application: Application) -> Condition {
+  (name, some(enclosure)) = words.cut_text(", ") else panic("it has both")
+  site = application.alternative_sites.first_where(each => each.name == name)
+  Condition {
+    site: site?.name,
+    position: site?.position,
+    enclosure: if enclosure == "as is" { none } else { enclosure },
+  }
+}
 
 pub fn Missing.in_words(self) -> Text {
   match @type {
@@ -137,8 +148,7 @@ fn expect_json_agrees(printed: Printed, world: Observatory, application: Applica
   expect_needs(printed.shielding, world, application.device)
 
   offered: List<Text> = if failing.is_empty() { [] } else { model.remedies_of(world, application) }
-  expect printed.remedies.map(each => "{each.site else "here"}, {each.enclosure else "as is"}")
-    == offered
+  expect printed.remedies == offered.map(each => condition_from(each, application))
   expect printed.verdict
     == if failing.is_empty() {
       "permit"
@@ -190,8 +200,11 @@ fn expected_lines(printed: Printed) -> List<Text> {
 
   conditions = printed.remedies.map(each => {
     site = each.site else return "house it in {each.enclosure else ""}"
-    enclosure = each.enclosure else return "move it to {site}"
-    "move it to {site} and house it in {enclosure}"
+    to = each.position else panic("a site has a position")
+    move =
+      "move it to east {to.east_m.without_exponent()} m, north {to.north_m.without_exponent()} m"
+    enclosure = each.enclosure else return "{move} (site \"{site}\")"
+    "{move} and house it in {enclosure} (site \"{site}\")"
   })
 
   var lines: List<Text> = [

@@ -5,7 +5,7 @@ import ./equipment { Device }
 import ./model { Dishes, Grain }
 import ./observatory { Observatory }
 import ./permits { Application }
-import ./printed { Condition }
+import ./printed { Condition, condition_from }
 import ./refits
 import ./report { Report }
 
@@ -29,15 +29,6 @@ fn margin_of(world: Observatory) -> F64 {
   -model.rounded_up(fullest, 0.0)
 }
 
-// The model gives a condition as "site, enclosure".
-fn condition_from(words: Str) -> Condition {
-  (site, some(enclosure)) = words.cut_text(", ") else panic("it has both")
-  Condition {
-    site: if site == "here" { none } else { site },
-    enclosure: if enclosure == "as is" { none } else { enclosure },
-  }
-}
-
 fn entries_for(world: Observatory, application: Application, at: Size) -> List<Entry> {
   world.enclosures.filter_map(enclosure => {
     var changed = copy world
@@ -52,7 +43,7 @@ fn entries_for(world: Observatory, application: Application, at: Size) -> List<E
       remedies: if is_plain {
         []
       } else {
-        model.remedies_of(changed, application).map(each => condition_from(each))
+        model.remedies_of(changed, application).map(each => condition_from(each, application))
       },
     }
   })

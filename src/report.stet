@@ -2,6 +2,7 @@
 import json { Json }
 import ./checks { Check, Outcome }
 import ./gaps { Gap }
+import ./paths { Position }
 import ./permits { Judgement, Verdict }
 import ./power { Dbm, Rounded }
 import ./refits { Advice }
@@ -34,7 +35,9 @@ pub data Pair {
 }
 
 pub data Shielding { band: Text, mhz: Span, db: Needed? }
-pub data Remedy { site: Text?, enclosure: Text? }
+
+// `position` is the site's, and is none if the device stays where it was proposed.
+pub data Remedy { site: Text?, position: Position?, enclosure: Text? }
 
 // If there are no devices, no single refit would do.
 pub data Refits { devices: List<DeviceRefits>, has_more: Bool }
@@ -72,6 +75,12 @@ spec fn shows(pair: Pair, checked: Check) -> Bool {
     }
 }
 
+spec fn shows_remedy(shown: Remedy, remedy: remedies.Remedy) -> Bool {
+  shown.site == remedy.site?.name
+    and identical(shown.position, remedy.site?.position)
+    and shown.enclosure == remedy.enclosure?.name
+}
+
 pub fn Report.new(device: Str, judgement: Judgement) -> Report {
   spec needs = judgement.shielding.filter(need => not (need.db is some(db) and db.units == 0))
 
@@ -87,10 +96,8 @@ pub fn Report.new(device: Str, judgement: Judgement) -> Report {
       and result.shielding[i].db == need.db
   }
 
-  claim result.remedies.size == judgement.remedies.size and every i, remedy in judgement.remedies {
-    result.remedies[i].site == remedy.site?.name
-      and result.remedies[i].enclosure == remedy.enclosure?.name
-  }
+  claim result.remedies.size == judgement.remedies.size
+    and every i, remedy in judgement.remedies { shows_remedy(result.remedies[i], remedy) }
 
   Report {
     device,
@@ -112,10 +119,7 @@ spec fn shows_refit(shown: Refit, refit: refits.Refit) -> Bool {
     and shown.margin_db == refit.margin
     and shown.verdict == refit.verdict
     and shown.remedies.size == refit.remedies.size
-    and every i, remedy in refit.remedies {
-      shown.remedies[i].site == remedy.site?.name
-        and shown.remedies[i].enclosure == remedy.enclosure?.name
-    }
+    and every i, remedy in refit.remedies { shows_remedy(shown.remedies[i], remedy) }
 }
 
 spec fn shows_offer(shown: DeviceRefits, offer: refits.DeviceRefits) -> Bool {
@@ -162,7 +166,11 @@ fn Refit.new(refit: refits.Refit) -> Refit {
 }
 
 fn Remedy.new(remedy: remedies.Remedy) -> Remedy {
-  Remedy { site: remedy.site?.name, enclosure: remedy.enclosure?.name }
+  Remedy {
+    site: remedy.site?.name,
+    position: remedy.site?.position,
+    enclosure: remedy.enclosure?.name,
+  }
 }
 
 fn Pair.new(checked: Check) -> Pair {

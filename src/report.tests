@@ -14,7 +14,7 @@ test "a report gives the device's level, the total and the excess" {
   report = report_on([device("gate", -52.0)], device("pump", -52.0))
   expect json.encode(report.failures) == "[{pair}]" and json.encode(report.worst) == pair
   expect report.shielding.map(need => (need.band, need.db)) == [("hydrogen", 2.33)]
-  expect json.encode(report.remedies) == `[{"site":null,"enclosure":"steel"}]`
+  expect json.encode(report.remedies) == `[{"site":null,"position":null,"enclosure":"steel"}]`
 }
 
 test "a total that's exactly at the limit shows no excess" {
