@@ -1,0 +1,73 @@
+// The owner's cases for naming the dish that sets a band's room, and some that they leave out.
+import json
+import ./audit_report { AuditReport }
+import ./audits
+import ./equipment { Device }
+import ./observatory { Observatory, Strictness }
+import ./plain_text
+import ./small_site { gate, near_d1, wide_site }
+
+fn strict_site(permitted: [Device], stricter_db: Strictness) -> Observatory {
+  var observatory = wide_site(permitted)
+  observatory.dishes[1].stricter_db = stricter_db
+  observatory
+}
+
+fn report_on(observatory: Observatory) -> AuditReport { AuditReport.new(audits.audit(observatory)) }
+
+fn text_of(observatory: Observatory) -> Text { plain_text.write_audit(report_on(observatory)) }
+
+test "room that isn't the worst dish's is given with the dish that sets it" {
+  observatory = strict_site([near_d1("fence", -52.0, -70.0), gate(-66.0, -66.0)], 8.0)
+  expect text_of(observatory) == """
+    AUDIT: every band has room at every dish
+
+    A (100-200 MHz), worst at dish D1:
+      Total -101.98 dBm; limit -100.00 dBm; room -111.54 dBm, set by dish D2
+      Device      dBm  Of the limit
+      fence   -102.00        63.10%
+      gate    -126.00         0.26%
+      At dish D2: total -110.54 dBm; limit -108.00 dBm
+      Device      dBm  Of the limit
+      fence   -112.00        39.82%
+      gate    -116.00        15.85%
+
+    B (200-300 MHz), worst at dish D2:
+      Total -115.83 dBm; limit -108.00 dBm; room -108.79 dBm
+      Device      dBm  Of the limit
+      gate    -116.00        15.85%
+      fence   -130.00         0.64%
+
+    """
+
+  bands = report_on(observatory).bands
+  expect json.encode(bands[0]).ends_with(
+    `"room_set_by":{"pair":{"dish":"D2","band":"A","mhz":{"from":100.000000,"to":200.000000},`
+      + `"outcome":"within_limit","limit_dbm":-108,"total_dbm":-110.54},`
+      + `"devices":[{"name":"fence","dbm":-112.00,"percent_of_limit":39.82},`
+      + `{"name":"gate","dbm":-116.00,"percent_of_limit":15.85}],"others":null}}`
+  )
+  expect json.encode(bands[1]).ends_with(`"room_set_by":null}`)
+}
+
+test "with nothing permitted, a stricter dish sets the room" {
+  expect text_of(strict_site([], 8.0)) == """
+    AUDIT: every band has room at every dish
+
+    A (100-200 MHz), worst at dish D1:
+      Nothing is permitted; limit -100.00 dBm; room -108.00 dBm, set by dish D2
+      At dish D2: nothing is permitted; limit -108.00 dBm
+
+    B (200-300 MHz), worst at dish D1:
+      Nothing is permitted; limit -100.00 dBm; room -108.00 dBm, set by dish D2
+      At dish D2: nothing is permitted; limit -108.00 dBm
+
+    """
+}
+
+test "no other dish is named if the worst leaves the same room" {
+  expect not text_of(strict_site([], 0.0)).contains("D2")
+  for band in report_on(strict_site([], 0.0)).bands {
+    expect json.encode(band).ends_with(`"room_set_by":null}`)
+  }
+}
