@@ -14,7 +14,15 @@ data Printed is Json {
   missing: List<Missing>,
 }
 
-data Section { worst: Row, room_dbm: F64?, devices: List<Named>, others: Rest? }
+data Section {
+  worst: Row,
+  room_dbm: F64?,
+  devices: List<Named>,
+  others: Rest?,
+  room_set_by: Setter?,
+}
+
+data Setter { pair: Row, devices: List<Named>, others: Rest? }
 data Row { dish: Text, band: Text, mhz: Span, outcome: Text, limit_dbm: F64, total_dbm: F64? }
 data Named { name: Text, dbm: F64, percent_of_limit: F64 }
 data Rest { count: Int, total_dbm: F64 }
@@ -27,10 +35,8 @@ fn expect_row(row: Row, pair: ModelPair, world: Observatory) {
   expect_level(row.total_dbm, total, pair.limit_dbm())
 }
 
-// The room fits at every dish, and a hundredth of a dB more doesn't.
-fn expect_room(room_dbm: F64?, pairs: [ModelPair]) {
-  expect (room_dbm is not none) == pairs.all(pair => pair.passes())
-  room = room_dbm else return
+// Whether the room fits at each of these dishes, and a hundredth of a dB more doesn't.
+fn is_left_by(room: F64, pairs: [ModelPair]) -> Bool {
   fits = [room, room + 0.01].map(
     dbm => pairs.all(
       pair => pair.total is some(total)
@@ -38,25 +44,43 @@ fn expect_room(room_dbm: F64?, pairs: [ModelPair]) {
     )
   )
 
-  expect fits == [true, false]
+  fits == [true, false]
 }
 
-fn expect_devices(section: Section, worst: ModelPair, world: Observatory) {
-  if worst.total is none {
-    expect section.devices.is_empty() and section.others is none
+fn expect_room(room_dbm: F64?, pairs: [ModelPair]) {
+  expect (room_dbm is not none) == pairs.all(pair => pair.passes())
+  if room_dbm is some(room) { expect is_left_by(room, pairs) }
+}
+
+// Where there's room, a dish is shown whose own total and limit leave that much. It's the worst if
+// that one does, and otherwise the first that does.
+fn expect_setter(section: Section, worst: ModelPair, pairs: [ModelPair], world: Observatory) {
+  if section.room_dbm is some(room) and not is_left_by(room, [worst]) {
+    shown = section.room_set_by else panic("no dish that's shown leaves this room")
+    first = pairs.first_where(pair => is_left_by(room, [pair])) else panic("some dish leaves it")
+    expect_row(shown.pair, first, world)
+    expect_devices(shown.devices, shown.others, first, world)
+  } else {
+    expect section.room_set_by is none
+  }
+}
+
+fn expect_devices(devices: [Named], others: Rest?, pair: ModelPair, world: Observatory) {
+  if pair.total is none {
+    expect devices.is_empty() and others is none
     return
   }
 
-  limit = worst.limit_dbm()
+  limit = pair.limit_dbm()
   shares = world.permitted.map(
-    each => model.share(world, each, worst.band, worst.dish) else panic("the total is known")
+    each => model.share(world, each, pair.band, pair.dish) else panic("the total is known")
   )
   named = model.first_five(shares.map(share => model.rounded_up(share, limit)))
-  expect section.devices.map(each => each.name) == named.map(at => world.permitted[at].name)
+  expect devices.map(each => each.name) == named.map(at => world.permitted[at].name)
   for i, at in named {
-    expect_level(section.devices[i].dbm, shares[at], limit)
+    expect_level(devices[i].dbm, shares[at], limit)
     exact = shares[at] * 100.0
-    percent = section.devices[i].percent_of_limit
+    percent = devices[i].percent_of_limit
     expect exact * (1.0 - 1e-12) <= percent < exact + 0.01 - 1e-9
       or percent == 0.01 and exact < 0.01
     expect percent == percent.round_to(2)
@@ -67,8 +91,8 @@ fn expect_devices(section: Section, worst: ModelPair, world: Observatory) {
     if not named.has(at) { rest.push(share) }
   }
 
-  expect (section.others?.count else 0) == rest.size
-  expect_level(section.others?.total_dbm, if rest.is_empty() { none } else { rest.sum() }, limit)
+  expect (others?.count else 0) == rest.size
+  expect_level(others?.total_dbm, if rest.is_empty() { none } else { rest.sum() }, limit)
 }
 
 fn compare(seed: Int, grain: Grain, dishes: Dishes) -> Printed {
@@ -80,7 +104,8 @@ fn compare(seed: Int, grain: Grain, dishes: Dishes) -> Printed {
     worst = model.worst_among(pairs)
     expect_row(report.bands[i].worst, worst, world)
     expect_room(report.bands[i].room_dbm, pairs)
-    expect_devices(report.bands[i], worst, world)
+    expect_devices(report.bands[i].devices, report.bands[i].others, worst, world)
+    expect_setter(report.bands[i], worst, pairs, world)
   }
 
   failing =
@@ -99,14 +124,16 @@ test "an audit agrees with the model" (seed: Int, grain: Grain, dishes: Dishes) 
 test "the random sites reach every kind of band, and agree with the model" {
   grain = each(Grain.all)
   dishes = each(Dishes.all)
-  var seen = Map<Text, Int>()
+  var seen = Map<Text, Int>(), with_setter = 0
   for seed in 0..300 {
     for band in compare(seed, grain, dishes).bands {
       seen.increment(band.worst.outcome)
       if band.others is not none { seen.increment("others") }
       if band.room_dbm is not none and band.devices.is_empty() { seen.increment("empty") }
+      if band.room_set_by is not none { with_setter += 1 }
     }
   }
 
   expect seen.size == 5 and seen.all((_, count) => count >= 10)
+  if dishes == :mixed { expect with_setter >= 10 }
 }
