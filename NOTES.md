@@ -1,10 +1,7 @@
 # Notes
 
 ## Open questions about the spec
-- **Should the audit name the dish that sets a band's room?** A stricter dish can have the least
-  room and not be the worst. Say that D1 is at half of -100 dBm, and D2 at a tenth of -115. The
-  audit shows D1, with its total and its limit, but with D2's room of -115.46, since D1's -103.02
-  isn't there at every dish (rule 9). Nothing in the report says that the figure is D2's.
+None.
 
 ## Rules that must always hold
 1. Nothing is permitted if it and the equipment that's already permitted, added up as power, would
@@ -23,6 +20,7 @@
     quickly.
 12. Every condition that moves a device gives the position at which it really passes, whatever the
     sites are called.
+13. Whenever the audit gives room, it shows a dish whose own total and limit leave that room.
 
 ## Other rules
 - A limit is the total power in its band. To protect narrow channels, list each one as a band.
@@ -77,6 +75,8 @@
 - Each band is shown at its worst dish, by the order above. Its room is the power that one more
   device may put into any dish, so it's the least that any dish has. That may not be the worst dish,
   if dishes tie or another is stricter.
+- A dish sets a band's room if its own room, rounded down to 0.01 dB, is the figure shown. Unless the
+  worst dish does, the first that does is shown too, with its total, limit and devices.
 - A full pair has no room. An unknown one has no total, room or devices. With nothing permitted
   there's no total, and the room is the strictest dish's limit.
 - With nothing permitted, a band with no loss table still has room, since nothing reaches the dishes.

@@ -67,9 +67,24 @@ Full or unknown:
 ```
 
 The room is the power that one more device may put into any dish, after its shielding and its path's
-loss. So where another dish is stricter, it can be less than what's left at the dish that's shown.
-Five devices are named at most, and any others are added up. The exit code is 0 if every band has
-room at every dish, and otherwise 1. In JSON, each of `bands` has its `worst` pair, `room_dbm`,
+loss. So where another dish is stricter, it can be less than what's left at the worst dish. Then the
+dish that sets it is shown too:
+
+```text
+A (100-200 MHz), worst at dish D1:
+  Total -101.98 dBm; limit -100.00 dBm; room -111.54 dBm, set by dish D2
+  Device      dBm  Of the limit
+  fence   -102.00        63.10%
+  gate    -126.00         0.26%
+  At dish D2: total -110.54 dBm; limit -108.00 dBm
+  Device      dBm  Of the limit
+  fence   -112.00        39.82%
+  gate    -116.00        15.85%
+```
+
+Five devices are named at most for a dish, and any others are added up. The exit code is 0 if every
+band has room at every dish, and otherwise 1. In JSON, each of `bands` has its `worst` pair,
+`room_dbm`, `devices`, `others` and `room_set_by`. That's null, or has the other dish's `pair`,
 `devices` and `others`. A pair's `outcome` is `within_limit` if it has room, and otherwise
 `already_full` or `unknown`.
 
@@ -193,6 +208,7 @@ Of `audit`:
 - The room that's given is there at every dish: the permitted total is known, and with that much
   more it's within the limit. (9)
 - Each band is shown at its worst dish, and is given room exactly when that dish has some. (6)
+- A dish that's named as setting the room is shown with its own total and limit in that band.
 - Each full or unknown pair is listed once, in order. No other is. (3)
 
 Of `make_room`:
@@ -217,7 +233,8 @@ Of reports and files:
 - That more shielding than the figure is enough too. Bands that overlap can depend on this, since an
   enclosure needs the larger figure where they do. Don't copy their figures into ratings that
   overlap, or the smaller will count.
-- That the audit's room is all that there is, to 0.01 dB, and its figures for the devices.
+- That the audit's room is all that there is, to 0.01 dB, that it shows the dish which sets that
+  room (13), and its figures for the devices.
 - That the rest of `make_room`'s judgement is the same as `judge`'s: whether a permit has conditions,
   which they are, the worst pair, the failures and the shielding.
 - A refit's margin. In both reports, which five devices are given, and in what order.

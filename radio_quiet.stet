@@ -80,6 +80,7 @@ pub type DeviceRefits = refits.DeviceRefits
 pub type Refit = refits.Refit
 pub type Audit = audits.Audit
 pub type BandAudit = audits.BandAudit
+pub type DishAudit = audits.DishAudit
 pub type Contribution = audits.Contribution
 pub type Others = audits.Others
 
@@ -93,6 +94,7 @@ pub type ReportedDeviceRefits = reports.DeviceRefits
 pub type ReportedRefit = reports.Refit
 pub type AuditReport = audit_report.AuditReport
 pub type AuditedBand = audit_report.Band
+pub type AuditedDish = audit_report.Dish
 pub type AuditedPair = audit_report.Pair
 pub type AuditedDevice = audit_report.Device
 pub type AuditedOthers = audit_report.Others

@@ -1,6 +1,6 @@
 // An audit as it's handed out, with names in place of records and decibels in place of power.
 import json { Json }
-import ./audits { Audit, BandAudit }
+import ./audits { Audit, BandAudit, Contribution }
 import ./checks { Check, Outcome }
 import ./gaps { Gap }
 import ./power { Dbm, Rounded }
@@ -14,7 +14,16 @@ pub data AuditReport {
   missing: List<Gap>,
 }
 
-pub data Band { worst: Pair, room_dbm: Rounded?, devices: List<Device>, others: Others? }
+pub data Band {
+  worst: Pair,
+  room_dbm: Rounded?,
+  devices: List<Device>,
+  others: Others?,
+  // It's none if there's no room, or if the worst dish leaves just that.
+  room_set_by: Dish? = none,
+}
+
+pub data Dish { pair: Pair, devices: List<Device>, others: Others? }
 
 // One band at one dish. The total is none if it isn't known, or if nothing is permitted.
 pub data Pair {
@@ -31,6 +40,7 @@ pub data Others { count: Size, total_dbm: Rounded }
 
 pub AuditReport is Json
 Band is Json { writes_null = true }
+Dish is Json { writes_null = true }
 Pair is Json { writes_null = true }
 
 spec fn shows(pair: Pair, checked: Check) -> Bool {
@@ -46,11 +56,20 @@ spec fn shows(pair: Pair, checked: Check) -> Bool {
     }
 }
 
+spec fn shows_band(band: Band, audited: BandAudit) -> Bool {
+  shows(band.worst, audited.worst)
+    and band.room_dbm == audited.room
+    and if audited.room_set_by is some(setter) {
+      band.room_set_by is some(shown) and shows(shown.pair, setter.pair)
+    } else {
+      band.room_set_by is none
+    }
+}
+
 pub fn AuditReport.new(audit: Audit) -> AuditReport {
   claim result.has_room == audit.failures.is_empty() and result.missing == audit.gaps
-  claim result.bands.size == audit.bands.size and every i, band in audit.bands {
-    shows(result.bands[i].worst, band.worst) and result.bands[i].room_dbm == band.room
-  }
+  claim result.bands.size == audit.bands.size
+    and every i, band in audit.bands { shows_band(result.bands[i], band) }
 
   claim result.failures.size == audit.failures.size
     and every i, failure in audit.failures { shows(result.failures[i], failure) }
@@ -64,20 +83,29 @@ pub fn AuditReport.new(audit: Audit) -> AuditReport {
 }
 
 fn Band.new(audited: BandAudit) -> Band {
-  limit = audited.worst.limit()
   Band {
     worst: Pair.new(audited.worst),
     room_dbm: audited.room,
-    devices: audited.largest.map(each => Device {
-      name: each.device,
-      dbm: power.to_decibels(each.power),
-      percent_of_limit: power.to_percent(each.power / limit),
-    }),
-    others: audited.others.map(rest => Others {
-      count: rest.count,
-      total_dbm: power.to_decibels(rest.power),
+    devices: audited.largest.map(each => Device.new(each, audited.worst)),
+    others: audited.others.map(rest => Others.new(rest)),
+    room_set_by: audited.room_set_by.map(setter => Dish {
+      pair: Pair.new(setter.pair),
+      devices: setter.largest.map(each => Device.new(each, setter.pair)),
+      others: setter.others.map(rest => Others.new(rest)),
     }),
   }
+}
+
+fn Device.new(part: Contribution, pair: Check) -> Device {
+  Device {
+    name: part.device,
+    dbm: power.to_decibels(part.power),
+    percent_of_limit: power.to_percent(part.power / pair.limit()),
+  }
+}
+
+fn Others.new(rest: audits.Others) -> Others {
+  Others { count: rest.count, total_dbm: power.to_decibels(rest.power) }
 }
 
 fn Pair.new(checked: Check) -> Pair {

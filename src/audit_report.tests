@@ -12,22 +12,23 @@ test "a band gives its total, its limit, its room and each device's part" {
     == `{"worst":{"dish":"D1","band":"A","mhz":{"from":100.000000,"to":200.000000},`
       + `"outcome":"within_limit","limit_dbm":-100,"total_dbm":-100.66},"room_dbm":-108.46,`
       + `"devices":[{"name":"fence","dbm":-101.00,"percent_of_limit":79.44},`
-      + `{"name":"gate","dbm":-112.00,"percent_of_limit":6.31}],"others":null}`
+      + `{"name":"gate","dbm":-112.00,"percent_of_limit":6.31}],"others":null,"room_set_by":null}`
 }
 
 test "the other devices are counted, with their total" {
   expect json.encode(report_on(lamps(7)).bands[0])
-    .ends_with(`"others":{"count":2,"total_dbm":-104.98}}`)
+    .ends_with(`"others":{"count":2,"total_dbm":-104.98},"room_set_by":null}`)
 }
 
 test "with nothing permitted there's room and no total, and an unknown pair has neither" {
-  expect json.encode(report_on([]).bands[1])
-    .ends_with(`"total_dbm":null},"room_dbm":-100.00,"devices":[],"others":null}`)
+  expect json.encode(report_on([]).bands[1]).ends_with(
+    `"total_dbm":null},"room_dbm":-100.00,"devices":[],"others":null,"room_set_by":null}`
+  )
 
   report = report_on([gate(in_b: none), fence()])
   expect not report.has_room
   expect json.encode(report.bands[1])
-    .ends_with(`"total_dbm":null},"room_dbm":null,"devices":[],"others":null}`)
+    .ends_with(`"total_dbm":null},"room_dbm":null,"devices":[],"others":null,"room_set_by":null}`)
   expect json.encode(report.missing) == `[{"type":"unmeasured","device":"gate","band":"B"}]`
 }
 

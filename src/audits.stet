@@ -1,8 +1,10 @@
 // Judges the permitted equipment alone, and says how much room it leaves in each band.
 import ./checks { Check, Survey }
+import ./equipment { Source }
 import ./gaps { Gap }
 import ./indexed { IndexedObservatory }
 import ./observatory { Band, Observatory }
+import ./paths { BandLoss }
 import ./power { Milliwatts, Rounded }
 import ./ranking { most_named }
 import ./rules { limit_at, pairs_alone, permitted_at, ratio }
@@ -20,7 +22,11 @@ pub data BandAudit {
   room: Rounded?,  // The dBm that one more device may put into any dish, or none if one has none.
   largest: List<Contribution>,  // Five at most, largest first. An unknown pair has none.
   others: Others?,
+  room_set_by: DishAudit?,  // It's none if there's no room, or if the worst dish leaves just that.
 }
+
+// A band at one dish, with the devices that put most into it.
+pub data DishAudit { pair: Check, largest: List<Contribution>, others: Others? }
 
 // What one permitted device puts into the dish.
 pub data Contribution { device: Text, power: Milliwatts }
@@ -46,6 +52,9 @@ spec fn is_audit_of(audited: BandAudit, observatory: Observatory, band: Band) ->
 
   rules.is_worst(audited.worst, pairs_alone(observatory, band))
     and (audited.room is none) == (audited.worst.outcome != :within_limit)
+    and if audited.room_set_by is some(setter) {
+      any pair in pairs_alone(observatory, band) { identical(pair, setter.pair) }
+    }
 }
 
 spec fn failures_in(observatory: Observatory, bands: [Band]) -> [Check] {
@@ -89,31 +98,46 @@ fn BandAudit.new(indexed: IndexedObservatory, band: Band, pairs: [Check]) -> Ban
   claim if result.room is some(room) { is_there(room, indexed.observatory, band) }
 
   worst = checks.worst_of(pairs)
-  ranked: List<Contribution> = if worst.permitted is none { [] } else { ranked_at(indexed, worst) }
-  largest = ranked.first_items(most_named)
-  rest = ranked[largest.size..]
-  others = Others { count: rest.size, power: rest.sum(each => each.power) }
-  BandAudit {
-    worst,
-    room: room_in(pairs),
-    largest,
-    others: if rest.is_empty() { none } else { others },
+  room = room_in(pairs)
+  if worst.permitted is none {
+    return BandAudit { worst, room, largest: [], others: none, room_set_by: none }
   }
+
+  loss = indexed.loss_in(band)
+  sources = indexed.permitted.map(each => (each.device.name[..], each.source_in(band)))
+  DishAudit { largest, others, .. } = DishAudit.new(worst, sources, loss)
+  room_set_by = setter_of(room, worst, pairs).map(pair => DishAudit.new(pair, sources, loss))
+  BandAudit { worst, room, largest, others, room_set_by }
+}
+
+// Returns the first dish whose own room is the band's, unless the worst dish's is.
+fn setter_of(room: Rounded?, worst: Check, pairs: [Check]) -> Check? {
+  claim if result is some(setter) {
+    any pair in pairs { identical(pair, setter) }
+  }
+
+  if room is none or room_in([worst]) == room { return none }
+  pairs.first_where(pair => room_in([pair]) == room) else panic("some dish has the least room")
 }
 
 // Ranks the permitted devices by what they put into a known pair, as a report would show it.
-fn ranked_at(indexed: IndexedObservatory, pair: Check) -> List<Contribution> {
-  loss = indexed.loss_in(pair.band)
-  all = indexed.permitted.map(each => Contribution {
-    device: each.device.name,
-    power: each.source_in(pair.band).received_at(pair.dish.position, loss)
+fn DishAudit.new(pair: Check, sources: [(Str, Source)], loss: BandLoss) -> DishAudit {
+  claim identical(result.pair, pair)
+
+  all = sources.map(((device, source)) => Contribution {
+    device,
+    power: source.received_at(pair.dish.position, loss)
       else panic("each part of a known total is known"),
   })
 
-  ranking.largest_first(all.map(each => power.to_decibels(each.power))).map(at => all[at])
+  ranked = ranking.largest_first(all.map(each => power.to_decibels(each.power))).map(at => all[at])
+  largest = ranked.first_items(most_named)
+  rest = ranked[largest.size..]
+  others = Others { count: rest.size, power: rest.sum(each => each.power) }
+  DishAudit { pair, largest, others: if rest.is_empty() { none } else { others } }
 }
 
-// Returns the room that's left at all of one band's dishes.
+// Returns the room that's left at all of these dishes, in one band.
 fn room_in(pairs: [Check]) -> Rounded? {
   claim (result is none) == pairs.any(pair => not pair.passes())
   claim if result is some(room) {

@@ -160,12 +160,26 @@ pub fn write_audit(report: AuditReport) -> Text {
   var lines: List<Text> = ["AUDIT: {finding} room at every dish"]
   for band in report.bands {
     lines += ["", "{band.worst.band} ({band.worst.mhz}), worst at dish {band.worst.dish}:"]
-    for line in [room_line(band)] + device_table(band) { lines.push("  {line}") }
+    for line in band_lines(band) { lines.push("  {line}") }
   }
 
   add_section(edit lines, "Full or unknown:", no_room_table(report.failures))
   add_section(edit lines, "Missing data:", report.missing.map(gap => gap_line(gap)))
   to_page(lines)
+}
+
+fn band_lines(band: audit_report.Band) -> List<Text> {
+  at_worst = device_table(band.devices, band.others)
+  setter = band.room_set_by else return [room_line(band)] + at_worst
+  ["{room_line(band)}, set by dish {setter.pair.dish}"]
+    + at_worst
+    + [setter_line(setter.pair)]
+    + device_table(setter.devices, setter.others)
+}
+
+fn setter_line(pair: audit_report.Pair) -> Text {
+  total = if pair.total_dbm is some(dbm) { "total {dbm} dBm" } else { "nothing is permitted" }
+  "At dish {pair.dish}: {total}; limit {pair.limit_dbm.to_fixed(2)} dBm"
 }
 
 fn room_line(band: audit_report.Band) -> Text {
@@ -177,16 +191,16 @@ fn room_line(band: audit_report.Band) -> Text {
   "{total}; {limit}; {room}"
 }
 
-fn device_table(band: audit_report.Band) -> List<Text> {
-  if band.devices.is_empty() { return [] }
+fn device_table(devices: [audit_report.Device], others: audit_report.Others?) -> List<Text> {
+  if devices.is_empty() { return [] }
 
   var rows: List<List<Text>> = [["Device", "dBm", "Of the limit"]]
-  for device in band.devices {
+  for device in devices {
     rows.push([device.name, device.dbm.text(), "{device.percent_of_limit.to_fixed(2)}%"])
   }
 
   var lines = table_lines(rows, [:left, :right, :right])
-  if band.others is some(rest) {
+  if others is some(rest) {
     lines.push("and {rest.count.with_noun("other")}, with {rest.total_dbm} dBm in all")
   }
 

@@ -3,9 +3,9 @@ import json
 import ./audit_report { AuditReport }
 import ./audits
 import ./equipment { Device }
-import ./observatory { Observatory, Strictness }
+import ./observatory { Dish, Observatory, Strictness }
 import ./plain_text
-import ./small_site { gate, near_d1, wide_site }
+import ./small_site { gate, lamps, near_d1, wide_site }
 
 fn strict_site(permitted: [Device], stricter_db: Strictness) -> Observatory {
   var observatory = wide_site(permitted)
@@ -70,4 +70,28 @@ test "no other dish is named if the worst leaves the same room" {
   for band in report_on(strict_site([], 0.0)).bands {
     expect json.encode(band).ends_with(`"room_set_by":null}`)
   }
+}
+
+test "dishes go by their room as it's shown, though another has a little less" {
+  var observatory = strict_site([], 0.009)
+  observatory.dishes[0].stricter_db = 0.001
+  expect report_on(observatory).bands[0].room_set_by is none
+
+  observatory.dishes[0].stricter_db = 0.0
+  observatory.dishes.insert(1, Dish { ..observatory.dishes[1], name: "D3", stricter_db: 0.001 })
+  band = report_on(observatory).bands[0]
+  expect band.room_dbm == -100.01 and band.room_set_by?.pair.dish == "D3"
+}
+
+test "a dish whose limit is a hair under a round figure sets the room" {
+  band = report_on(strict_site([], 4.8e-12)).bands[0]
+  expect band.room_dbm == -100.01 and band.room_set_by?.pair.dish == "D2"
+}
+
+test "the dish that sets the room has five devices named, and the others added up" {
+  expect text_of(strict_site(lamps(7), 8.0)).contains("""
+      L5      -130.00         0.64%
+      and 2 others, with -126.98 dBm in all
+
+    """)
 }

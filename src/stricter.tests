@@ -154,7 +154,7 @@ test "the room is there at a stricter dish too, when that isn't the worst" {
   observatory = strict_site([near_d1("fence", -53.0, -70.0)], 5.0)
   expect audit_of(observatory)[2..4] == [
     "A (100-200 MHz), worst at dish D1:",
-    "  Total -103.00 dBm; limit -100.00 dBm; room -105.75 dBm",
+    "  Total -103.00 dBm; limit -100.00 dBm; room -105.75 dBm, set by dish D2",
   ]
 
   // A device beside D2 can use all of that, and no more.
@@ -167,6 +167,6 @@ test "the room is there at a stricter dish too, when that isn't the worst" {
 test "with nothing permitted, the room is the strictest dish's limit" {
   expect audit_of(strict_site())[2..4] == [
     "A (100-200 MHz), worst at dish D1:",
-    "  Nothing is permitted; limit -100.00 dBm; room -115.00 dBm",
+    "  Nothing is permitted; limit -100.00 dBm; room -115.00 dBm, set by dish D2",
   ]
 }
