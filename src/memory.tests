@@ -1,0 +1,51 @@
+// Finely rated enclosures mustn't multiply the memory that an answer takes.
+import tasks
+import ./equipment { Device, Enclosure, Rating }
+import ./observatory { Observatory }
+import ./permits { Application }
+import ./plain_text
+import ./refits
+import ./remedies { Site }
+import ./report { Report }
+import ./samples { at, device, karoo }
+import ./spectrum { Megahertz, Span }
+
+// Three enclosures, each with this many ratings across both bands.
+fn enclosures(ratings: Size) -> List<Enclosure> {
+  edges =
+    List.filled_by(ratings + 1, i => Megahertz.units(1400_000_000 + 270_000_000 * i / ratings))
+  List.filled_by(3, n => Enclosure {
+    name: "e{n}",
+    shielding: List.filled_by(ratings, i => Rating {
+      mhz: Span { from: edges[i], to: edges[i + 1] },
+      db: F64(30 + 10 * n),
+    }),
+  })
+}
+
+// Ten devices just fill the hydrogen band, and each has a refit in each enclosure.
+fn full_site(ratings: Size) -> Observatory {
+  karoo(List.filled_by(10, i => device("p{i}", -59.9)), enclosures(ratings))
+}
+
+// It needs an enclosure at any of its sites, and any enclosure will do.
+fn pump(sites: Size) -> Application {
+  Application {
+    device: device("pump", -40.0),
+    alternative_sites: List.filled_by(sites, i => Site { name: "s{i}", position: at(2000.0) }),
+  }
+}
+
+fn advice_text(observatory: Observatory, application: Application) -> Text {
+  plain_text.write(Report.of_advice("pump", refits.make_room(observatory, application)))
+}
+
+// That's about 50 kB for each enclosure. The limit is on what the work adds to its inputs.
+const fine = 2048
+const limits = tasks.Limits { memory: 1_500_000 }
+
+test "making room with finely rated enclosures gives the same report, in little memory" {
+  observatory = full_site(fine)
+  text = tasks.isolated(limits, f: () => advice_text(observatory, pump(5)))
+  expect text == advice_text(full_site(1), pump(5)) and text.count("house it in") == 270
+}
