@@ -49,3 +49,30 @@ test "making room with finely rated enclosures gives the same report, in little 
   text = tasks.isolated(limits, f: () => advice_text(observatory, pump(5)))
   expect text == advice_text(full_site(1), pump(5)) and text.count("house it in") == 270
 }
+
+// Who is in an enclosure already.
+type Housed = nobody | applicant | permitted
+
+fn case_of(housed: Housed, is_full: Bool, sites: Size) -> (Observatory, Application) {
+  var observatory = full_site(fine), application = pump(sites)
+  if not is_full { observatory.permitted.truncate(5) }
+  match housed {
+    :nobody => {}
+    :applicant => {
+      application.device = device("pump", -15.0)
+      application.device.enclosure = observatory.enclosures[0]
+    }
+    :permitted => for i in 0..40 {
+      enclosure = observatory.enclosures[i % 3]
+      observatory.permitted.push(Device { ..device("boxed {i}", -100.0), enclosure })
+    }
+  }
+
+  (observatory, application)
+}
+
+test "no answer takes memory for an enclosure's ratings each time that it's used" {
+  (observatory, application) = case_of(each(Housed.all), each(false, true), each(0, 12))
+  text = tasks.isolated(limits, f: () => advice_text(observatory, application))
+  expect text.contains("house it in")
+}
