@@ -175,6 +175,9 @@ into names and decibels, for `to_json` or `to_plain_text`.
 `Report.of_advice`. `audit` takes just the observatory, and its result is for `AuditReport.new`, and
 then `to_json` or `audit_to_plain_text`.
 
+The `enclosure` of a condition or a refit is a `Frozen<Enclosure>`, so that they share its ratings.
+Read its fields as usual, or all of it as `.value`. `remedy.applied_to(device)` meets a condition.
+
 ## How far it's checked
 **Proved** of the library, for every call that returns. A *pair* is one band at one dish, and its
 *limit* is always the dish's own: the band's, less that dish's `stricter_db`. Powers are worked out

@@ -1,20 +1,25 @@
 // Keeps each permitted device's part of a total, so that a refit needn't work out the others again.
 import ./checks { Survey }
 import ./equipment { Source }
-import ./indexed { IndexedObservatory }
+import ./indexed { Housing, IndexedObservatory }
 import ./observatory { Band, Observatory }
 import ./paths { BandLoss }
 import ./power { Milliwatts }
-import ./rules { permitted_at, powers_at, source_of }
+import ./rules { permitted_at, powers_at, source_of, with_refit }
 
 // What each permitted device puts into one band. `powers` goes by dish, and then by device.
 pub type Breakdown {
   pub readonly observatory: read Observatory,
   pub readonly band: Band,
   loss: BandLoss,
+  sources: List<Source>,
   powers: List<List<Milliwatts?>>,
 }
   claim identical(@loss, BandLoss.new(@observatory.loss_tables, @band.mhz))
+  claim @sources.size == @observatory.permitted.size
+  claim every i, device in @observatory.permitted {
+    identical(@sources[i], source_of(device, @band))
+  }
   claim @powers.size == @observatory.dishes.size
   claim every i, dish in @observatory.dishes {
     identical(@powers[i], powers_at(@observatory, @band, dish))
@@ -36,17 +41,19 @@ pub fn Breakdown.new(indexed: IndexedObservatory, band: Band) -> Breakdown {
     powers.push(sources.map(source => source.received_at(dish.position, loss)))
   }
 
-  Breakdown { observatory, band, loss, powers }
+  Breakdown { observatory, band, loss, sources, powers }
 }
 
-// Surveys an observatory in which only the device at this index has changed, and is now `source`.
-pub fn Breakdown.survey_of(self, changed: Observatory, index: Size, source: Source) -> Survey {
-  proved require rules.differs_only_at(changed, @observatory, index)
-  proved require identical(source, source_of(changed.permitted[index], @band))
+// Surveys the band as it would be with the device at this index in another enclosure.
+pub fn Breakdown.survey_with(self, index: Size, housing: Housing) -> Survey {
+  from self
+  spec changed = with_refit(@observatory, index, housing.enclosure)
+  proved require index < @observatory.permitted.size
   claim identical(result.observatory, changed) and identical(result.band, @band)
 
+  source = Source { ..@sources[index], shielding: housing.shielding_in(@band) }
   var totals = List<Milliwatts?>()
-  for at, dish in changed.dishes {
+  for at, dish in @observatory.dishes {
     invariant totals.size == at
 
     // Each total is the one that a fresh survey would find, to the last bit.
@@ -61,7 +68,7 @@ pub fn Breakdown.survey_of(self, changed: Observatory, index: Size, source: Sour
     totals.push(total_of(parts))
   }
 
-  Survey.of_totals(changed, @band, @loss, totals)
+  Survey.of_totals(proof_only(changed), @band, @observatory.dishes, @loss, totals)
 }
 
 fn total_of(parts: [Milliwatts?]) -> Milliwatts? {

@@ -32,13 +32,16 @@ pub data Check {
 }
 
 // What the permitted equipment puts into one band at each dish. It's worked out once, so that many
-// sites and enclosures can be tried against it.
+// sites and enclosures can be tried against it. Only claims see the observatory, so one that has
+// had a refit can be surveyed without making a copy.
 pub type Survey {
-  pub readonly observatory: read Observatory,
+  pub readonly observatory: ProofOnly<Observatory>,
   pub readonly band: Band,
+  dishes: [Dish],
   loss: BandLoss,
   permitted: List<Milliwatts?>,
 }
+  claim identical(@dishes, @observatory.dishes)
   claim identical(@loss, BandLoss.new(@observatory.loss_tables, @band.mhz))
   claim @permitted.size == @observatory.dishes.size
   claim every i, dish in @observatory.dishes {
@@ -106,16 +109,19 @@ pub fn Survey.new(indexed: IndexedObservatory, band: Band) -> Survey {
     permitted.push(equipment.total_at(sources, dish.position, loss))
   }
 
-  Survey { observatory, band, loss, permitted }
+  Survey { observatory: proof_only(observatory), band, dishes: observatory.dishes, loss, permitted }
 }
 
 // For totals that have been worked out some quicker way.
 pub fn Survey.of_totals(
-  observatory: Observatory,
+  observatory: ProofOnly<Observatory>,
   band: Band,
+  dishes: [Dish],
   loss: BandLoss,
   take permitted: List<Milliwatts?>,
 ) -> Survey {
+  from dishes
+  proved require identical(dishes, observatory.dishes)
   proved require identical(loss, BandLoss.new(observatory.loss_tables, band.mhz))
   proved require permitted.size == observatory.dishes.size and every i, dish in observatory.dishes {
     identical(permitted[i], permitted_at(observatory, band, dish))
@@ -123,17 +129,17 @@ pub fn Survey.of_totals(
 
   claim identical(result.observatory, observatory) and identical(result.band, band)
 
-  Survey { observatory, band, loss, permitted }
+  Survey { observatory, band, dishes, loss, permitted }
 }
 
 // Checks the band at the dish with this index.
 fn Survey.check_at(self, index: Size, source: Source) -> Check {
-  require index < @observatory.dishes.size
+  require index < @dishes.size
 
   claim identical(result, pair_at(@observatory, source, @band, @observatory.dishes[index]))
   claim result.passes() == is_protected(@observatory, source, @band, @observatory.dishes[index])
 
-  dish = @observatory.dishes[index]
+  dish = @dishes[index]
   permitted = @permitted[index]
   proposed = source.received_at(dish.position, @loss)
   limit = power.from_dbm(dish.limit_in(@band))
@@ -147,7 +153,7 @@ pub fn Survey.checks(self, source: Source) -> List<Check> {
   claim identical(result, pairs_at(@observatory, source, @band, @observatory.dishes))
 
   var all = List<Check>()
-  for at in 0..@observatory.dishes.size { all.push(@check_at(at, source)) }
+  for at in 0..@dishes.size { all.push(@check_at(at, source)) }
 
   all
 }
@@ -158,7 +164,7 @@ pub fn Survey.checks_alone(self) -> List<Check> {
   claim identical(result, rules.pairs_alone(@observatory, @band))
 
   var all = List<Check>()
-  for at, dish in @observatory.dishes {
+  for at, dish in @dishes {
     permitted = @permitted[at]
     limit = power.from_dbm(dish.limit_in(@band))
     all.push(Check {
@@ -177,7 +183,7 @@ pub fn Survey.checks_alone(self) -> List<Check> {
 pub fn Survey.admits(self, source: Source) -> Bool {
   claim result == protects(@observatory, source, @band)
 
-  for at in 0..@observatory.dishes.size {
+  for at in 0..@dishes.size {
     if not @check_at(at, source).passes() { return false }
   }
 

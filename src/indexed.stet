@@ -10,18 +10,34 @@ import ./power { Decibels }
 import ./rules { source_of }
 import ./span_index { SpanIndex }
 
-// `ratings` is empty if the device has no enclosure.
+// An enclosure, or the lack of one, in which case `ratings` is empty.
+pub type Housing { pub readonly enclosure: read Enclosure?, ratings: SpanIndex<Rating> }
+  claim identical(@ratings.items, ratings_of(@enclosure))
+
+fn ratings_of(enclosure: read Enclosure?) -> [Rating] {
+  if enclosure is some(own) { own.shielding } else { [] }
+}
+
+pub fn Housing.new(enclosure: read Enclosure?) -> Housing {
+  claim identical(result.enclosure, enclosure)
+
+  Housing { enclosure, ratings: SpanIndex.new(ratings_of(enclosure)) }
+}
+
+pub fn Housing.shielding_in(self, band: Band) -> Decibels {
+  claim identical(result, rules.shielding_of(@enclosure, band))
+
+  own = @enclosure else return 0.0
+  Enclosure { name: own.name, shielding: @ratings.touching(band.mhz) }.shielding_in(band.mhz)
+}
+
 pub type IndexedDevice {
   pub readonly device: read Device,
   readings: SpanIndex<Reading>,
-  ratings: SpanIndex<Rating>,
+  housing: Housing,
 }
   claim identical(@readings.items, @device.emissions)
-  claim identical(@ratings.items, ratings_of(@device))
-
-fn ratings_of(device: Device) -> [Rating] {
-  if device.enclosure is some(own) { own.shielding } else { [] }
-}
+  claim identical(@housing.enclosure, @device.enclosure)
 
 pub fn IndexedDevice.new(device: Device) -> IndexedDevice {
   claim identical(result.device, device)
@@ -29,15 +45,8 @@ pub fn IndexedDevice.new(device: Device) -> IndexedDevice {
   IndexedDevice {
     device,
     readings: SpanIndex.new(device.emissions),
-    ratings: SpanIndex.new(ratings_of(device)),
+    housing: Housing.new(device.enclosure),
   }
-}
-
-pub fn IndexedDevice.shielding_in(self, band: Band) -> Decibels {
-  claim identical(result, source_of(@device, band).shielding)
-
-  own = @device.enclosure else return 0.0
-  Enclosure { name: own.name, shielding: @ratings.touching(band.mhz) }.shielding_in(band.mhz)
 }
 
 pub fn IndexedDevice.source_in(self, band: Band) -> Source {
@@ -47,7 +56,7 @@ pub fn IndexedDevice.source_in(self, band: Band) -> Source {
   Source {
     position: @device.position,
     emitted: equipment.emitted_in(@readings.touching(band.mhz), band.mhz),
-    shielding: @shielding_in(band),
+    shielding: @housing.shielding_in(band),
   }
 }
 

@@ -1,13 +1,13 @@
 // Finds the permitted devices whose rehousing would let a refused device in.
 import ./breakdown { Breakdown }
 import ./equipment { Device, Enclosure }
-import ./indexed { IndexedDevice, IndexedObservatory }
+import ./indexed { Housing, IndexedObservatory }
 import ./observatory { Observatory }
 import ./permits { Application, Judgement, Verdict }
 import ./power { Rounded }
 import ./ranking { most_named }
 import ./remedies { Remedy, Site, has_remedy, works }
-import ./rules
+import ./rules { with_refit }
 import ./study { Study, is_quiet_enough }
 
 // `refits` is none unless the judgement is a refusal.
@@ -24,19 +24,10 @@ pub data DeviceRefits { index: Size, name: Text, refits: List<Refit> }
 
 // What the application would get, once a permitted device is in this enclosure and not its own.
 pub data Refit {
-  enclosure: Enclosure,
+  enclosure: Frozen<Enclosure>,
   verdict: Verdict,
   remedies: List<Remedy>,
   margin: Rounded,  // How many dB under the limit the permitted equipment would be, at its fullest.
-}
-
-// The observatory as it would be with this permitted device in this enclosure.
-spec fn with_refit(observatory: Observatory, index: Int, enclosure: Enclosure) -> Observatory {
-  opaque
-
-  var changed = observatory
-  if 0 <= index < observatory.permitted.size { changed.permitted[index].enclosure = enclosure }
-  changed
 }
 
 // `judge` is proved to refuse exactly when this is false.
@@ -91,7 +82,7 @@ spec fn are_refits_of(
   opaque
 
   identical(
-    refits.map(refit => refit.enclosure),
+    refits.map(refit => refit.enclosure.value),
     enclosures.filter(enclosure => counts(observatory, application, index, enclosure)),
   )
     and every refit in refits {
@@ -168,10 +159,8 @@ fn find_all(observatory: Observatory, application: Application) -> List<DeviceRe
   studied = Study.new(indexed, application.device)
   breakdowns = observatory.bands.map(band => Breakdown.new(indexed, band))
 
-  // One copy is changed and changed back, since all the readings are too much to copy each time.
-  var changed = copy observatory, found = List<DeviceRefits>()
+  var found = List<DeviceRefits>()
   for index, device in observatory.permitted {
-    invariant identical(changed, observatory)
     invariant every offer in found { is_offer(offer, observatory, application) }
     invariant found.size == refittable(observatory, application, index).size
     invariant every offer in found { offer.index < index }
@@ -179,7 +168,7 @@ fn find_all(observatory: Observatory, application: Application) -> List<DeviceRe
       every i in 0..j { found[i].index < found[j].index }
     }
 
-    refits = refits_of(index, application, studied, breakdowns, edit changed)
+    refits = refits_of(index, observatory, application, studied, breakdowns)
     if not refits.is_empty() {
       found.push(DeviceRefits { index, name: device.name, refits })
     }
@@ -188,35 +177,26 @@ fn find_all(observatory: Observatory, application: Application) -> List<DeviceRe
   found
 }
 
-// Tries one permitted device in each enclosure. `changed` is a copy of the studied observatory, and
-// is left as it was.
+// Tries one permitted device in each enclosure.
 fn refits_of(
   index: Size,
+  observatory: Observatory,
   application: Application,
   studied: Study,
   breakdowns: [Breakdown],
-  edit changed: Observatory,
 ) -> List<Refit> {
-  proved require index < studied.observatory.permitted.size
-  proved require identical(changed, studied.observatory)
+  proved require index < observatory.permitted.size
+  proved require identical(studied.observatory, observatory)
     and identical(studied.device, application.device)
-  proved require are_breakdowns_of(breakdowns, studied.observatory)
-  claim identical(changed, studied.observatory)
-  claim are_refits_of(
-    result, studied.observatory, application, index, studied.observatory.enclosures,
-  )
+  proved require are_breakdowns_of(breakdowns, observatory)
+  claim are_refits_of(result, observatory, application, index, observatory.enclosures)
+  claim result.is_empty() == not has_refit(observatory, application, index)
 
-  claim result.is_empty() == not has_refit(studied.observatory, application, index)
-
-  observatory = studied.observatory
   var refits = List<Refit>()
-  for at, enclosure in observatory.enclosures {
-    invariant identical(changed, observatory)
+  for at, enclosure in studied.enclosures {
     invariant are_refits_of(refits, observatory, application, index, observatory.enclosures[..at])
 
-    changed.permitted[index].enclosure = enclosure
-    prove identical(changed, with_refit(observatory, index, enclosure))
-    refitted = study_again(studied, breakdowns, changed, index)
+    refitted = study_again(studied, breakdowns, index, enclosure)
     outcome = outcome_of(refitted, enclosure, application.alternative_sites)
     prove (outcome is not none) == counts(observatory, application, index, enclosure)
     if outcome is some(refit) {
@@ -228,8 +208,6 @@ fn refits_of(
       )
       refits.push(refit)
     }
-
-    changed.permitted[index].enclosure = observatory.permitted[index].enclosure
   }
 
   refits
@@ -241,24 +219,26 @@ spec fn are_breakdowns_of(breakdowns: [Breakdown], observatory: Observatory) -> 
   }
 }
 
-// Studies the same applicant at an observatory in which only the device at this index has changed.
+// Studies the same applicant once the permitted device at this index is in this enclosure.
 fn study_again(
   studied: Study,
   breakdowns: [Breakdown],
-  changed: Observatory,
   index: Size,
+  enclosure: Enclosure,
 ) -> Study {
-  proved require rules.differs_only_at(changed, studied.observatory, index)
+  from studied, breakdowns
+  spec changed = with_refit(studied.observatory, index, enclosure)
+  proved require index < studied.observatory.permitted.size
   proved require are_breakdowns_of(breakdowns, studied.observatory)
   claim identical(result.observatory, changed) and identical(result.device, studied.device)
 
-  device = IndexedDevice.new(changed.permitted[index])
-  surveys = breakdowns.map(each => each.survey_of(changed, index, device.source_in(each.band)))
-  studied.moved_to(changed, surveys)
+  housing = Housing.new(enclosure)
+  surveys = breakdowns.map(each => each.survey_with(index, housing))
+  studied.moved_to(proof_only(changed), surveys)
 }
 
 // Returns none if the application would still be refused.
-fn outcome_of(refitted: Study, enclosure: Enclosure, sites: [Site]) -> Refit? {
+fn outcome_of(refitted: Study, enclosure: Frozen<Enclosure>, sites: [Site]) -> Refit? {
   claim (result is not none) == lets_in(refitted.observatory, refitted.device, sites)
   claim if result is some(refit) {
     identical(refit.enclosure, enclosure)

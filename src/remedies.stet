@@ -7,8 +7,9 @@ import ./study { Study, is_quiet_enough }
 pub data Site { name: Text, position: Position }
 
 // A change that would let the device pass. What's none stays as it was proposed. An enclosure takes
-// the place of the proposed one, and isn't added to it.
-pub data Remedy { site: Site?, enclosure: Enclosure? }
+// the place of the proposed one, and isn't added to it. It's shared with the other remedies that
+// name it.
+pub data Remedy { site: Site?, enclosure: Frozen<Enclosure>? }
 
 // Returns the device as it would be with this remedy.
 pub fn Remedy.applied_to(self, device: Device) -> Device {
@@ -17,12 +18,15 @@ pub fn Remedy.applied_to(self, device: Device) -> Device {
     result.position,
     if @site is some(site) { site.position } else { device.position },
   )
-  claim identical(result.enclosure, if @enclosure is none { device.enclosure } else { @enclosure })
+  claim identical(
+    result.enclosure,
+    if @enclosure is some(listed) { some(listed.value) } else { device.enclosure },
+  )
 
   Device {
     ..device,
     position: @site?.position else device.position,
-    enclosure: @enclosure else device.enclosure,
+    enclosure: @enclosure?.value else device.enclosure,
   }
 }
 
@@ -36,7 +40,7 @@ pub spec fn works(observatory: Observatory, device: Device, remedy: Remedy) -> B
 spec fn has_remedy_at(observatory: Observatory, device: Device, site: Site?) -> Bool {
   works(observatory, device, Remedy { site, enclosure: none })
     or any enclosure in observatory.enclosures {
-      works(observatory, device, Remedy { site, enclosure })
+      works(observatory, device, Remedy { site, enclosure: Frozen.of(enclosure) })
     }
 }
 
@@ -55,7 +59,7 @@ spec fn housings_at(
   enclosures: [Enclosure],
 ) -> [Remedy] {
   enclosures
-    .map(enclosure => Remedy { site, enclosure })
+    .map(enclosure => Remedy { site, enclosure: Frozen.of(enclosure) })
     .filter(remedy => works(observatory, device, remedy))
 }
 
@@ -78,8 +82,9 @@ pub spec fn all_of(observatory: Observatory, device: Device, sites: [Site]) -> [
 fn Remedy.passes(self, studied: Study) -> Bool {
   claim result == works(studied.observatory, studied.device, self)
 
-  device = studied.device
-  studied.passes(@site?.position else device.position, @enclosure else device.enclosure)
+  position = @site?.position else studied.device.position
+  listed = @enclosure else return studied.passes(position, studied.device.enclosure)
+  studied.passes(position, listed.value)
 }
 
 // If the move is enough, there's no need to list enclosures with it.
@@ -92,9 +97,9 @@ fn find_at(studied: Study, site: Site?) -> List<Remedy> {
   if move.passes(studied) { return [move] }
 
   var found = List<Remedy>()
-  for at, enclosure in studied.observatory.enclosures {
+  for at, enclosure in studied.enclosures {
     invariant found.is_empty() == not any tried in studied.observatory.enclosures[..at] {
-      works(studied.observatory, studied.device, Remedy { site, enclosure: tried })
+      works(studied.observatory, studied.device, Remedy { site, enclosure: Frozen.of(tried) })
     }
 
     invariant identical(

@@ -4,10 +4,10 @@
 // both and every claim would still hold. They share only three lookups, whose own claims fix their
 // answers: `emitted_in`, `Enclosure.shielding_in` and `BandLoss`.
 import ./checks { Check, Outcome }
-import ./equipment { Device, Source }
+import ./equipment { Device, Enclosure, Source }
 import ./observatory { Band, Dish, Observatory }
 import ./paths { BandLoss, Position }
-import ./power { Milliwatts }
+import ./power { Decibels, Milliwatts }
 
 pub spec fn ratio(db: F64) -> F64 { 10.0.pow(db / 10.0) }
 
@@ -35,8 +35,12 @@ pub spec fn source_of(device: Device, band: Band) -> Source {
   Source {
     position: device.position,
     emitted: equipment.emitted_in(device.emissions, band.mhz),
-    shielding: if device.enclosure is some(own) { own.shielding_in(band.mhz) } else { 0.0 },
+    shielding: shielding_of(device.enclosure, band),
   }
+}
+
+pub spec fn shielding_of(enclosure: Enclosure?, band: Band) -> Decibels {
+  if enclosure is some(own) { own.shielding_in(band.mhz) } else { 0.0 }
 }
 
 // The shielding is taken off once, and so is the loss on the path from this source to this dish.
@@ -204,15 +208,11 @@ pub spec fn is_worst(worst: Check, pairs: [Check]) -> Bool {
   }
 }
 
-// Whether two observatories are the same, apart from the permitted device at this index.
-pub spec fn differs_only_at(changed: Observatory, observatory: Observatory, index: Int) -> Bool {
-  identical(changed.bands, observatory.bands)
-    and identical(changed.dishes, observatory.dishes)
-    and identical(changed.loss_tables, observatory.loss_tables)
-    and identical(changed.enclosures, observatory.enclosures)
-    and changed.permitted.size == observatory.permitted.size
-    and 0 <= index < observatory.permitted.size
-    and every i, device in observatory.permitted {
-      i == index or identical(changed.permitted[i], device)
-    }
+// The observatory as it would be with this permitted device in this enclosure.
+pub spec fn with_refit(observatory: Observatory, index: Int, enclosure: Enclosure?) -> Observatory {
+  opaque
+
+  var changed = observatory
+  if 0 <= index < observatory.permitted.size { changed.permitted[index].enclosure = enclosure }
+  changed
 }

@@ -2,20 +2,24 @@
 // worked out once.
 import ./checks { Check, Survey }
 import ./equipment { Device, Enclosure, Source }
-import ./indexed { IndexedDevice, IndexedObservatory }
+import ./indexed { Housing, IndexedDevice, IndexedObservatory }
 import ./observatory { Band, Observatory }
 import ./paths { Position }
 import ./power { Rounded }
 import ./rules { pairs_in, protects, source_of }
 import ./shielding { Need }
 
-// `surveys` and `sources` each have an item for every band.
+// `surveys` and `sources` each have an item for every band. The listed enclosures are frozen, so
+// that conditions and refits share them. One may have tens of thousands of ratings.
 pub type Study {
-  pub readonly observatory: read Observatory,
+  pub readonly observatory: ProofOnly<Observatory>,
   pub readonly device: read Device,
+  pub readonly enclosures: List<Frozen<Enclosure>>,
   surveys: List<Survey>,
   sources: List<Source>,
 }
+  claim @enclosures.size == @observatory.enclosures.size
+  claim every i, enclosure in @observatory.enclosures { identical(@enclosures[i].value, enclosure) }
   claim @surveys.size == @observatory.bands.size and @sources.size == @observatory.bands.size
   claim every i, band in @observatory.bands {
     identical(@surveys[i].observatory, @observatory)
@@ -93,19 +97,27 @@ pub fn Study.new(indexed: IndexedObservatory, device: Device) -> Study {
   proposed = IndexedDevice.new(device)
   surveys = observatory.bands.map(band => Survey.new(indexed, band))
   sources = observatory.bands.map(band => proposed.source_in(band))
-  Study { observatory, device, surveys, sources }
+  enclosures = observatory.enclosures.map(enclosure => Frozen.of(enclosure))
+  Study { observatory: proof_only(observatory), device, enclosures, surveys, sources }
 }
 
 // The same device, against other surveys of the same bands.
-pub fn Study.moved_to(self, changed: Observatory, take surveys: List<Survey>) -> Study {
+pub fn Study.moved_to(self, changed: ProofOnly<Observatory>, take surveys: List<Survey>) -> Study {
   proved require identical(changed.bands, @observatory.bands)
+  proved require identical(changed.enclosures, @observatory.enclosures)
   proved require surveys.size == changed.bands.size and every i, band in changed.bands {
     identical(surveys[i].observatory, changed) and identical(surveys[i].band, band)
   }
 
   claim identical(result.observatory, changed) and identical(result.device, @device)
 
-  Study { observatory: changed, device: @device, surveys, sources: @sources }
+  Study {
+    observatory: changed,
+    device: @device,
+    enclosures: @enclosures,
+    surveys,
+    sources: @sources,
+  }
 }
 
 // How many dB under the limit the permitted equipment alone is, at its fullest band and dish,
@@ -122,7 +134,7 @@ pub fn Study.checks(self) -> List<Check> {
   claim identical(result, pairs_in(@observatory, @device, @observatory.bands))
 
   var all = List<Check>()
-  for at in 0..@observatory.bands.size {
+  for at in 0..@surveys.size {
     invariant all.all(each => each.passes()) == every done in @observatory.bands[..at] {
       protects(@observatory, source_of(@device, done), done)
     }
@@ -134,15 +146,13 @@ pub fn Study.checks(self) -> List<Check> {
 }
 
 // Whether the device would pass at another site, or in another enclosure.
-pub fn Study.passes(self, position: Position, enclosure: Enclosure?) -> Bool {
+pub fn Study.passes(self, position: Position, enclosure: read Enclosure?) -> Bool {
   claim result == is_quiet_enough(@observatory, Device { ..@device, position, enclosure })
 
-  // The readings are left out, since they've been added up already and may be long.
-  outline = Device { name: @device.name, position, emissions: [], enclosure }
-  housed = IndexedDevice.new(outline)
-  for at, band in @observatory.bands {
-    source = Source { ..@sources[at], position, shielding: housed.shielding_in(band) }
-    if not @surveys[at].admits(source) { return false }
+  housing = Housing.new(enclosure)
+  for at, survey in @surveys {
+    source = Source { ..@sources[at], position, shielding: housing.shielding_in(survey.band) }
+    if not survey.admits(source) { return false }
   }
 
   true
@@ -153,7 +163,7 @@ pub fn Study.needs(self) -> List<Need> {
   claim are_needs_of(result, @observatory, @observatory.bands, @device)
 
   var needs = List<Need>()
-  for at in 0..@observatory.bands.size { needs.push(shielding.need_in(@surveys[at], @sources[at])) }
+  for at in 0..@surveys.size { needs.push(shielding.need_in(@surveys[at], @sources[at])) }
 
   needs
 }

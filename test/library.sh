@@ -39,8 +39,18 @@ fn main() {
 
   // With a louder weather station, the pump is refused.
   full = radio_quiet.read_observatory(observatory_json.replace("-60", "-50"))
-  advised = radio_quiet.Report.of_advice("pump", radio_quiet.make_room(full, application))
+  advice = radio_quiet.make_room(full, application)
+  advised = radio_quiet.Report.of_advice("pump", advice)
   if advised.make_room is some(refits) { Console.print("refit {refits.devices[0].name}") }
+
+  // Making that refit and meeting its first condition gets a permit.
+  if advice.refits is some(found) {
+    refit = found.devices[0].refits[0]
+    var refitted = copy full
+    refitted.permitted[found.devices[0].index].enclosure = refit.enclosure
+    housed = radio_quiet.Application { device: refit.remedies[0].applied_to(application.device) }
+    Console.print("{radio_quiet.judge(refitted, housed).verdict}")
+  }
 }
 END
 
@@ -51,4 +61,5 @@ PERMIT: pump controller
 AUDIT: every band has room at every dish
 sensitive: -173
 refit weather station
+permit
 END
