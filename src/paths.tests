@@ -48,3 +48,23 @@ test "there's no known loss in a band that the tables only partly cover" {
   expect BandLoss.new([], hydrogen).at(100.0) is none
   expect BandLoss.new([loss_table(1000, 1426, [(10.0, 90.0)])], hydrogen).at(100.0) is none
 }
+
+// With so few values, rows often share a distance or a loss.
+type Small = Int where 0 <= it <= 7
+
+test "merged tables give the least of their losses at, between and beyond their rows" (
+  drawn: List<List<(Small, Small)>>,
+) {
+  tables = drawn.filter(rows => not rows.is_empty()).map(rows => {
+    var ordered = rows.sorted_by(row => row.0)
+    ordered.dedup_by(row => row.0)
+    loss_table(1000, 2000, ordered.map(row => (Metres(F64(row.0)), Decibels(F64(row.1)))))
+  })
+
+  merged = BandLoss.new(tables, hydrogen)
+  for halves in 0..=16 {
+    distance = F64(halves) / 2.0
+    losses = tables.filter_map(each => each.at(distance))
+    expect merged.at(distance) == if losses.size == tables.size { losses.min() } else { none }
+  }
+}
