@@ -61,6 +61,10 @@ test "$(grep -c '^  in e[012] (margin 0.01 dB)' out)" = 15
 grep -q '^Other devices have a refit too.$' out
 mv out expected
 
+write_site 1 32768
+run_within 2 application.json --make-room
+cmp expected out
+
 for kind in alike unlike; do
   write_site 32768 1 "$kind"
   run_within 10 application.json --make-room
