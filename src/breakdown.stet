@@ -4,7 +4,7 @@ import ./equipment { Source }
 import ./indexed { Housing, IndexedObservatory }
 import ./observatory { Band, Observatory }
 import ./paths { BandLoss }
-import ./power { Milliwatts }
+import ./power { Decibels, Milliwatts }
 import ./rules { permitted_at, powers_at, source_of, with_refit }
 
 // What each permitted device puts into one band. `powers` goes by dish, and then by device.
@@ -51,28 +51,23 @@ pub fn Breakdown.survey_with(self, index: Size, housing: Housing) -> Survey {
   proved require index < @observatory.permitted.size
   claim identical(result.observatory, changed) and identical(result.band, @band)
 
-  source = Source { ..@sources[index], shielding: housing.shielding_in(@band) }
-  var totals = List<Milliwatts?>()
-  for at, dish in @observatory.dishes {
-    invariant totals.size == at
-
-    // Each total is the one that a fresh survey would find, to the last bit.
-    invariant every i in 0..at {
-      identical(totals[i], permitted_at(changed, @band, changed.dishes[i]))
-    }
-
-    // Subtracting the old part would lose the small ones, and wouldn't round as a judgement does.
-    var parts = copy @powers[at]
-    parts[index] = source.received_at(dish.position, @loss)
-    prove identical(parts, powers_at(changed, @band, dish))
-    totals.push(total_of(parts))
-  }
-
+  shielding = housing.shielding_in(@band)
+  totals = List.filled_by(@powers.size, dish => @total_with(dish, index, shielding))
   Survey.of_totals(proof_only(changed), @band, @observatory.dishes, @loss, totals)
 }
 
-fn total_of(parts: [Milliwatts?]) -> Milliwatts? {
-  claim identical(result, rules.total_of(parts))
+pub fn Breakdown.received(self, source: Source, dish: Size) -> Milliwatts? {
+  source.received_at(@observatory.dishes[dish].position, @loss)
+}
 
-  if parts.any(part => part is none) { none } else { parts.sum(part => part else 0.0) }
+// The total at one dish, if the device at this index had this much shielding.
+pub fn Breakdown.total_with(self, dish: Size, index: Size, shielding: Decibels) -> Milliwatts? {
+  // Subtracting the old part would lose the small ones, and wouldn't round as a judgement does.
+  own = @received(Source { ..@sources[index], shielding }, dish)
+  var total = 0.0
+  for at, part in @powers[dish] {
+    total += try (if at == index { own } else { part })
+  }
+
+  total
 }

@@ -72,6 +72,12 @@ fn outcome(limit: Milliwatts, permitted: Milliwatts?, proposed: Milliwatts?) -> 
   if existing + added <= limit * (1.0 + tolerance) { :within_limit } else { :over_limit }
 }
 
+pub fn is_within(limit: Milliwatts, permitted: Milliwatts?, proposed: Milliwatts?) -> Bool {
+  claim result == fits(limit, permitted, proposed)
+
+  outcome(limit, permitted, proposed) == :within_limit
+}
+
 // Floats that are added in the same order have the same sum.
 proof fn sums_agree(sources: [Source], powers: [Milliwatts?], dish: Dish, loss: BandLoss) {
   require sources.size == powers.size
@@ -179,15 +185,23 @@ pub fn Survey.checks_alone(self) -> List<Check> {
   all
 }
 
-// Whether the band is protected at every dish.
-pub fn Survey.admits(self, source: Source) -> Bool {
-  claim result == protects(@observatory, source, @band)
+// What the permitted equipment is known to put into each dish, as a multiple of its limit.
+pub fn Survey.known_shares(self) -> List<F64> {
+  List.filled_by(
+    @dishes.size,
+    at => (@permitted[at] else 0.0) / power.from_dbm(@dishes[at].limit_in(@band)),
+  )
+}
+
+// The index of the first dish at which the band isn't protected.
+pub fn Survey.first_failure(self, source: Source) -> Size? {
+  claim (result is none) == protects(@observatory, source, @band)
 
   for at in 0..@dishes.size {
-    if not @check_at(at, source).passes() { return false }
+    if not @check_at(at, source).passes() { return at }
   }
 
-  true
+  none
 }
 
 pub fn Check.passes(self) -> Bool { @outcome == :within_limit }
@@ -208,7 +222,7 @@ pub fn Check.reported_limit(self) -> Dbm {
 pub fn Check.would_pass_with(self, proposed: Milliwatts) -> Bool {
   claim result == fits(rules.limit_at(@band, @dish), @permitted, proposed)
 
-  outcome(@limit(), @permitted, proposed) == :within_limit
+  is_within(@limit(), @permitted, proposed)
 }
 
 pub fn Check.total(self) -> Milliwatts? { (try @permitted) + (try @proposed) }

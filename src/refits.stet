@@ -1,4 +1,5 @@
 // Finds the permitted devices whose rehousing would let a refused device in.
+import ./bottlenecks { Bottlenecks }
 import ./breakdown { Breakdown }
 import ./equipment { Device, Enclosure }
 import ./indexed { Housing, IndexedObservatory }
@@ -6,7 +7,7 @@ import ./observatory { Observatory }
 import ./permits { Application, Judgement, Verdict }
 import ./power { Rounded }
 import ./ranking { most_named }
-import ./remedies { Remedy, Site, has_remedy, works }
+import ./remedies { Remedy, Site, lets_in, works }
 import ./rules { with_refit }
 import ./study { Study, is_quiet_enough }
 
@@ -28,11 +29,6 @@ pub data Refit {
   verdict: Verdict,
   remedies: List<Remedy>,
   margin: Rounded,  // How many dB under the limit the permitted equipment would be, at its fullest.
-}
-
-// `judge` is proved to refuse exactly when this is false.
-spec fn lets_in(observatory: Observatory, device: Device, sites: [Site]) -> Bool {
-  is_quiet_enough(observatory, device) or has_remedy(observatory, device, sites)
 }
 
 spec fn counts(
@@ -137,57 +133,64 @@ pub fn make_room(observatory: Observatory, application: Application) -> Advice {
   judgement = permits.judge(observatory, application)
   if judgement.verdict != :refuse { return Advice { judgement, refits: none } }
 
-  all = find_all(observatory, application)
-  order = ranking.largest_first(all.map(device => device.largest_margin()))
-  devices = order.first_items(most_named).map(at => all[at])
-  Advice { judgement, refits: Refits { devices, has_more: all.size > most_named } }
+  found = find_best(observatory, application)
+  devices = found.first_items(most_named)
+  Advice { judgement, refits: Refits { devices, has_more: found.size > most_named } }
 }
 
 fn DeviceRefits.largest_margin(self) -> Rounded {
   @refits.map(refit => refit.margin).max() else panic("a device is only listed with a refit")
 }
 
-// Returns each device that has a refit, in the observatory's order.
-fn find_all(observatory: Observatory, application: Application) -> List<DeviceRefits> {
+// Devices go by their largest margin, and equals keep the observatory's order.
+fn rank(margin: Rounded, index: Size) -> (Int, Size) { (-margin.units, index) }
+
+fn DeviceRefits.rank(self) -> (Int, Size) { rank(@largest_margin(), @index) }
+
+// Returns devices that have a refit, in order of rank. That's all of them, or else the first five
+// and at least one more.
+fn find_best(observatory: Observatory, application: Application) -> List<DeviceRefits> {
   claim every offer in result { is_offer(offer, observatory, application) }
-  claim result.size == refittable(observatory, application, observatory.permitted.size).size
   claim every j in 0..result.size {
-    every i in 0..j { result[i].index < result[j].index }
+    every i in 0..j { result[i].index != result[j].index }
   }
 
   indexed = IndexedObservatory.new(observatory)
   studied = Study.new(indexed, application.device)
   breakdowns = observatory.bands.map(band => Breakdown.new(indexed, band))
+  var bottlenecks =
+    Bottlenecks.new(observatory, application.device, application.alternative_sites, breakdowns)
+  bottlenecks.add(studied.fullest())
 
+  var untried: List<Size> = List.filled_by(observatory.permitted.size, index => index)
   var found = List<DeviceRefits>()
-  for index, device in observatory.permitted {
-    invariant every offer in found { is_offer(offer, observatory, application) }
-    invariant found.size == refittable(observatory, application, index).size
-    invariant every offer in found { offer.index < index }
-    invariant every j in 0..found.size {
-      every i in 0..j { found[i].index < found[j].index }
-    }
+  loop {
+    // Each device that's tried may add bottlenecks, so the others' chances are worked out afresh.
+    hopes = untried.filter_map(index => rank(try bottlenecks.best_margin(index), index))
+    best = hopes.min() else return found
+    if found.size > most_named and found[most_named - 1].rank() < best { return found }
 
-    refits = refits_of(index, observatory, application, studied, breakdowns)
+    index = best.1
+    untried = hopes.map(hope => hope.1).filter(other => other != index)
+    refits = refits_of(index, application, studied, breakdowns, edit bottlenecks)
     if not refits.is_empty() {
-      found.push(DeviceRefits { index, name: device.name, refits })
+      found.push(DeviceRefits { index, name: observatory.permitted[index].name, refits })
+      found.sort_by(offer => offer.rank())
     }
   }
-
-  found
 }
 
 // Tries one permitted device in each enclosure.
 fn refits_of(
   index: Size,
-  observatory: Observatory,
   application: Application,
   studied: Study,
   breakdowns: [Breakdown],
+  edit bottlenecks: Bottlenecks,
 ) -> List<Refit> {
+  spec observatory = studied.observatory
   proved require index < observatory.permitted.size
-  proved require identical(studied.observatory, observatory)
-    and identical(studied.device, application.device)
+  proved require identical(studied.device, application.device)
   proved require are_breakdowns_of(breakdowns, observatory)
   claim are_refits_of(result, observatory, application, index, observatory.enclosures)
   claim result.is_empty() == not has_refit(observatory, application, index)
@@ -196,6 +199,7 @@ fn refits_of(
   for at, enclosure in studied.enclosures {
     invariant are_refits_of(refits, observatory, application, index, observatory.enclosures[..at])
 
+    if bottlenecks.rule_out(index, at) { continue }
     refitted = study_again(studied, breakdowns, index, enclosure)
     outcome = outcome_of(refitted, enclosure, application.alternative_sites)
     prove (outcome is not none) == counts(observatory, application, index, enclosure)
@@ -207,7 +211,11 @@ fn refits_of(
         application.alternative_sites,
       )
       refits.push(refit)
+    } else {
+      bottlenecks.add_failures(refitted, index, at)
     }
+
+    bottlenecks.add(refitted.fullest())
   }
 
   refits

@@ -51,6 +51,11 @@ pub spec fn has_remedy(observatory: Observatory, device: Device, sites: [Site]) 
     or any site in sites { has_remedy_at(observatory, device, site) }
 }
 
+// `judge` is proved to refuse exactly when this is false.
+pub spec fn lets_in(observatory: Observatory, device: Device, sites: [Site]) -> Bool {
+  is_quiet_enough(observatory, device) or has_remedy(observatory, device, sites)
+}
+
 // Each of these enclosures that would pass at a site.
 spec fn housings_at(
   observatory: Observatory,

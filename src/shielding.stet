@@ -53,5 +53,5 @@ pub fn need_in(survey: Survey, source: Source) -> Need {
 fn passes_with(hundredths: Hundredths, survey: Survey, source: Source) -> Bool {
   claim result == is_enough(hundredths, survey.observatory, source, survey.band)
 
-  survey.admits(Source { ..source, shielding: F64(hundredths) / 100.0 })
+  survey.first_failure(Source { ..source, shielding: F64(hundredths) / 100.0 }) is none
 }

@@ -27,6 +27,9 @@ pub type Study {
       and identical(@sources[i], source_of(@device, band))
   }
 
+// A pair, by the indexes of its band and its dish.
+pub data Place { band: Size, dish: Size }
+
 // Whether every band is protected at every dish.
 pub spec fn is_quiet_enough(observatory: Observatory, device: Device) -> Bool {
   opaque
@@ -120,10 +123,18 @@ pub fn Study.moved_to(self, changed: ProofOnly<Observatory>, take surveys: List<
   }
 }
 
+// The pair at which the permitted equipment alone is known to have the largest share of the limit.
+pub fn Study.fullest(self) -> Place {
+  shares = @surveys.flat_map(survey => survey.known_shares())
+  at = shares.find_max_by(share => share) else panic("there's a band and a dish")
+  dishes = shares.size / @surveys.size
+  Place { band: at / dishes, dish: at % dishes }
+}
+
 // How many dB under the limit the permitted equipment alone is, at its fullest band and dish,
 // rounded down. There has to be some, and its totals have to be known.
 pub fn Study.margin(self) -> Rounded {
-  shares = @surveys.flat_map(survey => survey.checks_alone()).map(pair => pair.known_share())
+  shares = @surveys.flat_map(survey => survey.known_shares())
   -power.to_decibels(shares.max() else panic("there's a band and a dish"))
 }
 
@@ -149,13 +160,19 @@ pub fn Study.checks(self) -> List<Check> {
 pub fn Study.passes(self, position: Position, enclosure: read Enclosure?) -> Bool {
   claim result == is_quiet_enough(@observatory, Device { ..@device, position, enclosure })
 
-  housing = Housing.new(enclosure)
-  for at, survey in @surveys {
-    source = Source { ..@sources[at], position, shielding: housing.shielding_in(survey.band) }
-    if not survey.admits(source) { return false }
+  @first_failure(position, Housing.new(enclosure)) is none
+}
+
+pub fn Study.first_failure(self, position: Position, housing: Housing) -> Place? {
+  claim (result is none)
+    == is_quiet_enough(@observatory, Device { ..@device, position, enclosure: housing.enclosure })
+
+  for band, survey in @surveys {
+    source = Source { ..@sources[band], position, shielding: housing.shielding_in(survey.band) }
+    if survey.first_failure(source) is some(dish) { return Place { band, dish } }
   }
 
-  true
+  none
 }
 
 // The shielding that the device needs in each band.
