@@ -15,7 +15,7 @@ pub type Breakdown {
   sources: List<Source>,
   powers: List<List<Milliwatts?>>,
 }
-  claim identical(@loss, BandLoss.new(@observatory.loss_tables, @band.mhz))
+  claim identical(@loss.merged, paths.merged_for(@observatory.loss_tables, @band.mhz))
   claim @sources.size == @observatory.permitted.size
   claim every i, device in @observatory.permitted {
     identical(@sources[i], source_of(device, @band))
@@ -24,6 +24,12 @@ pub type Breakdown {
   claim every i, dish in @observatory.dishes {
     identical(@powers[i], powers_at(@observatory, @band, dish))
   }
+
+pub spec fn are_breakdowns_of(breakdowns: [Breakdown], observatory: Observatory) -> Bool {
+  breakdowns.size == observatory.bands.size and every i, band in observatory.bands {
+    identical(breakdowns[i].observatory, observatory) and identical(breakdowns[i].band, band)
+  }
+}
 
 pub fn Breakdown.new(indexed: IndexedObservatory, band: Band) -> Breakdown {
   claim identical(result.observatory, indexed.observatory) and identical(result.band, band)
@@ -53,20 +59,49 @@ pub fn Breakdown.survey_with(self, index: Size, housing: Housing) -> Survey {
 
   shielding = housing.shielding_in(@band)
   totals = List.filled_by(@powers.size, dish => @total_with(dish, index, shielding))
-  Survey.of_totals(proof_only(changed), @band, @observatory.dishes, @loss, totals)
+  prove every i, dish in @observatory.dishes {
+    identical(totals[i], permitted_at(changed, @band, dish))
+  } by {
+    rules.total_after_refit(@observatory, @band, dish, index, housing.enclosure)
+  }
+
+  Survey.of_totals(
+    proof_only(rules.checked_refit(@observatory, index, housing.enclosure)),
+    @band,
+    @observatory.dishes,
+    @loss,
+    totals,
+  )
 }
 
 pub fn Breakdown.received(self, source: Source, dish: Size) -> Milliwatts? {
+  require dish < @observatory.dishes.size
+  claim identical(result, rules.received(@observatory, source, @band, @observatory.dishes[dish]))
+
   source.received_at(@observatory.dishes[dish].position, @loss)
 }
 
 // The total at one dish, if the device at this index had this much shielding.
 pub fn Breakdown.total_with(self, dish: Size, index: Size, shielding: Decibels) -> Milliwatts? {
+  require dish < @observatory.dishes.size, index < @observatory.permitted.size
+
+  // It's the total that a fresh survey would find, to the last bit.
+  claim identical(
+    result,
+    rules.total_with(@observatory, @band, @observatory.dishes[dish], index, shielding),
+  )
+
   // Subtracting the old part would lose the small ones, and wouldn't round as a judgement does.
   own = @received(Source { ..@sources[index], shielding }, dish)
+  spec parts = @powers[dish].with_item_at(index, own)
   var total = 0.0
-  for at, part in @powers[dish] {
-    total += try (if at == index { own } else { part })
+  for at, other in @powers[dish] {
+    invariant every done in parts[..at] { done is not none }
+    invariant identical(total, parts[..at].sum(each => each else 0.0))
+
+    part = if at == index { own } else { other }
+    prove identical(part, parts[at])
+    total += try part
   }
 
   total

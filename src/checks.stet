@@ -42,7 +42,7 @@ pub type Survey {
   permitted: List<Milliwatts?>,
 }
   claim identical(@dishes, @observatory.dishes)
-  claim identical(@loss, BandLoss.new(@observatory.loss_tables, @band.mhz))
+  claim identical(@loss.merged, paths.merged_for(@observatory.loss_tables, @band.mhz))
   claim @permitted.size == @observatory.dishes.size
   claim every i, dish in @observatory.dishes {
     identical(@permitted[i], permitted_at(@observatory, @band, dish))
@@ -128,7 +128,7 @@ pub fn Survey.of_totals(
 ) -> Survey {
   from dishes
   proved require identical(dishes, observatory.dishes)
-  proved require identical(loss, BandLoss.new(observatory.loss_tables, band.mhz))
+  proved require identical(loss.merged, paths.merged_for(observatory.loss_tables, band.mhz))
   proved require permitted.size == observatory.dishes.size and every i, dish in observatory.dishes {
     identical(permitted[i], permitted_at(observatory, band, dish))
   }

@@ -28,7 +28,7 @@ pub fn find(
   for pairs in unknown.chunks_by(pair => pair.band.name[..]) {
     band = pairs[0].band
     loss = indexed.loss_in(band)
-    if not loss.is_known() { found.add(:no_loss_table(NoLossTable { band: band.name })) }
+    if loss.merged is none { found.add(:no_loss_table(NoLossTable { band: band.name })) }
 
     if applicant is some(proposed) { add_gaps_of(edit found, proposed, pairs, loss) }
     for device in indexed.permitted { add_gaps_of(edit found, device, pairs, loss) }
@@ -44,7 +44,7 @@ fn add_gaps_of(edit found: Set<Gap>, suspect: IndexedDevice, pairs: [Check], los
     found.add(:unmeasured(Unmeasured { device: device.name, band: band.name }))
   }
 
-  if not loss.is_known() { return }
+  if loss.merged is none { return }
   for pair in pairs {
     if loss.at(device.position.distance_to(pair.dish.position)) is none {
       found.add(:too_close(TooClose { device: device.name, dish: pair.dish.name }))

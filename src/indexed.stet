@@ -80,7 +80,7 @@ pub fn IndexedObservatory.new(observatory: Observatory) -> IndexedObservatory {
 }
 
 pub fn IndexedObservatory.loss_in(self, band: Band) -> BandLoss {
-  claim identical(result, BandLoss.new(@observatory.loss_tables, band.mhz))
+  claim identical(result.merged, paths.merged_for(@observatory.loss_tables, band.mhz))
 
   BandLoss.new(@loss_tables.touching(band.mhz), band.mhz)
 }

@@ -1,6 +1,6 @@
 // Finds the permitted devices whose rehousing would let a refused device in.
 import ./bottlenecks { Bottlenecks }
-import ./breakdown { Breakdown }
+import ./breakdown { Breakdown, are_breakdowns_of }
 import ./equipment { Device, Enclosure }
 import ./indexed { Housing, IndexedObservatory }
 import ./observatory { Observatory }
@@ -142,15 +142,23 @@ fn DeviceRefits.largest_margin(self) -> Rounded {
   @refits.map(refit => refit.margin).max() else panic("a device is only listed with a refit")
 }
 
-// Devices go by their largest margin, and equals keep the observatory's order.
-fn rank(margin: Rounded, index: Size) -> (Int, Size) { (-margin.units, index) }
+// A device, with the largest margin that it has or might have.
+data Candidate { index: Size, margin: Rounded }
 
-fn DeviceRefits.rank(self) -> (Int, Size) { rank(@largest_margin(), @index) }
+// The largest margin comes first, and equals keep the observatory's order.
+fn Candidate.rank(self) -> (Int, Size) { (-@margin.units, @index) }
+
+fn DeviceRefits.rank(self) -> (Int, Size) {
+  Candidate { index: @index, margin: @largest_margin() }.rank()
+}
 
 // Returns devices that have a refit, in order of rank. That's all of them, or else the first five
 // and at least one more.
 fn find_best(observatory: Observatory, application: Application) -> List<DeviceRefits> {
+  spec able = refittable(observatory, application, observatory.permitted.size)
+
   claim every offer in result { is_offer(offer, observatory, application) }
+  claim result.size == able.size or 5 < result.size <= able.size
   claim every j in 0..result.size {
     every i in 0..j { result[i].index != result[j].index }
   }
@@ -158,26 +166,80 @@ fn find_best(observatory: Observatory, application: Application) -> List<DeviceR
   indexed = IndexedObservatory.new(observatory)
   studied = Study.new(indexed, application.device)
   breakdowns = observatory.bands.map(band => Breakdown.new(indexed, band))
-  var bottlenecks =
-    Bottlenecks.new(observatory, application.device, application.alternative_sites, breakdowns)
+  var bottlenecks = Bottlenecks.new(observatory, application, breakdowns)
   bottlenecks.add(studied.fullest())
 
   var untried: List<Size> = List.filled_by(observatory.permitted.size, index => index)
   var found = List<DeviceRefits>()
+  prove untried == range_list(0, observatory.permitted.size)
   loop {
-    // Each device that's tried may add bottlenecks, so the others' chances are worked out afresh.
-    hopes = untried.filter_map(index => rank(try bottlenecks.best_margin(index), index))
-    best = hopes.min() else return found
-    if found.size > most_named and found[most_named - 1].rank() < best { return found }
+    invariant identical(bottlenecks.observatory, observatory)
+    invariant identical(bottlenecks.application, application)
+    invariant every index in untried { index < observatory.permitted.size }
+    invariant every j in 0..untried.size {
+      every i in 0..j { untried[i] < untried[j] }
+    }
 
-    index = best.1
-    untried = hopes.map(hope => hope.1).filter(other => other != index)
+    invariant found.size + untried.count(index => has_refit(observatory, application, index))
+      == able.size
+    invariant every offer in found { is_offer(offer, observatory, application) }
+    invariant every offer in found {
+      every index in untried { index != offer.index }
+    }
+
+    invariant every j in 0..found.size {
+      every i in 0..j { found[i].index != found[j].index }
+    }
+
+    // Trying a device may add bottlenecks, so the others' chances are worked out afresh.
+    candidates = candidates_among(untried, bottlenecks)
+    best = candidates.find_min_by(each => each.rank()) else return found
+    if found.size > most_named and found[most_named - 1].rank() < candidates[best].rank() {
+      return found
+    }
+
+    untried = candidates.map(each => each.index)
+    index = untried.remove(best)
     refits = refits_of(index, application, studied, breakdowns, edit bottlenecks)
     if not refits.is_empty() {
-      found.push(DeviceRefits { index, name: observatory.permitted[index].name, refits })
-      found.sort_by(offer => offer.rank())
+      offer = DeviceRefits { index, name: observatory.permitted[index].name, refits }
+      found.insert(found.count(other => other.rank() < offer.rank()), offer)
     }
   }
+}
+
+// Leaves out the devices whose refits are all ruled out.
+fn candidates_among(devices: [Size], bottlenecks: Bottlenecks) -> List<Candidate> {
+  spec observatory = bottlenecks.observatory
+  spec application = bottlenecks.application
+  proved require every j in 0..devices.size {
+    every i in 0..j { devices[i] < devices[j] }
+  }
+
+  claim every each in result { devices.has(each.index) }
+  claim every j in 0..result.size {
+    every i in 0..j { result[i].index < result[j].index }
+  }
+
+  claim result.map(each => each.index).count(index => has_refit(observatory, application, index))
+    == devices.count(index => has_refit(observatory, application, index))
+
+  var kept = List<Candidate>()
+  for at, index in devices {
+    invariant every each in kept { devices[..at].has(each.index) }
+    invariant every j in 0..kept.size {
+      every i in 0..j { kept[i].index < kept[j].index }
+    }
+
+    invariant kept.map(each => each.index).count(each => has_refit(observatory, application, each))
+      == devices[..at].count(each => has_refit(observatory, application, each))
+
+    best = bottlenecks.best_margin(index)
+    prove if best is none { not has_refit(observatory, application, index) }
+    if best is some(margin) { kept.push(Candidate { index, margin }) }
+  }
+
+  kept
 }
 
 // Tries one permitted device in each enclosure.
@@ -192,14 +254,24 @@ fn refits_of(
   proved require index < observatory.permitted.size
   proved require identical(studied.device, application.device)
   proved require are_breakdowns_of(breakdowns, observatory)
+  proved require identical(bottlenecks.observatory, observatory)
+    and identical(bottlenecks.application, application)
+  claim identical(bottlenecks.observatory, observatory)
+    and identical(bottlenecks.application, application)
   claim are_refits_of(result, observatory, application, index, observatory.enclosures)
   claim result.is_empty() == not has_refit(observatory, application, index)
 
   var refits = List<Refit>()
   for at, enclosure in studied.enclosures {
+    invariant identical(bottlenecks.observatory, observatory)
+    invariant identical(bottlenecks.application, application)
     invariant are_refits_of(refits, observatory, application, index, observatory.enclosures[..at])
 
-    if bottlenecks.rule_out(index, at) { continue }
+    if bottlenecks.rule_out(index, at) {
+      prove not counts(observatory, application, index, enclosure)
+      continue
+    }
+
     refitted = study_again(studied, breakdowns, index, enclosure)
     outcome = outcome_of(refitted, enclosure, application.alternative_sites)
     prove (outcome is not none) == counts(observatory, application, index, enclosure)
@@ -221,12 +293,6 @@ fn refits_of(
   refits
 }
 
-spec fn are_breakdowns_of(breakdowns: [Breakdown], observatory: Observatory) -> Bool {
-  breakdowns.size == observatory.bands.size and every i, band in observatory.bands {
-    identical(breakdowns[i].observatory, observatory) and identical(breakdowns[i].band, band)
-  }
-}
-
 // Studies the same applicant once the permitted device at this index is in this enclosure.
 fn study_again(
   studied: Study,
@@ -242,7 +308,7 @@ fn study_again(
 
   housing = Housing.new(enclosure)
   surveys = breakdowns.map(each => each.survey_with(index, housing))
-  studied.moved_to(proof_only(changed), surveys)
+  studied.moved_to(proof_only(rules.checked_refit(studied.observatory, index, enclosure)), surveys)
 }
 
 // Returns none if the application would still be refused.

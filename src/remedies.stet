@@ -1,5 +1,6 @@
 // Finds the enclosures and sites that would let a device pass.
 import ./equipment { Device, Enclosure }
+import ./indexed { Housing }
 import ./observatory { Observatory }
 import ./paths { Position }
 import ./study { Study, is_quiet_enough }
@@ -54,6 +55,63 @@ pub spec fn has_remedy(observatory: Observatory, device: Device, sites: [Site]) 
 // `judge` is proved to refuse exactly when this is false.
 pub spec fn lets_in(observatory: Observatory, device: Device, sites: [Site]) -> Bool {
   is_quiet_enough(observatory, device) or has_remedy(observatory, device, sites)
+}
+
+// Nothing lets a device in unless it passes at one of these positions, in one of these enclosures.
+pub proof fn nothing_else_lets_in(
+  observatory: Observatory,
+  device: Device,
+  sites: [Site],
+  positions: [Position],
+  housings: [Housing],
+) {
+  require are_positions_of(positions, device, sites)
+  require are_housings_of(housings, device, observatory.enclosures)
+  require every position in positions {
+    every housing in housings {
+      not is_quiet_enough(observatory, Device { ..device, position, enclosure: housing.enclosure })
+    }
+  }
+
+  claim not lets_in(observatory, device, sites)
+
+  own = housings[observatory.enclosures.size].enclosure
+  prove not is_quiet_enough(observatory, Device {
+    ..device,
+    position: positions[sites.size],
+    enclosure: own,
+  })
+
+  prove every i, listed in observatory.enclosures {
+    identical(housings[i].enclosure, some(listed))
+      and not works(observatory, device, Remedy { site: none, enclosure: Frozen.of(listed) })
+  }
+
+  prove not has_remedy_at(observatory, device, none)
+  prove every j, site in sites {
+    identical(positions[j], site.position) and every i, listed in observatory.enclosures {
+      identical(housings[i].enclosure, some(listed))
+        and not works(observatory, device, Remedy { site, enclosure: Frozen.of(listed) })
+    }
+  }
+
+  prove every j, site in sites {
+    identical(positions[j], site.position) and not has_remedy_at(observatory, device, site)
+  }
+}
+
+// The other sites' positions, and then the proposed one.
+pub spec fn are_positions_of(positions: [Position], device: Device, sites: [Site]) -> Bool {
+  positions.size == sites.size + 1
+    and identical(positions[sites.size], device.position)
+    and every i, site in sites { identical(positions[i], site.position) }
+}
+
+// The listed enclosures, and then the device's own or none.
+pub spec fn are_housings_of(housings: [Housing], device: Device, listed: [Enclosure]) -> Bool {
+  housings.size == listed.size + 1
+    and identical(housings[listed.size].enclosure, device.enclosure)
+    and every i, each in listed { identical(housings[i].enclosure, some(each)) }
 }
 
 // Each of these enclosures that would pass at a site.

@@ -2,11 +2,11 @@
 //
 // This repeats the program's arithmetic on purpose. If the two shared it, one slip would change
 // both and every claim would still hold. They share only three lookups, whose own claims fix their
-// answers: `emitted_in`, `Enclosure.shielding_in` and `BandLoss`.
+// answers: `emitted_in`, `Enclosure.shielding_in` and `paths.merged_for`.
 import ./checks { Check, Outcome }
 import ./equipment { Device, Enclosure, Source }
 import ./observatory { Band, Dish, Observatory }
-import ./paths { BandLoss, Position }
+import ./paths { Position }
 import ./power { Decibels, Milliwatts }
 
 pub spec fn ratio(db: F64) -> F64 { 10.0.pow(db / 10.0) }
@@ -50,8 +50,8 @@ pub spec fn received(
   band: Band,
   dish: Dish,
 ) -> Milliwatts? {
-  tables = BandLoss.new(observatory.loss_tables, band.mhz)
-  loss = try tables.at(distance(source.position, dish.position))
+  merged = try paths.merged_for(observatory.loss_tables, band.mhz)
+  loss = try merged.at(distance(source.position, dish.position))
   (try source.emitted) / ratio(source.shielding) / ratio(loss)
 }
 
@@ -215,4 +215,63 @@ pub spec fn with_refit(observatory: Observatory, index: Int, enclosure: Enclosur
   var changed = observatory
   if 0 <= index < observatory.permitted.size { changed.permitted[index].enclosure = enclosure }
   changed
+}
+
+// The same, for a `proof_only`, which has to meet Observatory's `where`. The prover can't show that
+// a refit leaves the names distinct, so this goes through code that would test it. It's never run.
+pub spec fn checked_refit(
+  observatory: Observatory,
+  index: Int,
+  enclosure: Enclosure?,
+) -> Observatory {
+  copy_with_refit(observatory, index, enclosure)
+}
+
+fn copy_with_refit(observatory: Observatory, index: Int, enclosure: Enclosure?) -> Observatory {
+  claim identical(result, with_refit(observatory, index, enclosure))
+
+  var changed = copy observatory
+  if 0 <= index < observatory.permitted.size { changed.permitted[index].enclosure = enclosure }
+  changed
+}
+
+// The permitted total, if the device at this index had this much shielding in the band.
+pub spec fn total_with(
+  observatory: Observatory,
+  band: Band,
+  dish: Dish,
+  index: Int,
+  shielding: Decibels,
+) -> Milliwatts? {
+  opaque
+
+  source = Source { ..source_of(try observatory.permitted.get(index), band), shielding }
+  own = received(observatory, source, band, dish)
+  total_of(powers_at(observatory, band, dish).with_item_at(index, own))
+}
+
+// A refit changes only its own device's part of a total.
+pub proof fn total_after_refit(
+  observatory: Observatory,
+  band: Band,
+  dish: Dish,
+  index: Int,
+  enclosure: Enclosure?,
+) {
+  spec changed = with_refit(observatory, index, enclosure)
+  spec shielding = shielding_of(enclosure, band)
+
+  require 0 <= index < observatory.permitted.size
+
+  claim identical(
+    permitted_at(changed, band, dish),
+    total_with(observatory, band, dish, index, shielding),
+  )
+
+  source = Source { ..source_of(observatory.permitted[index], band), shielding }
+  prove identical(
+    powers_at(changed, band, dish),
+    powers_at(observatory, band, dish)
+      .with_item_at(index, received(observatory, source, band, dish)),
+  )
 }

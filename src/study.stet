@@ -180,7 +180,15 @@ pub fn Study.needs(self) -> List<Need> {
   claim are_needs_of(result, @observatory, @observatory.bands, @device)
 
   var needs = List<Need>()
-  for at in 0..@surveys.size { needs.push(shielding.need_in(@surveys[at], @sources[at])) }
+  for at in 0..@surveys.size {
+    invariant needs.size == at
+    invariant every i, band in @observatory.bands[..at] {
+      identical(needs[i].band, band)
+        and shielding.is_just_enough(needs[i], @observatory, source_of(@device, band))
+    }
+
+    needs.push(shielding.need_in(@surveys[at], @sources[at]))
+  }
 
   needs
 }
