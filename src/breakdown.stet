@@ -100,7 +100,6 @@ pub fn Breakdown.total_with(self, dish: Size, index: Size, shielding: Decibels) 
     invariant identical(total, parts[..at].sum(each => each else 0.0))
 
     part = if at == index { own } else { other }
-    prove identical(part, parts[at])
     total += try part
   }
 

@@ -157,8 +157,6 @@ proof fn merge_gives_lesser(merged: LossTable, a: LossTable, b: LossTable, dista
 proof fn same_loss(each: LossTable, near: F64, distance: F64) {
   require near == distance
   claim each.at(distance) == each.at(near)
-
-  rows_ascend(each)
 }
 
 fn next_distance(rows: [LossRow], reached: Size) -> F64 {
@@ -176,10 +174,10 @@ fn lesser_of(a: LossTable, b: LossTable, band: Span) -> LossTable {
   var rows = List<LossRow>()
   rows.reserve(max(a.rows.size, b.rows.size))
   loop {
+    // `in_a` and `in_b` count the rows that `distance` has reached, so neither needs a search.
     invariant is_last_reached(a.rows, in_a - 1, distance)
     invariant is_last_reached(b.rows, in_b - 1, distance)
     invariant is_merge_of(rows, a, b)
-    invariant (rows.first()?.distance_m else distance) == start
     invariant if rows.last() is some(last) {
       last.distance_m < distance
         and has_no_row_between(a.rows, last.distance_m, distance)

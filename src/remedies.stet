@@ -75,26 +75,6 @@ pub proof fn nothing_else_lets_in(
 
   claim not lets_in(observatory, device, sites)
 
-  own = housings[observatory.enclosures.size].enclosure
-  prove not is_quiet_enough(observatory, Device {
-    ..device,
-    position: positions[sites.size],
-    enclosure: own,
-  })
-
-  prove every i, listed in observatory.enclosures {
-    identical(housings[i].enclosure, some(listed))
-      and not works(observatory, device, Remedy { site: none, enclosure: Frozen.of(listed) })
-  }
-
-  prove not has_remedy_at(observatory, device, none)
-  prove every j, site in sites {
-    identical(positions[j], site.position) and every i, listed in observatory.enclosures {
-      identical(housings[i].enclosure, some(listed))
-        and not works(observatory, device, Remedy { site, enclosure: Frozen.of(listed) })
-    }
-  }
-
   prove every j, site in sites {
     identical(positions[j], site.position) and not has_remedy_at(observatory, device, site)
   }

@@ -65,11 +65,6 @@ pub proof fn needs_are_enough(
   }
 
   claim is_quiet_enough(observatory, Device { ..device, enclosure })
-
-  prove every i, band in observatory.bands {
-    identical(needs[i].band, band)
-      and protects(observatory, source_of(Device { ..device, enclosure }, band), band)
-  }
 }
 
 // Whether this device, and each permitted one, has readings for every hertz of every band.
