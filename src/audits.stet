@@ -84,15 +84,21 @@ pub fn audit(observatory: Observatory) -> Audit {
 
     invariant identical(failures, failures_in(observatory, observatory.bands[..at]))
 
-    pairs = Survey.new(indexed, band).checks_alone()
-    bands.push(BandAudit.new(indexed, band, pairs))
+    survey = Survey.new(indexed, band)
+    pairs = survey.checks_alone()
+    bands.push(BandAudit.new(indexed, band, survey.loss, pairs))
     failures.append(pairs.filter(pair => not pair.passes()))
   }
 
   Audit { bands, gaps: gaps.find(indexed, none, failures), failures }
 }
 
-fn BandAudit.new(indexed: IndexedObservatory, band: Band, pairs: [Check]) -> BandAudit {
+fn BandAudit.new(
+  indexed: IndexedObservatory,
+  band: Band,
+  loss: BandLoss,
+  pairs: [Check],
+) -> BandAudit {
   proved require identical(pairs, pairs_alone(indexed.observatory, band))
   claim is_audit_of(result, indexed.observatory, band)
   claim if result.room is some(room) { is_there(room, indexed.observatory, band) }
@@ -103,7 +109,6 @@ fn BandAudit.new(indexed: IndexedObservatory, band: Band, pairs: [Check]) -> Ban
     return BandAudit { worst, room, largest: [], others: none, room_set_by: none }
   }
 
-  loss = indexed.loss_in(band)
   sources = indexed.permitted.map(each => (each.device.name[..], each.source_in(band)))
   DishAudit { largest, others, .. } = DishAudit.new(worst, sources, loss)
   room_set_by = setter_of(room, worst, pairs).map(pair => DishAudit.new(pair, sources, loss))

@@ -37,8 +37,8 @@ pub data Check {
 pub type Survey {
   pub readonly observatory: ProofOnly<Observatory>,
   pub readonly band: Band,
+  pub readonly loss: BandLoss,
   dishes: [Dish],
-  loss: BandLoss,
   permitted: List<Milliwatts?>,
 }
   claim identical(@dishes, @observatory.dishes)
