@@ -52,6 +52,8 @@ None.
   names only a site keeps the proposed enclosure. If moving is enough, no enclosure is listed with it.
 - Conditions are listed in the order of the input, starting with the proposed site. They aren't
   ranked by cost.
+- A position of zero has no sign in a condition's text. If the library is given an older JSON report,
+  which has no positions, its text says only "move it", with the site's name last.
 - The shielding needed is the whole rating, and not an amount to add to the proposed enclosure. It's
   given even if no listed enclosure is that good, in which case the verdict may still be refuse.
 - Reported levels are rounded up to 0.01 dB, and percentages up to two places. Room and margins are

@@ -182,7 +182,8 @@ Read its fields as usual, or all of it as `.value`. `remedy.applied_to(device)` 
 **Proved** of the library, for every call that returns. A *pair* is one band at one dish, and its
 *limit* is always the dish's own: the band's, less that dish's `stricter_db`. Powers are worked out
 in floating point, and a total may be over its limit by one part in a trillion. The numbers in
-brackets are NOTES.md's rules, and src/rules.stet has the arithmetic that the claims go by.
+brackets are NOTES.md's rules, and src/rules.stet has the arithmetic that the claims go by. The
+proofs assume that an observatory is still valid when a permitted device changes its enclosure.
 
 Of the power that reaches a dish:
 - A device's power is the sum of its readings that touch the band, less its own enclosure's
@@ -241,6 +242,7 @@ Of reports and files:
 - That the rest of `make_room`'s judgement is the same as `judge`'s: whether a permit has conditions,
   which they are, the worst pair, the failures and the shielding.
 - A refit's margin. In both reports, which five devices are given, and in what order.
+- That a condition's text gives the position that the `Report` has (12).
 - That making a dish stricter never eases a verdict, or changes what fails at another dish.
 - Naming the missing data, and which spellings count as one name.
 - Decoding the files, accepting every valid one, writing a report as text or JSON, and the exit codes.
@@ -259,12 +261,28 @@ devices or alternative sites have the same name. The applicant's device doesn't 
 one's name, nor its enclosure a listed one's name with other ratings. In a file, breaking one of
 these is an error that says where. In records that you build, it's a panic.
 
-test/large.sh judges 200 dishes, 200 bands and 500 permitted devices, with over a thousand pairings
-of site and enclosure. That takes about 7 seconds and 30 MB. test/channels.sh judges 32,768 bands
-at one dish, with a reading, a rating and a loss table for each, in about a second. Lists that long
-are slower if they're shuffled. test/library.sh adds the library to another program.
+test/library.sh adds the library to another program.
 
-test/full_site.sh has 64 dishes, 4 bands, 150 permitted devices, 3 enclosures and 5 other sites, and
-allows each option two seconds. Making room takes under half a second there, and the audit much
-less. An audit of large.sh's site takes 2 seconds, but making room tries every condition for every
-refit. With 200 dishes, 40 bands, 500 devices, 5 enclosures and 10 sites, it can take two minutes.
+## How long it takes
+These are processor times on one machine. The scripts in test/ run each of these sites, and limit the
+time for all but large.sh's.
+
+| Script | Site | Answer | Time | Memory |
+|-|-|-|-|-|
+| full_site.sh | 64 dishes, 4 bands, 150 devices, 3 enclosures, 5 other sites | `--make-room` | 0.1 s | 17 MB |
+| fine_site.sh | That size, with 32,768 ratings in each enclosure | `--make-room` | 0.3 s | 17 MB |
+| | That size, with 32,768 loss tables, alike or not | `--make-room` | 0.3 s | 30 MB |
+| large_refits.sh | 200 dishes, 40 bands, 500 devices, 5 enclosures, 10 other sites | `--make-room` | 1 to 3 s | 38 MB |
+| large.sh | 200 dishes, 200 bands, 500 devices, 20 enclosures, 50 other sites | a judgement | 7 s | 30 MB |
+| channels.sh | One dish and 32,768 bands, each with its own reading, rating and loss table | a judgement | 1 s | 103 MB |
+
+These inputs are still slow, or large:
+- **Making room where each refit has a great many conditions.** Every one that's listed is checked at
+  every pair. On large.sh's site, 100 refits with 1,020 conditions each took 10 minutes and 200 MB.
+  If no refit would do there, it takes 10 to 17 seconds.
+- **Long lists that aren't in order of frequency, with many bands.** channels.sh's site took
+  5 minutes with its permitted readings, its ratings and its loss tables shuffled.
+- **Making room among tens of thousands of devices,** since the time grows with the square of their
+  number. With one dish, one band and 3 enclosures, 4,000 took 0.05 seconds and 40,000 took 5.
+- **Many permitted devices in finely rated enclosures,** since each holds its own copy of the
+  ratings. 150 devices with 32,768 ratings each took 124 MB, with or without `--make-room`.

@@ -1,8 +1,7 @@
 #!/bin/sh
 # Audits, and makes room at, a site of the size that has to be answered within two seconds: 64
 # dishes, 4 bands, 150 permitted devices, 3 enclosures and 5 alternative sites. It's laid out so that
-# each of the 450 refits has every condition tried in every band, and the applicant has a sweep of
-# 40,000 readings.
+# all 450 refits count, each on many conditions, and the applicant has a sweep of 40,000 readings.
 set -eu
 
 awk 'function span(from, to) { return sprintf("\"mhz\":{\"from\":%.2f,\"to\":%.2f}", from, to) }
