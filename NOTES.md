@@ -4,23 +4,20 @@
 None.
 
 ## Rules that must always hold
-1. Nothing is permitted if it and the equipment that's already permitted, added up as power, would
-   be over the limit at any dish. Devices that are each quiet enough can fail together.
+1. No permit, condition, shielding figure or refit leaves any dish over its own limit, once the
+   device and the permitted equipment are added up as power. Devices that are each quiet enough can
+   fail together.
 2. A band that wasn't measured from end to end is never taken to be silent.
 3. Every protected band is checked at every dish, and each failing pair is listed once.
-4. Every enclosure or site that we're offered really passes, and we're refused only if none does.
+4. Every enclosure or site that we're offered really passes, and we're refused only if none does. A
+   condition that moves a device gives the position at which it passes, whatever the sites are called.
 5. The shielding that we're told to fit is enough.
 6. The dish and frequency that are named as the worst are the worst.
 7. No device gets credit for loss or shielding that the tables don't give.
 8. Every refit that we're offered really lets the device in, on the conditions given, in every band
    at every dish. We're told that none would do only if none would.
-9. The room that the audit gives is really there, at every dish. Missing data never shows as room.
-10. No permit, condition, shielding figure or refit leaves any dish over its own limit.
-11. A site that has no stricter dish gets the same verdicts and figures as before there were any, as
-    quickly.
-12. Every condition that moves a device gives the position at which it really passes, whatever the
-    sites are called.
-13. Whenever the audit gives room, it shows a dish whose own total and limit leave that room.
+9. The room that the audit gives is really there at every dish, and it shows a dish whose own total
+   and limit leave that room. Missing data never shows as room.
 
 ## Other rules
 - A limit is the total power in its band. To protect narrow channels, list each one as a band.
@@ -67,8 +64,8 @@ None.
   was typed, in spaces at their ends, or in the kind or number of spaces between two words. Capitals
   count, and so do letters of different alphabets that look alike. A name may be blank.
 - In a file, a device's enclosure has to be a listed one. As records, a device brings its enclosure's
-  ratings with it, so that needn't be listed, but an applicant's can't differ from a listed one of
-  its name.
+  ratings with it, so that needn't be listed. An applicant's can't differ from a listed one of its
+  name. A permitted device's may, so its refit can name the enclosure that it seems to be in already.
 - A permit isn't recorded. Staff add the device to `permitted` themselves, with its conditions.
 
 ### The audit

@@ -195,16 +195,16 @@ Of the power that reaches a dish:
 Of `judge`:
 - A pair passes exactly when every device's power there is known, the permitted ones leave some
   room, and the sum of them all is within the limit. A device gets a plain permit exactly when every
-  pair passes. (1, 10)
+  pair passes. (1)
 - No permit, with or without conditions, is given unless the device and every permitted one have
   readings for every hertz of every band. (2)
 - Each failing pair is listed once, in order, with its own powers and outcome. No other is. (3)
 - The conditions are exactly the listed enclosures and sites, alone or together, with which every
   pair passes. But no enclosure is listed with a site that passes without it. A device is refused
-  exactly when it fails as proposed and no condition would do. (4, 10)
+  exactly when it fails as proposed and no condition would do. (1, 4)
 - At the proposed site, the shielding given for a band passes at every dish, and 0.01 dB less
   doesn't. An enclosure that counts as exactly that figure in every band gets the device a permit.
-  Where no shielding is said to pass, 1000 dB doesn't. (5, 10)
+  Where no shielding is said to pass, 1000 dB doesn't. (1, 5)
 - The pair that's named as the worst is the worst, by the order in NOTES.md, and is the first of any
   that tie. It has its own powers and outcome. (6)
 
@@ -220,7 +220,7 @@ Of `make_room`:
 - Every device that has a refit is named, or five of them if there are more, and it says whether
   there are. So it names none only if no single refit would do. (8)
 - A named device's refits are exactly the listed enclosures that would let the applicant in, in
-  order. Each has the verdict and conditions that `judge` would then give. (8, 10)
+  order. Each has the verdict and conditions that `judge` would then give. (1, 8)
 
 Of reports and files:
 - A `Report` carries over the verdict, worst pair, failures, missing data, conditions, refits and
@@ -238,11 +238,11 @@ Of reports and files:
   enclosure needs the larger figure where they do. Don't copy their figures into ratings that
   overlap, or the smaller will count.
 - That the audit's room is all that there is, to 0.01 dB, that it shows the dish which sets that
-  room (13), and its figures for the devices.
+  room (9), and its figures for the devices.
 - That the rest of `make_room`'s judgement is the same as `judge`'s: whether a permit has conditions,
   which they are, the worst pair, the failures and the shielding.
 - A refit's margin. In both reports, which five devices are given, and in what order.
-- That a condition's text gives the position that the `Report` has (12).
+- That a condition's text gives the position that the `Report` has (4).
 - That making a dish stricter never eases a verdict, or changes what fails at another dish.
 - Naming the missing data, and which spellings count as one name.
 - Decoding the files, accepting every valid one, writing a report as text or JSON, and the exit codes.
