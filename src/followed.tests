@@ -1,12 +1,12 @@
 // Does just what each condition in a text report says, as staff would, and has the model judge the
 // result. The sites have names that are chosen to mislead.
 import ./equipment { Device, Enclosure }
-import ./model { Dishes, Grain }
+import ./model
 import ./observatory { Observatory }
 import ./paths { Position }
 import ./permits { Application }
 import ./plain_text
-import ./printed_refits { nearly_full }
+import ./random_sites { Dishes, Grain, nearly_full, some_case }
 import ./refits
 import ./report { Report }
 
@@ -100,7 +100,7 @@ test "doing what a condition says passes, whatever the sites are called" (
   dishes: Dishes,
   picks: List<Int>,
 ) {
-  (world, application) = model.some_case(seed, grain, dishes)
+  (world, application) = some_case(seed, grain, dishes)
   _ = follow(world, renamed(application, picks))
 }
 
@@ -109,7 +109,7 @@ test "that holds in cases that are known to have moves, with and without a refit
   var plain = 0, under_refits = 0
   for seed in 0..400 {
     picks = [seed, seed / pieces.size]
-    (world, application) = model.some_case(seed, grain, :mixed)
+    (world, application) = some_case(seed, grain, :mixed)
     plain += follow(world, renamed(application, picks))
 
     (full, quiet) = nearly_full(seed, grain, :mixed, 0.01)

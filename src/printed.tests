@@ -2,11 +2,12 @@
 import json { Json }
 import ./equipment { Device, Enclosure, Reading }
 import ./input
-import ./model { Dishes, Grain, ModelPair }
+import ./model { ModelPair }
 import ./observatory { Band, Dish, Observatory }
 import ./paths { LossTable, Position }
 import ./permits { Application }
 import ./plain_text
+import ./random_sites { Dishes, Grain, some_case }
 import ./remedies { Site }
 import ./report { Report }
 import ./spectrum { Span }
@@ -220,7 +221,7 @@ fn expected_lines(printed: Printed) -> List<Text> {
 }
 
 fn expect_reports_agree(seed: Int, grain: Grain, dishes: Dishes) {
-  (world, application) = model.some_case(seed, grain, dishes)
+  (world, application) = some_case(seed, grain, dishes)
   judged = report_from_files(world, application)
   printed = json.decode_strict<Printed>(judged.to_json())
   expect_json_agrees(printed, world, application)

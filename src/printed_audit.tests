@@ -2,9 +2,10 @@
 import json { Json }
 import ./audit_report { AuditReport }
 import ./audits
-import ./model { Dishes, Grain, ModelPair }
+import ./model { ModelPair }
 import ./observatory { Band, Observatory }
 import ./printed { Missing, expect_level, expect_limit }
+import ./random_sites { Dishes, Grain, crowded_case }
 import ./spectrum { Span }
 
 data Printed is Json {
@@ -96,7 +97,7 @@ fn expect_devices(devices: [Named], others: Rest?, pair: ModelPair, world: Obser
 }
 
 fn compare(seed: Int, grain: Grain, dishes: Dishes) -> Printed {
-  (world, _) = model.crowded_case(seed, grain, dishes)
+  (world, _) = crowded_case(seed, grain, dishes)
   report = json.decode_strict<Printed>(AuditReport.new(audits.audit(world)).to_json())
   expect report.bands.size == world.bands.size
   for i, band in world.bands {

@@ -1,17 +1,15 @@
 // Compares the refits for a random case, as another program would read them, with the model, which
 // judges each changed observatory from the start.
 import json { Json }
-import random
-import ./equipment { Device, Reading }
-import ./model { Dishes, Grain }
-import ./observatory { Band, Observatory }
+import ./equipment { Device }
+import ./model
+import ./observatory { Observatory }
 import ./permits { Application }
 import ./printed { Condition, condition_from }
+import ./random_sites { Dishes, Grain, busy_site, crowded_case, nearly_full }
 import ./refits
 import ./report { Report }
 import ./small_site
-import ./spectrum { Megahertz, Span }
-import ./samples
 
 data Printed is Json { make_room: Offer? }
 data Offer { devices: List<Group>, has_more: Bool }
@@ -76,29 +74,8 @@ fn compare(world: Observatory, application: Application) -> Offer? {
   offer
 }
 
-// Moves each known band's limit so that the permitted equipment is this many dB over it at its
-// fullest, and quietens the applicant. Otherwise a refit would seldom make the difference.
-pub fn nearly_full(
-  seed: Int,
-  grain: Grain,
-  dishes: Dishes,
-  over_db: F64,
-) -> (Observatory, Application) {
-  (drawn, application) = model.crowded_case(seed, grain, dishes)
-  var world = drawn, device = copy application.device
-  for at, band in drawn.bands {
-    fullest = model.worst_among(model.pairs_alone(drawn, band)).total else continue
-    if fullest > 0.0 {
-      world.bands[at].limit_dbm += 10.0 * fullest.log10() - over_db
-    }
-  }
-
-  for edit reading in device.emissions { reading.dbm -= 20.0 }
-  (world, Application { ..application, device })
-}
-
 test "the refits agree with the model" (seed: Int, grain: Grain, dishes: Dishes) {
-  (world, application) = model.crowded_case(seed, grain, dishes)
+  (world, application) = crowded_case(seed, grain, dishes)
   _ = compare(world, application)
 }
 
@@ -116,32 +93,6 @@ test "nearly full sites reach every kind of answer, and agree with the model" {
   }
 
   expect seen.size == 5 and seen.all((_, count) => count >= 5)
-}
-
-// Twelve devices just overfill the first of eight bands, and nearly fill the rest. Most have a
-// refit, and the band that limits its margin differs from one device to the next.
-fn busy_site(seed: Int) -> Observatory {
-  var rng = random.new(seed), world = small_site.site([])
-  world.dishes.truncate(1)
-  world.enclosures.retain(enclosure => enclosure.name == "vault")
-  world.bands = List.filled_by(8, i => Band {
-    name: "b{i}",
-    mhz: Span { from: Megahertz(100 + i), to: Megahertz(101 + i) },
-    limit_dbm: -100.0,
-  })
-
-  world.permitted = List.filled_by(12, i => Device {
-    name: "p{i}",
-    position: samples.at(0.0),
-    emissions: world.bands.map(band => Reading { mhz: band.mhz, dbm: -60.0 - F64(rng.below(8)) }),
-  })
-
-  for at, band in copy world.bands {
-    fullest = model.worst_among(model.pairs_alone(world, band)).total else panic("it's all known")
-    world.bands[at].limit_dbm += 10.0 * fullest.log10() + if at == 0 { -0.01 } else { 0.01 }
-  }
-
-  world
 }
 
 test "where most devices have a refit, the five that are given are the model's" {
