@@ -2,7 +2,7 @@
 // library's code, and looks at single frequencies, one at a time.
 import ./equipment { Device, Enclosure, Rating }
 import ./observatory { Band, Dish, Observatory }
-import ./paths { LossRow }
+import ./paths { LossRow, Position }
 import ./permits { Application }
 import ./remedies { Site }
 import ./spectrum { Span }
@@ -162,24 +162,35 @@ pub fn passes(world: Observatory, device: Device) -> Bool {
   pairs_of(world, device, world.bands).all(pair => pair.passes())
 }
 
-pub fn remedies_of(world: Observatory, application: Application) -> List<Text> {
-  var remedies = List<Text>()
-  here = Site { name: "here", position: application.device.position }
-  for site in [here] + application.alternative_sites {
-    moved = Device { ..application.device, position: site.position }
+// What's none stays as it was proposed. The fields are those of a report's JSON.
+pub data Condition { site: Text?, position: Position?, enclosure: Text? }
+
+// There are none for a device that passes as it's proposed.
+pub fn conditions_of(world: Observatory, application: Application) -> List<Condition> {
+  if passes(world, application.device) { return [] }
+
+  var conditions = List<Condition>(), sites: List<Site?> = [none]
+  for site in application.alternative_sites { sites.push(site) }
+  for site in sites {
+    move = Condition { site: site?.name, position: site?.position, enclosure: none }
+    moved = Device {
+      ..application.device,
+      position: move.position else application.device.position,
+    }
+
     if passes(world, moved) {
-      remedies.push("{site.name}, as is")
+      conditions.push(move)
       continue
     }
 
     for enclosure in world.enclosures {
       if passes(world, Device { ..moved, enclosure }) {
-        remedies.push("{site.name}, {enclosure.name}")
+        conditions.push(Condition { ..move, enclosure: enclosure.name })
       }
     }
   }
 
-  remedies
+  conditions
 }
 
 pub fn passes_with(world: Observatory, device: Device, band: Band, db: F64) -> Bool {

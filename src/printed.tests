@@ -2,7 +2,7 @@
 import json { Json }
 import ./equipment { Device, Enclosure, Reading }
 import ./input
-import ./model { ModelPair }
+import ./model { Condition, ModelPair }
 import ./observatory { Band, Dish, Observatory }
 import ./paths { LossTable, Position }
 import ./permits { Application }
@@ -75,18 +75,6 @@ data Row {
 
 pub data Missing { type: Text, device: Text = "", band: Text = "", dish: Text = "" }
 data Need { band: Text, mhz: Span, db: F64? }
-pub data Condition { site: Text?, position: Position?, enclosure: Text? }
-
-// The model gives a condition as "site, enclosure".
-pub fn condition_from(words: Str, application: Application) -> Condition {
-  (name, some(enclosure)) = words.cut_text(", ") else panic("it has both")
-  site = application.alternative_sites.first_where(each => each.name == name)
-  Condition {
-    site: site?.name,
-    position: site?.position,
-    enclosure: if enclosure == "as is" { none } else { enclosure },
-  }
-}
 
 pub fn Missing.in_words(self) -> Text {
   match @type {
@@ -148,8 +136,8 @@ fn expect_json_agrees(printed: Printed, world: Observatory, application: Applica
     == model.gaps_of(world, [application.device]).keys().sorted()
   expect_needs(printed.shielding, world, application.device)
 
-  offered: List<Text> = if failing.is_empty() { [] } else { model.remedies_of(world, application) }
-  expect printed.remedies == offered.map(each => condition_from(each, application))
+  offered = model.conditions_of(world, application)
+  expect printed.remedies == offered
   expect printed.verdict
     == if failing.is_empty() {
       "permit"

@@ -2,10 +2,9 @@
 // judges each changed observatory from the start.
 import json { Json }
 import ./equipment { Device }
-import ./model
+import ./model { Condition }
 import ./observatory { Observatory }
 import ./permits { Application }
-import ./printed { Condition, condition_from }
 import ./random_sites { Dishes, Grain, busy_site, crowded_case, nearly_full }
 import ./refits
 import ./report { Report }
@@ -17,7 +16,7 @@ data Group { name: Text, refits: List<Entry> }
 data Entry { enclosure: Text, margin_db: F64, verdict: Text, remedies: List<Condition> }
 
 fn is_refused(world: Observatory, application: Application) -> Bool {
-  not model.passes(world, application.device) and model.remedies_of(world, application).is_empty()
+  not model.passes(world, application.device) and model.conditions_of(world, application).is_empty()
 }
 
 fn margin_of(world: Observatory) -> F64 {
@@ -42,11 +41,7 @@ fn entries_for(world: Observatory, application: Application, at: Size) -> List<E
       enclosure: enclosure.name,
       margin_db: margin_of(changed),
       verdict: if is_plain { "permit" } else { "permit_with_conditions" },
-      remedies: if is_plain {
-        []
-      } else {
-        model.remedies_of(changed, application).map(each => condition_from(each, application))
-      },
+      remedies: model.conditions_of(changed, application),
     }
   })
 }

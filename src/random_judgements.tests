@@ -1,6 +1,6 @@
 // Compares the judgement of a random case with the model's, and with those of related cases.
 import ./equipment { Device, Enclosure, Rating }
-import ./model
+import ./model { Condition }
 import ./observatory { Observatory }
 import ./permits { Application, Judgement, Verdict }
 import ./random_sites { Dishes, Grain, case_with_extra, some_case }
@@ -12,14 +12,16 @@ fn expect_agreement(world: Observatory, application: Application, judgement: Jud
   failing = pairs.filter(pair => not pair.passes()).map(pair => pair.name())
   expect judgement.failures.map(each => "{each.band.name} at {each.dish.name}") == failing
 
-  remedies: List<Text> = if failing.is_empty() { [] } else { model.remedies_of(world, application) }
-  expect judgement.remedies.map(
-    each => "{each.site?.name else "here"}, {each.enclosure?.name else "as is"}"
-  ) == remedies
+  conditions = model.conditions_of(world, application)
+  expect judgement.remedies.map(each => Condition {
+    site: each.site?.name,
+    position: each.site?.position,
+    enclosure: each.enclosure?.name,
+  }) == conditions
 
   verdict: Verdict = if failing.is_empty() {
     :permit
-  } else if remedies.is_empty() {
+  } else if conditions.is_empty() {
     :refuse
   } else {
     :permit_with_conditions
