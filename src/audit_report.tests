@@ -1,12 +1,8 @@
-import ./equipment
+import ./answers { audit_of }
 import ./small_site { fence, gate, lamps, near_d1, site }
 
-fn report_on(permitted: [equipment.Device]) -> AuditReport {
-  AuditReport.new(audits.audit(site(permitted)))
-}
-
 test "a band gives its total, its limit, its room and each device's part" {
-  report = report_on([gate(), fence()])
+  report = audit_of(site([gate(), fence()]))
   expect report.has_room
   expect json.encode(report.bands[0])
     == `{"worst":{"dish":"D1","band":"A","mhz":{"from":100.000000,"to":200.000000},`
@@ -16,16 +12,16 @@ test "a band gives its total, its limit, its room and each device's part" {
 }
 
 test "the other devices are counted, with their total" {
-  expect json.encode(report_on(lamps(7)).bands[0])
+  expect json.encode(audit_of(site(lamps(7))).bands[0])
     .ends_with(`"others":{"count":2,"total_dbm":-104.98},"room_set_by":null}`)
 }
 
 test "with nothing permitted there's room and no total, and an unknown pair has neither" {
-  expect json.encode(report_on([]).bands[1]).ends_with(
+  expect json.encode(audit_of(site([])).bands[1]).ends_with(
     `"total_dbm":null},"room_dbm":-100.00,"devices":[],"others":null,"room_set_by":null}`
   )
 
-  report = report_on([gate(in_b: none), fence()])
+  report = audit_of(site([gate(in_b: none), fence()]))
   expect not report.has_room
   expect json.encode(report.bands[1])
     .ends_with(`"total_dbm":null},"room_dbm":null,"devices":[],"others":null,"room_set_by":null}`)
@@ -35,6 +31,6 @@ test "with nothing permitted there's room and no total, and an unknown pair has 
 test "the loudest device and the faintest both have a percentage of the lowest limit" {
   var observatory = site([near_d1("faint", -400.0, -70.0), near_d1("loud", 200.0, -70.0)])
   observatory.bands[0].limit_dbm = -400.0
-  devices = AuditReport.new(audits.audit(observatory)).bands[0].devices
+  devices = audit_of(observatory).bands[0].devices
   expect devices[0].percent_of_limit.is_near(1e57, 1e44) and devices[1].percent_of_limit == 0.01
 }

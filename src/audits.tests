@@ -1,9 +1,8 @@
+import ./answers { named }
 import ./gaps { NoLossTable, TooClose, Unmeasured }
-import ./permits { Application }
+import ./permits
 import ./samples { device, karoo }
-import ./small_site { fence, gate, lamps, near_d1, site }
-
-fn named(pair: Check) -> Text { "{pair.band.name} at {pair.dish.name}: {pair.outcome}" }
+import ./small_site { fence, gate, lamps, near_d1, pump, site }
 
 fn rooms(audited: Audit) -> List<(Text, Rounded?)> {
   audited.bands.map(band => (named(band.worst), band.room))
@@ -63,7 +62,7 @@ test "a limit that's a hair under a round figure doesn't have that much room" {
   observatory.bands[0].limit_dbm = -100.000_000_000_004_8
   expect audit(observatory).bands[0].room == -100.01
 
-  at_the_figure = Application { device: near_d1("pump", -50.0, -70.0) }
+  at_the_figure = pump(-50.0)
   expect permits.judge(observatory, at_the_figure).failures.size == 1
 }
 

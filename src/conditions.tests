@@ -1,34 +1,19 @@
 // The owner's cases for how a condition is written, and some that they leave out.
 import json
-import ./equipment { Device }
-import ./paths { Coordinate, Position }
-import ./permits { Application }
+import ./answers { condition_lines, report_with_refits }
 import ./plain_text
-import ./refits
 import ./remedies { Site }
 import ./report { Report }
-import ./small_site { gate, near_d1, wide_site }
+import ./small_site { gate, pump, site_at, wide_site }
 
-fn site_at(name: Str, east_m: Coordinate, north_m: Coordinate) -> Site {
-  Site { name, position: Position { east_m, north_m } }
-}
-
-fn report_on(sites: [Site], permitted: [Device] = []) -> Report {
-  application = Application { device: near_d1("pump", -25.0, -70.0), alternative_sites: sites }
-  Report.of_advice("pump", refits.make_room(wide_site(permitted), application))
-}
-
-fn conditions(judged: Report) -> List<Text> {
-  text = plain_text.write(judged)
-  (_, some(listed)) = text.cut_text("these conditions:\n") else panic("there are some")
-  listed.lines().map(line => "{line.trim()}")
-}
+// The pump needs the vault, or a site that's 5 km away.
+fn loud_pump_with(sites: [Site]) -> Report { report_with_refits(wide_site(), pump(-25.0, sites)) }
 
 test "a site's name can't read as a condition" {
   judged =
-    report_on([site_at("ridge", 0.0, 10.0), site_at("ridge and house it in box", 0.0, 9000.0)])
+    loud_pump_with([site_at("ridge", 0.0, 10.0), site_at("ridge and house it in box", 0.0, 9000.0)])
   expect judged.verdict == :permit_with_conditions
-  expect conditions(judged) == [
+  expect condition_lines(judged) == [
     "house it in vault",
     `move it to east 0 m, north 10 m and house it in vault (site "ridge")`,
     `move it to east 0 m, north 9000 m (site "ridge and house it in box")`,
@@ -41,12 +26,12 @@ test "a site's name can't read as a condition" {
 }
 
 test "sites whose names look alike are told apart by their positions" {
-  judged = report_on([
+  judged = loud_pump_with([
     site_at("ridge", 0.0, 10.0),
     site_at("r\u{456}dge", -20.5, 9000.0),
     site_at(`Jan se "dam"`, 0.0, 2000.0),
   ])
-  expect conditions(judged) == [
+  expect condition_lines(judged) == [
     "house it in vault",
     `move it to east 0 m, north 10 m and house it in vault (site "ridge")`,
     "move it to east -20.5 m, north 9000 m (site \"r\u{456}dge\")",
@@ -55,7 +40,10 @@ test "sites whose names look alike are told apart by their positions" {
 }
 
 test "a refit's conditions give the position too" {
-  judged = report_on([site_at("ridge", 0.0, 9000.0)], [gate(-49.0, -70.0)])
+  judged = report_with_refits(
+    wide_site([gate(-49.0, -70.0)]),
+    pump(-25.0, [site_at("ridge", 0.0, 9000.0)]),
+  )
   expect judged.verdict == :refuse
   expect plain_text.write(judged).contains("""
     Refit gate, where it stands:
@@ -71,25 +59,25 @@ test "a refit's conditions give the position too" {
 }
 
 test "a position isn't rounded, and has no exponent and no sign on zero" {
-  judged = report_on([site_at("a", -0.0, 1e8), site_at("b", 1e-7, -9000.123_456_789)])
-  expect conditions(judged)[1..] == [
+  judged = loud_pump_with([site_at("a", -0.0, 1e8), site_at("b", 1e-7, -9000.123_456_789)])
+  expect condition_lines(judged)[1..] == [
     `move it to east 0 m, north 100000000 m (site "a")`,
     `move it to east 0.0000001 m, north -9000.123456789 m (site "b")`,
   ]
 }
 
 test "a name can't close its quotes or add a line, and may be blank" {
-  judged = report_on([site_at("a\\\")\nb\\", 0.0, 9000.0), site_at("", 1.0, 9000.0)])
-  expect conditions(judged)[1..] == [
+  judged = loud_pump_with([site_at("a\\\")\nb\\", 0.0, 9000.0), site_at("", 1.0, 9000.0)])
+  expect condition_lines(judged)[1..] == [
     `move it to east 0 m, north 9000 m (site "a\\\")` + "\u{fffd}" + `b\\")`,
     `move it to east 1 m, north 9000 m (site "")`,
   ]
 }
 
 test "a report that was saved without positions still opens, and still says to move" {
-  saved = json.encode(report_on([site_at("ridge", 0.0, 10.0)]))
+  saved = json.encode(loud_pump_with([site_at("ridge", 0.0, 10.0)]))
     .replace(`"position":null,`, "")
     .replace(`"position":{"east_m":0,"north_m":10},`, "")
-  expect conditions(json.decode<Report>(saved))
+  expect condition_lines(json.decode<Report>(saved))
     == ["house it in vault", `move it and house it in vault (site "ridge")`]
 }

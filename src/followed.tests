@@ -1,5 +1,6 @@
 // Does just what each condition in a text report says, as staff would, and has the model judge the
 // result. The sites have names that are chosen to mislead.
+import ./answers { report_with_refits }
 import ./equipment { Device, Enclosure }
 import ./model
 import ./observatory { Observatory }
@@ -7,8 +8,6 @@ import ./paths { Position }
 import ./permits { Application }
 import ./plain_text
 import ./random_sites { Dishes, Grain, nearly_full, some_case }
-import ./refits
-import ./report { Report }
 
 fn listed(world: Observatory, name: Str) -> Enclosure {
   world.enclosures.first_where(each => each.name == name) else panic("no such enclosure")
@@ -53,7 +52,7 @@ fn moved(condition: Str, world: Observatory, application: Application) -> Device
 
 // Returns how many moves it tried.
 fn follow(world: Observatory, application: Application) -> Int {
-  text = plain_text.write(Report.of_advice("new", refits.make_room(world, application)))
+  text = plain_text.write(report_with_refits(world, application))
   var changed = copy world, refitted = 0, moves = 0
   for indented in text.lines() {
     line = indented.trim_start()

@@ -1,12 +1,11 @@
 // Finely rated enclosures mustn't multiply the memory that an answer takes.
 import tasks
+import ./answers { report_with_refits }
 import ./equipment { Device, Enclosure, Rating }
 import ./observatory { Observatory }
 import ./permits { Application }
 import ./plain_text
-import ./refits
 import ./remedies { Site }
-import ./report { Report }
 import ./samples { at, device, karoo }
 import ./spectrum { Megahertz, Span }
 
@@ -29,7 +28,7 @@ fn full_site(ratings: Size) -> Observatory {
 }
 
 // It needs an enclosure at any of its sites, and any enclosure will do.
-fn pump(sites: Size) -> Application {
+fn pump_with_sites(sites: Size) -> Application {
   Application {
     device: device("pump", -40.0),
     alternative_sites: List.filled_by(sites, i => Site { name: "s{i}", position: at(2000.0) }),
@@ -37,7 +36,7 @@ fn pump(sites: Size) -> Application {
 }
 
 fn advice_text(observatory: Observatory, application: Application) -> Text {
-  plain_text.write(Report.of_advice("pump", refits.make_room(observatory, application)))
+  plain_text.write(report_with_refits(observatory, application))
 }
 
 // That's about 50 kB for each enclosure. The limit is on what the work adds to its inputs.
@@ -46,15 +45,15 @@ const limits = tasks.Limits { memory: 1_500_000 }
 
 test "making room with finely rated enclosures gives the same report, in little memory" {
   observatory = full_site(fine)
-  text = tasks.isolated(limits, f: () => advice_text(observatory, pump(5)))
-  expect text == advice_text(full_site(1), pump(5)) and text.count("house it in") == 270
+  text = tasks.isolated(limits, f: () => advice_text(observatory, pump_with_sites(5)))
+  expect text == advice_text(full_site(1), pump_with_sites(5)) and text.count("house it in") == 270
 }
 
 // Who is in an enclosure already.
 type Housed = nobody | applicant | permitted
 
 fn case_of(housed: Housed, is_full: Bool, sites: Size) -> (Observatory, Application) {
-  var observatory = full_site(fine), application = pump(sites)
+  var observatory = full_site(fine), application = pump_with_sites(sites)
   if not is_full { observatory.permitted.truncate(5) }
   match housed {
     :nobody => {}

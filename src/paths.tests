@@ -1,13 +1,4 @@
-import ./spectrum { Megahertz }
-
-const hydrogen = Span { from: 1400, to: 1427 }
-
-fn loss_table(from: Megahertz, to: Megahertz, rows: [(Metres, Decibels)]) -> LossTable {
-  LossTable {
-    mhz: Span { from, to },
-    rows: rows.map(((distance_m, db)) => LossRow { distance_m, db }),
-  }
-}
+import ./samples { hydrogen, loss_table }
 
 test "a distance is a straight line, to the millimetre" {
   origin = Position { east_m: 0.0, north_m: 0.0 }
@@ -38,15 +29,15 @@ test "a band that spans several tables gets the least of their losses" {
       loss_table(1000, 1410, [(100.0, 80.0)]),
       loss_table(100, 1000, [(100.0, 20.0)]),
     ],
-    hydrogen,
+    hydrogen.mhz,
   )
   expect loss.at(100.0) == 80.0
   expect loss.at(50.0) is none
 }
 
 test "there's no known loss in a band that the tables only partly cover" {
-  expect BandLoss.new([], hydrogen).at(100.0) is none
-  expect BandLoss.new([loss_table(1000, 1426, [(10.0, 90.0)])], hydrogen).at(100.0) is none
+  expect BandLoss.new([], hydrogen.mhz).at(100.0) is none
+  expect BandLoss.new([loss_table(1000, 1426, [(10.0, 90.0)])], hydrogen.mhz).at(100.0) is none
 }
 
 // With so few values, rows often share a distance or a loss.
@@ -61,7 +52,7 @@ test "merged tables give the least of their losses at, between and beyond their 
     loss_table(1000, 2000, ordered.map(row => (Metres(F64(row.0)), Decibels(F64(row.1)))))
   })
 
-  merged = BandLoss.new(tables, hydrogen)
+  merged = BandLoss.new(tables, hydrogen.mhz)
   for halves in 0..=16 {
     distance = F64(halves) / 2.0
     losses = tables.filter_map(each => each.at(distance))

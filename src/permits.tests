@@ -1,21 +1,14 @@
 import sim
 import tasks
+import ./answers { named, offered }
 import ./equipment { Enclosure, Rating }
 import ./observatory { Band }
 import ./power
 import ./samples { at, device, enclosure, half_measured, hydrogen, karoo }
 import ./spectrum { Span }
 
-fn named(pair: Check) -> Text { "{pair.band.name} at {pair.dish.name}: {pair.outcome}" }
-
 fn judge_alone(observatory: Observatory, proposed: Device) -> Judgement {
   judge(observatory, Application { device: proposed })
-}
-
-fn offered(judgement: Judgement) -> List<Text> {
-  judgement.remedies.map(
-    each => "{each.site?.name else "here"}, {each.enclosure?.name else "as is"}"
-  )
 }
 
 test "a quiet device is permitted, and the pair closest to its limit is named" {
@@ -83,7 +76,7 @@ test "each enclosure and site that passes is offered, and both where it takes bo
   application = Application { device: device("pump", -30.0), alternative_sites: [ridge, town] }
   judgement = judge(karoo([], catalogue), application)
   expect judgement.verdict == :permit_with_conditions
-  expect offered(judgement) == ["here, steel", "ridge, tin", "ridge, steel", "town, as is"]
+  expect offered(judgement.remedies) == ["here, steel", "ridge, tin", "ridge, steel", "town, as is"]
 }
 
 test "a device that passes as it is gets no conditions" {
@@ -100,7 +93,7 @@ test "a remedy has to leave room for the permitted equipment" {
 test "an enclosure that mends the worst band but not another isn't offered" {
   observatory = karoo([], [enclosure("filter", 90.0, hydrogen.mhz)])
   expect judge_alone(observatory, device("pump", -30.0)).verdict == :refuse
-  expect offered(judge_alone(observatory, device("pump", -45.0))) == ["here, filter"]
+  expect offered(judge_alone(observatory, device("pump", -45.0)).remedies) == ["here, filter"]
 }
 
 test "a site that's too close to another dish isn't offered" {
@@ -112,10 +105,11 @@ test "a site that's too close to another dish isn't offered" {
 test "an enclosure replaces the proposed one, which moves with the device otherwise" {
   boxed = Device { ..device("pump", -25.0), enclosure: enclosure("tin", 10.0) }
   application = Application { device: boxed, alternative_sites: [ridge] }
-  expect offered(judge(karoo([], catalogue), application)) == ["ridge, steel"]
+  expect offered(judge(karoo([], catalogue), application).remedies) == ["ridge, steel"]
 
   quieter = Device { ..device("pump", -30.0), enclosure: enclosure("tin", 10.0) }
-  expect offered(judge(karoo(), Application { ..application, device: quieter })) == ["ridge, as is"]
+  expect offered(judge(karoo(), Application { ..application, device: quieter }).remedies)
+    == ["ridge, as is"]
 }
 
 test "no enclosure or site makes up for an unmeasured band" {
@@ -125,7 +119,7 @@ test "no enclosure or site makes up for an unmeasured band" {
 
 test "another site can mend a device that's too close for the loss table" {
   application = Application { device: device("pump", -60.0, 50.0), alternative_sites: [ridge] }
-  expect offered(judge(karoo([], catalogue), application)) == ["ridge, as is"]
+  expect offered(judge(karoo([], catalogue), application).remedies) == ["ridge, as is"]
 }
 
 test "an enclosure with just the shielding that's asked for gets a permit" {
@@ -189,12 +183,12 @@ test "a device's own enclosure can't have a listed one's name with other ratings
   sim.allow_panics(2)
   expect is_rejected(() => judge_housed_in(enclosure("steel", 5.0)))
   expect is_rejected(() => judge_housed_in(enclosure("tin ", 90.0)))
-  expect offered(judge_housed_in(enclosure("tin", 10.0))) == ["here, steel"]
-  expect offered(judge_housed_in(enclosure("home-made", 5.0))) == ["here, steel"]
+  expect offered(judge_housed_in(enclosure("tin", 10.0)).remedies) == ["here, steel"]
+  expect offered(judge_housed_in(enclosure("home-made", 5.0)).remedies) == ["here, steel"]
 }
 
 test "a listed enclosure is still itself with a space after its name" {
-  expect offered(judge_housed_in(enclosure("tin ", 10.0))) == ["here, steel"]
+  expect offered(judge_housed_in(enclosure("tin ", 10.0)).remedies) == ["here, steel"]
 }
 
 // The first of these enclosures fails because the weaker of overlapping ratings counts.

@@ -1,9 +1,9 @@
+import ./answers { audit_text_of, report_on }
 import ./equipment { Device }
 import ./permits { Application }
 import ./remedies { Site }
 import ./samples { at, device, enclosure, half_measured, karoo }
-import ./small_site { fence, gate, lamps, near_d1, site }
-import ./audits
+import ./small_site { fence, gate, lamps, near_d1, pump, site }
 import ./refits
 
 fn text_for(permitted: [Device], proposed: Device) -> Text {
@@ -12,8 +12,7 @@ fn text_for(permitted: [Device], proposed: Device) -> Text {
     Site { name: "town", position: at(11_000.0) },
   ]
   observatory = karoo(permitted, [enclosure("steel", 20.0)])
-  judgement = permits.judge(observatory, Application { device: proposed, alternative_sites: sites })
-  write(Report.new(proposed.name, judgement))
+  write(report_on(observatory, Application { device: proposed, alternative_sites: sites }))
 }
 
 test "a permit says how much room is left" {
@@ -79,12 +78,8 @@ test gap_line {
   :too_close(gaps.TooClose { device: "pump", dish: "east" }) => "pump is closer to dish east than a loss table reaches"
 }
 
-fn audit_of(permitted: [Device]) -> Text {
-  write_audit(AuditReport.new(audits.audit(site(permitted))))
-}
-
 test "an audit shows who fills each band, and the room that's left" {
-  expect audit_of([gate(), fence()]) == """
+  expect audit_text_of(site([gate(), fence()])) == """
     AUDIT: every band has room at every dish
 
     A (100-200 MHz), worst at dish D1:
@@ -103,7 +98,7 @@ test "an audit shows who fills each band, and the room that's left" {
 }
 
 test "an audit of an empty site has no totals" {
-  expect audit_of([]) == """
+  expect audit_text_of(site([])) == """
     AUDIT: every band has room at every dish
 
     A (100-200 MHz), worst at dish D1:
@@ -116,7 +111,7 @@ test "an audit of an empty site has no totals" {
 }
 
 test "an audit lists what's full, what's unknown and what's missing" {
-  expect audit_of([gate(in_b: none), fence(-40.0)]) == """
+  expect audit_text_of(site([gate(in_b: none), fence(-40.0)])) == """
     AUDIT: not every band has room at every dish
 
     A (100-200 MHz), worst at dish D1:
@@ -141,7 +136,7 @@ test "an audit lists what's full, what's unknown and what's missing" {
 }
 
 test "an audit sums up the devices that it doesn't name" {
-  expect audit_of(lamps(7)).contains("""
+  expect audit_text_of(site(lamps(7))).contains("""
       Total -99.54 dBm; limit -100.00 dBm; full, with no room
       Device      dBm  Of the limit
       L1      -108.00        15.85%
@@ -159,12 +154,12 @@ test "an audit sums up the devices that it doesn't name" {
 test "a name can't forge a line of an audit" {
   var observatory = site([near_d1("gate\nAUDIT", -70.0, -70.0)])
   observatory.dishes[0].name = "D1\nAUDIT"
-  expect write_audit(AuditReport.new(audits.audit(observatory))).count("\nAUDIT") == 0
+  expect audit_text_of(observatory).count("\nAUDIT") == 0
 }
 
 // Returns what making room adds to the refusal's report.
 fn refits_for(permitted: [Device], in_a: power.Dbm) -> Text {
-  advice = refits.make_room(site(permitted), Application { device: near_d1("pump", in_a, -70.0) })
+  advice = refits.make_room(site(permitted), pump(in_a))
   refusal = write(Report.new("pump", advice.judgement))
   write(Report.of_advice("pump", advice)).strip_prefix(refusal) else panic("it only adds lines")
 }

@@ -1,5 +1,6 @@
 // Writes a random case as two files, and compares the reports that staff would get with the model.
 import json { Json }
+import ./answers { report_on }
 import ./equipment { Device, Enclosure, Reading }
 import ./input
 import ./model { Condition, ModelPair }
@@ -48,7 +49,7 @@ fn report_from_files(world: Observatory, application: Application) -> Report {
   }
 
   applied = input.read_application(json.encode(file), observatory)
-  Report.new(applied.device.name, permits.judge(observatory, applied))
+  report_on(observatory, applied)
 }
 
 // The JSON report, as another program would read it.

@@ -1,7 +1,6 @@
 // Compares the audit of a random site, as another program would read it, with the model.
 import json { Json }
-import ./audit_report { AuditReport }
-import ./audits
+import ./answers { audit_of }
 import ./model { ModelPair }
 import ./observatory { Band, Observatory }
 import ./printed { Missing, expect_level, expect_limit }
@@ -98,7 +97,7 @@ fn expect_devices(devices: [Named], others: Rest?, pair: ModelPair, world: Obser
 
 fn compare(seed: Int, grain: Grain, dishes: Dishes) -> Printed {
   (world, _) = crowded_case(seed, grain, dishes)
-  report = json.decode_strict<Printed>(AuditReport.new(audits.audit(world)).to_json())
+  report = json.decode_strict<Printed>(audit_of(world).to_json())
   expect report.bands.size == world.bands.size
   for i, band in world.bands {
     pairs = model.pairs_alone(world, band)

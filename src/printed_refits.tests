@@ -1,12 +1,12 @@
 // Compares the refits for a random case, as another program would read them, with the model, which
 // judges each changed observatory from the start.
 import json { Json }
+import ./answers { report_on, report_with_refits }
 import ./equipment { Device }
 import ./model { Condition }
 import ./observatory { Observatory }
 import ./permits { Application }
 import ./random_sites { Dishes, Grain, busy_site, crowded_case, nearly_full }
-import ./refits
 import ./report { Report }
 import ./small_site
 
@@ -60,9 +60,8 @@ fn offer_for(world: Observatory, application: Application) -> Offer? {
 }
 
 fn compare(world: Observatory, application: Application) -> Offer? {
-  advised = Report.of_advice("new", refits.make_room(world, application))
-  expect Report { ..advised, make_room: none }
-    == Report.new("new", permits.judge(world, application))
+  advised = report_with_refits(world, application)
+  expect Report { ..advised, make_room: none } == report_on(world, application)
 
   offer = json.decode<Printed>(advised.to_json()).make_room
   expect offer == offer_for(world, application)

@@ -1,21 +1,21 @@
+import ./answers { offered }
 import ./equipment { Device }
 import ./samples { at }
-import ./small_site { fence, gate, lamps, near_d1, site }
+import ./small_site { fence, gate, lamps, near_d1, pump, site }
 
 fn advice_on(permitted: [Device], in_a: power.Dbm, sites: [Site] = []) -> Advice {
-  application = Application { device: near_d1("pump", in_a, -70.0), alternative_sites: sites }
+  application = pump(in_a, sites)
   advice = make_room(site(permitted), application)
   expect advice.judgement == permits.judge(site(permitted), application)
   advice
 }
 
 fn Refit.in_words(self) -> Text {
-  conditions =
-    @remedies.map(each => " ({each.site?.name else "here"}, {each.enclosure?.name else "as is"})")
+  conditions = offered(@remedies).map(each => " ({each})")
   "{@enclosure.name} {@margin}: {@verdict}{conditions.join("")}"
 }
 
-fn offered(advice: Advice) -> List<Text> {
+fn refits_in(advice: Advice) -> List<Text> {
   found = advice.refits else panic("it's a refusal")
   found.devices.flat_map(
     device => device.refits.map(refit => "{device.name} in {refit.in_words()}")
@@ -30,7 +30,7 @@ const no_refits = Refits { devices: [], has_more: false }
 test "each refit that would do is offered, by device from the largest margin down" {
   advice = advice_on([gate(), fence()], -27.5)
   expect advice.judgement.verdict == :refuse and advice.refits?.has_more == false
-  expect offered(advice) == [
+  expect refits_in(advice) == [
     "fence in vault 1.99: permit_with_conditions (here, vault)",
     "gate in mesh 0.99: permit_with_conditions (here, vault)",
     "gate in box 0.96: permit_with_conditions (here, vault)",
@@ -58,13 +58,13 @@ test "there's no refit without a permitted device or an enclosure" {
   expect advice_on([], 0.0).refits == no_refits
 
   bare = Observatory { ..site(lamps(7)), enclosures: [] }
-  expect make_room(bare, Application { device: near_d1("pump", -70.0, -70.0) }).refits == no_refits
+  expect make_room(bare, pump(-70.0)).refits == no_refits
 }
 
 test "five devices are given, each with all its refits, and there are said to be more" {
   advice = advice_on(lamps(7), -70.0)
   expect advice.judgement.verdict == :refuse and advice.refits?.has_more == true
-  expect offered(advice) == lamps(5).flat_map(
+  expect refits_in(advice) == lamps(5).flat_map(
     lamp => ["mesh 0.21", "box 0.14", "vault 0.21"].map(refit => "{lamp.name} in {refit}: permit")
   )
 }
@@ -88,7 +88,7 @@ test "devices whose margins are shown alike keep the file's order, though a late
 
 test "a refit's conditions include the other sites" {
   advice = advice_on([fence(-40.0)], -45.0, [Site { name: "ridge", position: at(3000.0) }])
-  expect offered(advice) == [
+  expect refits_in(advice) == [
     "fence in vault 20.00: permit_with_conditions (here, mesh) (here, box) (here, vault) (ridge, as is)",
   ]
 }
@@ -96,6 +96,6 @@ test "a refit's conditions include the other sites" {
 test "a refit can mend a device that was too loud for the others to show in the total" {
   var observatory = site([gate(), near_d1("radar", 200.0, -70.0)])
   observatory.enclosures = [samples.enclosure("bunker", 400.0)]
-  advice = make_room(observatory, Application { device: near_d1("pump", -70.0, -70.0) })
-  expect offered(advice) == ["radar in bunker 2.00: permit"]
+  advice = make_room(observatory, pump(-70.0))
+  expect refits_in(advice) == ["radar in bunker 2.00: permit"]
 }

@@ -1,25 +1,12 @@
 // The owner's cases for naming the dish that sets a band's room, and some that they leave out.
 import json
-import ./audit_report { AuditReport }
-import ./audits
-import ./equipment { Device }
+import ./answers { audit_of, audit_text_of }
 import ./observatory { Dish, Observatory, Strictness }
-import ./plain_text
-import ./small_site { gate, lamps, near_d1, wide_site }
-
-fn strict_site(permitted: [Device], stricter_db: Strictness) -> Observatory {
-  var observatory = wide_site(permitted)
-  observatory.dishes[1].stricter_db = stricter_db
-  observatory
-}
-
-fn report_on(observatory: Observatory) -> AuditReport { AuditReport.new(audits.audit(observatory)) }
-
-fn text_of(observatory: Observatory) -> Text { plain_text.write_audit(report_on(observatory)) }
+import ./small_site { gate, lamps, near_d1, strict_site }
 
 test "room that isn't the worst dish's is given with the dish that sets it" {
   observatory = strict_site([near_d1("fence", -52.0, -70.0), gate(-66.0, -66.0)], 8.0)
-  expect text_of(observatory) == """
+  expect audit_text_of(observatory) == """
     AUDIT: every band has room at every dish
 
     A (100-200 MHz), worst at dish D1:
@@ -40,7 +27,7 @@ test "room that isn't the worst dish's is given with the dish that sets it" {
 
     """
 
-  bands = report_on(observatory).bands
+  bands = audit_of(observatory).bands
   expect json.encode(bands[0]).ends_with(
     `"room_set_by":{"pair":{"dish":"D2","band":"A","mhz":{"from":100.000000,"to":200.000000},`
       + `"outcome":"within_limit","limit_dbm":-108,"total_dbm":-110.54},`
@@ -51,7 +38,7 @@ test "room that isn't the worst dish's is given with the dish that sets it" {
 }
 
 test "with nothing permitted, a stricter dish sets the room" {
-  expect text_of(strict_site([], 8.0)) == """
+  expect audit_text_of(strict_site([], 8.0)) == """
     AUDIT: every band has room at every dish
 
     A (100-200 MHz), worst at dish D1:
@@ -66,8 +53,8 @@ test "with nothing permitted, a stricter dish sets the room" {
 }
 
 test "no other dish is named if the worst leaves the same room" {
-  expect not text_of(strict_site([], 0.0)).contains("D2")
-  for band in report_on(strict_site([], 0.0)).bands {
+  expect not audit_text_of(strict_site([], 0.0)).contains("D2")
+  for band in audit_of(strict_site([], 0.0)).bands {
     expect json.encode(band).ends_with(`"room_set_by":null}`)
   }
 }
@@ -75,21 +62,21 @@ test "no other dish is named if the worst leaves the same room" {
 test "dishes go by their room as it's shown, though another has a little less" {
   var observatory = strict_site([], 0.009)
   observatory.dishes[0].stricter_db = 0.001
-  expect report_on(observatory).bands[0].room_set_by is none
+  expect audit_of(observatory).bands[0].room_set_by is none
 
   observatory.dishes[0].stricter_db = 0.0
   observatory.dishes.insert(1, Dish { ..observatory.dishes[1], name: "D3", stricter_db: 0.001 })
-  band = report_on(observatory).bands[0]
+  band = audit_of(observatory).bands[0]
   expect band.room_dbm == -100.01 and band.room_set_by?.pair.dish == "D3"
 }
 
 test "a dish whose limit is a hair under a round figure sets the room" {
-  band = report_on(strict_site([], 4.8e-12)).bands[0]
+  band = audit_of(strict_site([], 4.8e-12)).bands[0]
   expect band.room_dbm == -100.01 and band.room_set_by?.pair.dish == "D2"
 }
 
 test "the dish that sets the room has five devices named, and the others added up" {
-  expect text_of(strict_site(lamps(7), 8.0)).contains("""
+  expect audit_text_of(strict_site(lamps(7), 8.0)).contains("""
       L5      -130.00         0.64%
       and 2 others, with -126.98 dBm in all
 

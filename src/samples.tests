@@ -1,9 +1,9 @@
 // A small observatory with round numbers, for the other tests to build on.
 import ./equipment { Device, Enclosure, Rating, Reading }
 import ./observatory { Band, Dish, Observatory }
-import ./paths { Coordinate, LossRow, LossTable, Position }
+import ./paths { Coordinate, LossRow, LossTable, Metres, Position }
 import ./power { Dbm, Decibels }
-import ./spectrum { Span }
+import ./spectrum { Megahertz, Span }
 
 pub const hydrogen = Band {
   name: "hydrogen",
@@ -21,16 +21,26 @@ pub const everywhere = Span { from: 100, to: 2000 }
 
 pub fn at(east_m: Coordinate) -> Position { Position { east_m, north_m: 0.0 } }
 
+pub fn loss_table(from: Megahertz, to: Megahertz, rows: [(Metres, Decibels)]) -> LossTable {
+  LossTable {
+    mhz: Span { from, to },
+    rows: rows.map(((distance_m, db)) => LossRow { distance_m, db }),
+  }
+}
+
 // The dishes are at 0 and 1 km. The loss is 80 dB from 100 m, 100 dB from 1 km, 110 dB from 2 km
 // and 130 dB from 10 km. So at 2 km, a device reaches the east dish's hydrogen limit with -50 dBm.
 pub fn karoo(permitted: [Device] = [], enclosures: [Enclosure] = []) -> Observatory {
-  rows = [(100.0, 80.0), (1000.0, 100.0), (2000.0, 110.0), (10_000.0, 130.0)].map(
-    ((distance_m, db)) => LossRow { distance_m, db }
-  )
+  rows: List<(Metres, Decibels)> = [
+    (100.0, 80.0),
+    (1000.0, 100.0),
+    (2000.0, 110.0),
+    (10_000.0, 130.0),
+  ]
   Observatory {
     bands: [hydrogen, hydroxyl],
     dishes: [Dish { name: "west", position: at(0.0) }, Dish { name: "east", position: at(1000.0) }],
-    loss_tables: [LossTable { mhz: everywhere, rows }],
+    loss_tables: [loss_table(everywhere.from, everywhere.to, rows)],
     enclosures,
     permitted,
   }

@@ -1,9 +1,12 @@
-// The site that the owner's cases for the audit and for refits share.
+// A site with two bands of one limit, and two dishes 1 km apart, for examples that can be worked
+// out by hand. A is 100-200 MHz and B is 200-300 MHz.
 import ./equipment { Device, Enclosure, Reading }
-import ./observatory { Band, Dish, Observatory }
-import ./paths { LossRow, LossTable, Position }
+import ./observatory { Band, Dish, Observatory, Strictness }
+import ./paths { Coordinate, LossRow, Position }
+import ./permits { Application }
 import ./power { Dbm }
-import ./samples { at, enclosure }
+import ./remedies { Site }
+import ./samples { at, enclosure, loss_table }
 import ./spectrum { Span }
 
 const band_a = Band { name: "A", mhz: Span { from: 100, to: 200 }, limit_dbm: -100.0 }
@@ -12,11 +15,10 @@ const both = Span { from: 100, to: 300 }
 const box: Enclosure = enclosure("box", 10.0, both)
 
 pub fn site(permitted: [Device]) -> Observatory {
-  rows = [LossRow { distance_m: 0.0, db: 50.0 }, LossRow { distance_m: 1000.0, db: 60.0 }]
   Observatory {
     bands: [band_a, band_b],
     dishes: [Dish { name: "D1", position: at(0.0) }, Dish { name: "D2", position: at(1000.0) }],
-    loss_tables: [LossTable { mhz: both, rows }],
+    loss_tables: [loss_table(100, 300, [(0.0, 50.0), (1000.0, 60.0)])],
     enclosures: [enclosure("mesh", 20.0, band_a.mhz), box, enclosure("vault", 30.0, both)],
     permitted,
   }
@@ -48,4 +50,20 @@ pub fn wide_site(permitted: [Device] = []) -> Observatory {
   observatory.enclosures.retain(each => each.name != "mesh")
   observatory.loss_tables[0].rows.push(LossRow { distance_m: 5000.0, db: 80.0 })
   observatory
+}
+
+// The wide site, with D2 stricter.
+pub fn strict_site(permitted: [Device] = [], stricter_db: Strictness = 15.0) -> Observatory {
+  var observatory = wide_site(permitted)
+  observatory.dishes[1].stricter_db = stricter_db
+  observatory
+}
+
+// An application for a device near D1 that's quiet in B.
+pub fn pump(in_a: Dbm, sites: [Site] = []) -> Application {
+  Application { device: near_d1("pump", in_a, -70.0), alternative_sites: sites }
+}
+
+pub fn site_at(name: Str, east_m: Coordinate, north_m: Coordinate) -> Site {
+  Site { name, position: Position { east_m, north_m } }
 }

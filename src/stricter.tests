@@ -1,33 +1,11 @@
 // The owner's cases for a dish that has a stricter limit, and some that they leave out.
 import json
-import ./audit_report { AuditReport }
-import ./audits
-import ./equipment { Device }
-import ./observatory { Observatory, Strictness }
-import ./paths { Position }
+import ./answers { audit_of, audit_text_of, condition_lines, report_on }
 import ./permits { Application }
 import ./plain_text
-import ./power { Dbm }
 import ./refits
-import ./remedies { Site }
 import ./report { Pair, Report }
-import ./small_site { gate, near_d1, site }
-
-// The small site without its mesh, and with D2 stricter.
-fn strict_site(permitted: [Device] = [], stricter_db: Strictness = 15.0) -> Observatory {
-  var observatory = site(permitted)
-  observatory.enclosures.retain(enclosure => enclosure.name != "mesh")
-  observatory.dishes[1].stricter_db = stricter_db
-  observatory
-}
-
-fn pump(in_a: Dbm, sites: [Site] = []) -> Application {
-  Application { device: near_d1("pump", in_a, -70.0), alternative_sites: sites }
-}
-
-fn report_on(observatory: Observatory, application: Application) -> Report {
-  Report.new("pump", permits.judge(observatory, application))
-}
+import ./small_site { gate, near_d1, pump, site, site_at, strict_site }
 
 fn figures(pair: Pair) -> Text {
   "{pair.band} at {pair.dish}: total {pair.total_dbm else panic("it's known")}, "
@@ -40,15 +18,12 @@ fn needs(judged: Report) -> List<Text> {
   judged.shielding.map(need => "{need.band} {need.db else panic("some would do")}")
 }
 
-fn conditions(judged: Report) -> List<Text> {
-  judged.remedies.map(each => "{each.site else "here"}, {each.enclosure else "as is"}")
-}
-
 test "a device that would pass elsewhere needs shielding for a stricter dish" {
   judged = report_on(strict_site(), pump(-52.0))
   expect judged.verdict == :permit_with_conditions
   expect failures(judged) == ["A at D2: total -112.00, limit -115, excess 3.00"]
-  expect needs(judged) == ["A 3.00"] and conditions(judged) == ["here, box", "here, vault"]
+  expect needs(judged) == ["A 3.00"]
+    and condition_lines(judged) == ["house it in box", "house it in vault"]
 }
 
 test "a dish that's stricter by 0 dB is like any other" {
@@ -66,14 +41,17 @@ test "a device passes exactly at a lowered limit, and fails just above it" {
 }
 
 test "the worst dish is the furthest over its own limit, though another receives more" {
-  ridge = Site { name: "ridge", position: Position { east_m: 0.0, north_m: 2000.0 } }
+  ridge = site_at("ridge", 0.0, 2000.0)
   judged = report_on(strict_site(), pump(-44.0, [ridge]))
   expect failures(judged) == [
     "A at D1: total -94.00, limit -100, excess 6.00",
     "A at D2: total -104.00, limit -115, excess 11.00",
   ]
   expect judged.worst == judged.failures[1] and needs(judged) == ["A 11.00"]
-  expect conditions(judged) == ["here, vault", "ridge, vault"]
+  expect condition_lines(judged) == [
+    "house it in vault",
+    `move it to east 0 m, north 2000 m and house it in vault (site "ridge")`,
+  ]
 }
 
 test "of two dishes with equal shares of their own limits, the first is the worst" {
@@ -84,7 +62,8 @@ test "permitted equipment counts against the lowered limit" {
   judged = report_on(strict_site([gate(-68.0, -80.0)]), pump(-57.0))
   expect failures(judged) == ["A at D2: total -114.46, limit -115, excess 0.54"]
   expect judged.failures[0].device_dbm == -117
-  expect needs(judged) == ["A 1.03"] and conditions(judged) == ["here, box", "here, vault"]
+  expect needs(judged) == ["A 1.03"]
+    and condition_lines(judged) == ["house it in box", "house it in vault"]
 }
 
 test "a lowered limit is shown to the nearest hundredth, and any other as it was given" {
@@ -120,12 +99,8 @@ test "a refit has to bring a stricter dish under its own limit, and its margin i
     == ["box 9.00: permit", "vault 29.00: permit"]
 }
 
-fn audit_of(observatory: Observatory) -> List<Text> {
-  plain_text.write_audit(AuditReport.new(audits.audit(observatory))).lines().map(line => "{line}")
-}
-
 test "an audit gives the limit, the room and the percentages by the dish's own limit" {
-  expect audit_of(strict_site([gate(-68.0, -64.0)])) == [
+  expect audit_text_of(strict_site([gate(-68.0, -64.0)])).lines() == [
     "AUDIT: not every band has room at every dish",
     "",
     "A (100-200 MHz), worst at dish D2:",
@@ -145,14 +120,14 @@ test "an audit gives the limit, the room and the percentages by the dish's own l
 }
 
 test "a percentage goes by the lowered limit, and not by the one that's shown" {
-  band = AuditReport.new(audits.audit(strict_site([gate(-65.0, -80.0)], 15.004))).bands[0]
+  band = audit_of(strict_site([gate(-65.0, -80.0)], 15.004)).bands[0]
   expect band.worst.limit_dbm == -115.0 and band.devices[0].percent_of_limit == 100.1
 }
 
 // The fence uses half of D1's limit, which leaves -103.03 dBm, and 16% of D2's.
 test "the room is there at a stricter dish too, when that isn't the worst" {
   observatory = strict_site([near_d1("fence", -53.0, -70.0)], 5.0)
-  expect audit_of(observatory)[2..4] == [
+  expect audit_text_of(observatory).lines()[2..4] == [
     "A (100-200 MHz), worst at dish D1:",
     "  Total -103.00 dBm; limit -100.00 dBm; room -105.75 dBm, set by dish D2",
   ]
@@ -165,7 +140,7 @@ test "the room is there at a stricter dish too, when that isn't the worst" {
 }
 
 test "with nothing permitted, the room is the strictest dish's limit" {
-  expect audit_of(strict_site())[2..4] == [
+  expect audit_text_of(strict_site()).lines()[2..4] == [
     "A (100-200 MHz), worst at dish D1:",
     "  Nothing is permitted; limit -100.00 dBm; room -115.00 dBm, set by dish D2",
   ]
