@@ -4,15 +4,16 @@ pub module
 
 import json
 import ./src/audit_report
+import ./src/audit_text
 import ./src/audits
 import ./src/checks
 import ./src/equipment
 import ./src/gaps
 import ./src/input
+import ./src/judgement_text
 import ./src/observatory as observatories
 import ./src/paths
 import ./src/permits
-import ./src/plain_text
 import ./src/power
 import ./src/refits
 import ./src/remedies
@@ -44,8 +45,8 @@ pub fn read_application(source: [u8], observatory: Observatory) -> Application
 }
 
 // The report as the command prints it.
-pub fn to_plain_text(report: Report) -> Text { plain_text.write(report) }
-pub fn audit_to_plain_text(report: AuditReport) -> Text { plain_text.write_audit(report) }
+pub fn to_plain_text(report: Report) -> Text { judgement_text.write(report) }
+pub fn audit_to_plain_text(report: AuditReport) -> Text { audit_text.write(report) }
 
 // What staff supply.
 pub type Observatory = observatories.Observatory

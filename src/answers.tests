@@ -1,10 +1,11 @@
 // Gets the library's answers, and puts them in a few words, for the example tests to compare.
 import ./audit_report { AuditReport }
+import ./audit_text
 import ./audits
 import ./checks { Check }
+import ./judgement_text
 import ./observatory { Observatory }
 import ./permits { Application }
-import ./plain_text
 import ./refits
 import ./remedies { Remedy }
 import ./report { Report }
@@ -21,9 +22,7 @@ pub fn audit_of(observatory: Observatory) -> AuditReport {
   AuditReport.new(audits.audit(observatory))
 }
 
-pub fn audit_text_of(observatory: Observatory) -> Text {
-  plain_text.write_audit(audit_of(observatory))
-}
+pub fn audit_text_of(observatory: Observatory) -> Text { audit_text.write(audit_of(observatory)) }
 
 pub fn named(pair: Check) -> Text { "{pair.band.name} at {pair.dish.name}: {pair.outcome}" }
 
@@ -34,7 +33,7 @@ pub fn offered(conditions: [Remedy]) -> List<Text> {
 
 // The conditions at the end of a permit's text.
 pub fn condition_lines(judged: Report) -> List<Text> {
-  text = plain_text.write(judged)
+  text = judgement_text.write(judged)
   (_, some(listed)) = text.cut_text("these conditions:\n") else panic("there are some")
   listed.lines().map(line => "{line.trim()}")
 }

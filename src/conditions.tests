@@ -1,7 +1,7 @@
 // The owner's cases for how a condition is written, and some that they leave out.
 import json
 import ./answers { condition_lines, report_with_refits }
-import ./plain_text
+import ./judgement_text
 import ./remedies { Site }
 import ./report { Report }
 import ./small_site { gate, pump, site_at, wide_site }
@@ -45,7 +45,7 @@ test "a refit's conditions give the position too" {
     pump(-25.0, [site_at("ridge", 0.0, 9000.0)]),
   )
   expect judged.verdict == :refuse
-  expect plain_text.write(judged).contains("""
+  expect judgement_text.write(judged).contains("""
     Refit gate, where it stands:
       in box (margin 9.00 dB), which would permit pump on any one of these conditions:
         house it in vault

@@ -2,11 +2,11 @@
 // result. The sites have names that are chosen to mislead.
 import ./answers { report_with_refits }
 import ./equipment { Device, Enclosure }
+import ./judgement_text
 import ./model
 import ./observatory { Observatory }
 import ./paths { Position }
 import ./permits { Application }
-import ./plain_text
 import ./random_sites { Dishes, Grain, nearly_full, some_case }
 
 fn listed(world: Observatory, name: Str) -> Enclosure {
@@ -52,7 +52,7 @@ fn moved(condition: Str, world: Observatory, application: Application) -> Device
 
 // Returns how many moves it tried.
 fn follow(world: Observatory, application: Application) -> Int {
-  text = plain_text.write(report_with_refits(world, application))
+  text = judgement_text.write(report_with_refits(world, application))
   var changed = copy world, refitted = 0, moves = 0
   for indented in text.lines() {
     line = indented.trim_start()

@@ -6,11 +6,12 @@ import cli
 import io
 import system
 import ./audit_report { AuditReport }
+import ./audit_text
 import ./audits
 import ./input
+import ./judgement_text
 import ./observatory { Observatory }
 import ./permits { Verdict }
-import ./plain_text
 import ./refits
 import ./report { Report }
 
@@ -58,7 +59,7 @@ fn answer_for(options: Options) -> Answer {
   }
 
   Answer {
-    output: if options.json { judged.to_json() } else { plain_text.write(judged) },
+    output: if options.json { judged.to_json() } else { judgement_text.write(judged) },
     exit_code: exit_code(judged.verdict),
   }
 }
@@ -66,7 +67,7 @@ fn answer_for(options: Options) -> Answer {
 fn audit(observatory: Observatory, options: Options) -> Answer {
   audited = AuditReport.new(audits.audit(observatory))
   Answer {
-    output: if options.json { audited.to_json() } else { plain_text.write_audit(audited) },
+    output: if options.json { audited.to_json() } else { audit_text.write(audited) },
     exit_code: if audited.has_room { 0 } else { 1 },
   }
 }

@@ -3,6 +3,7 @@ import json
 import tasks
 import server/scenarios { CommandResult, run_command, start_command, write_file }
 import ./answers { report_on }
+import ./judgement_text
 import ./samples { observatory_json, pump_json }
 
 fn with_tool(scene: fn()) {
@@ -158,7 +159,7 @@ fn damaged(text: Str, position: u16, new_byte: u8?) -> List<u8> {
 fn report_or_complaint(observatory_file: [u8], application_file: [u8]) -> Text {
   observatory = input.read_observatory(observatory_file) catch e { return "{e}" }
   application = input.read_application(application_file, observatory) catch e { return "{e}" }
-  plain_text.write(report_on(observatory, application))
+  judgement_text.write(report_on(observatory, application))
 }
 
 test "damaged input doesn't hang or crash the program" (position: u16, new_byte: u8?) {

@@ -2,9 +2,9 @@
 import tasks
 import ./answers { report_with_refits }
 import ./equipment { Device, Enclosure, Rating }
+import ./judgement_text
 import ./observatory { Observatory }
 import ./permits { Application }
-import ./plain_text
 import ./remedies { Site }
 import ./samples { at, device, karoo }
 import ./spectrum { Megahertz, Span }
@@ -36,7 +36,7 @@ fn pump_with_sites(sites: Size) -> Application {
 }
 
 fn advice_text(observatory: Observatory, application: Application) -> Text {
-  plain_text.write(report_with_refits(observatory, application))
+  judgement_text.write(report_with_refits(observatory, application))
 }
 
 // That's about 50 kB for each enclosure. The limit is on what the work adds to its inputs.

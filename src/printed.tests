@@ -3,11 +3,11 @@ import json { Json }
 import ./answers { report_on }
 import ./equipment { Device, Enclosure, Reading }
 import ./input
+import ./judgement_text
 import ./model { Condition, ModelPair }
 import ./observatory { Band, Dish, Observatory }
 import ./paths { LossTable, Position }
 import ./permits { Application }
-import ./plain_text
 import ./random_sites { Dishes, Grain, some_case }
 import ./remedies { Site }
 import ./report { Report }
@@ -215,8 +215,8 @@ fn expect_reports_agree(seed: Int, grain: Grain, dishes: Dishes) {
   printed = json.decode_strict<Printed>(judged.to_json())
   expect_json_agrees(printed, world, application)
 
-  // The examples in plain_text.tests check how the columns are spaced.
-  expect plain_text.write(judged).lines().map(line => line.words().list().join(" "))
+  // The examples in judgement_text.tests check how the columns are spaced.
+  expect judgement_text.write(judged).lines().map(line => line.words().list().join(" "))
     == expected_lines(printed)
 }
 

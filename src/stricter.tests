@@ -1,8 +1,8 @@
 // The owner's cases for a dish that has a stricter limit, and some that they leave out.
 import json
 import ./answers { audit_of, audit_text_of, condition_lines, report_on }
+import ./judgement_text
 import ./permits { Application }
-import ./plain_text
 import ./refits
 import ./report { Pair, Report }
 import ./small_site { gate, near_d1, pump, site, site_at, strict_site }
@@ -80,7 +80,7 @@ test "a lowered limit is shown to the nearest hundredth, and any other as it was
   expect json.encode(judged.failures[0]).contains("\"limit_dbm\":{limit},")
   expect json.encode(judged.failures[1]).contains("\"limit_dbm\":{shown},")
 
-  row = plain_text.write(judged).lines()[6].words().list()
+  row = judgement_text.write(judged).lines()[6].words().list()
   expect row[0] == "D2" and row[4] == (shown.to_float() else panic("it's a number")).to_fixed(2)
 }
 
