@@ -1,5 +1,6 @@
 import ./answers { audit_of }
-import ./small_site { fence, gate, lamps, near_d1, site }
+import ./observatory as observatories
+import ./small_site { fence, gate, lamps, near_d1, site, strict_site }
 
 test "a band gives its total, its limit, its room and each device's part" {
   report = audit_of(site([gate(), fence()]))
@@ -33,4 +34,30 @@ test "the loudest device and the faintest both have a percentage of the lowest l
   observatory.bands[0].limit_dbm = -400.0
   devices = audit_of(observatory).bands[0].devices
   expect devices[0].percent_of_limit.is_near(1e57, 1e44) and devices[1].percent_of_limit == 0.01
+}
+
+test "a percentage goes by the lowered limit, and not by the one that's shown" {
+  band = audit_of(strict_site([gate(-65.0, -80.0)], 15.004)).bands[0]
+  expect band.worst.limit_dbm == -115.0 and band.devices[0].percent_of_limit == 100.1
+}
+
+test "dishes go by their room as it's shown, though another has a little less" {
+  var observatory = strict_site([], 0.009)
+  observatory.dishes[0].stricter_db = 0.001
+  expect audit_of(observatory).bands[0].room_set_by is none
+
+  observatory.dishes[0].stricter_db = 0.0
+  observatory.dishes.insert(1, observatories.Dish {
+    ..observatory.dishes[1],
+    name: "D3",
+    stricter_db: 0.001,
+  })
+
+  band = audit_of(observatory).bands[0]
+  expect band.room_dbm == -100.01 and band.room_set_by?.pair.dish == "D3"
+}
+
+test "a dish whose limit is a hair under a round figure sets the room" {
+  band = audit_of(strict_site([], 4.8e-12)).bands[0]
+  expect band.room_dbm == -100.01 and band.room_set_by?.pair.dish == "D2"
 }

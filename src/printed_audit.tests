@@ -27,7 +27,7 @@ data Row { dish: Text, band: Text, mhz: Span, outcome: Text, limit_dbm: F64, tot
 data Named { name: Text, dbm: F64, percent_of_limit: F64 }
 data Rest { count: Int, total_dbm: F64 }
 
-fn expect_row(row: Row, pair: ModelPair, world: Observatory) {
+fn expect_audited_row(row: Row, pair: ModelPair, world: Observatory) {
   expect (row.band, row.dish, row.outcome[..]) == (pair.band.name, pair.dish.name, pair.outcome())
   expect row.mhz == pair.band.mhz
   expect_limit(row.limit_dbm, pair)
@@ -58,7 +58,7 @@ fn expect_setter(section: Section, worst: ModelPair, pairs: [ModelPair], world: 
   if section.room_dbm is some(room) and not is_left_by(room, [worst]) {
     shown = section.room_set_by else panic("no dish that's shown leaves this room")
     first = pairs.first_where(pair => is_left_by(room, [pair])) else panic("some dish leaves it")
-    expect_row(shown.pair, first, world)
+    expect_audited_row(shown.pair, first, world)
     expect_devices(shown.devices, shown.others, first, world)
   } else {
     expect section.room_set_by is none
@@ -95,14 +95,14 @@ fn expect_devices(devices: [Named], others: Rest?, pair: ModelPair, world: Obser
   expect_level(others?.total_dbm, if rest.is_empty() { none } else { rest.sum() }, limit)
 }
 
-fn compare(seed: Int, grain: Grain, dishes: Dishes) -> Printed {
+fn compare_audit(seed: Int, grain: Grain, dishes: Dishes) -> Printed {
   (world, _) = crowded_case(seed, grain, dishes)
   report = json.decode_strict<Printed>(audit_of(world).to_json())
   expect report.bands.size == world.bands.size
   for i, band in world.bands {
     pairs = model.pairs_alone(world, band)
     worst = model.worst_among(pairs)
-    expect_row(report.bands[i].worst, worst, world)
+    expect_audited_row(report.bands[i].worst, worst, world)
     expect_room(report.bands[i].room_dbm, pairs)
     expect_devices(report.bands[i].devices, report.bands[i].others, worst, world)
     expect_setter(report.bands[i], worst, pairs, world)
@@ -111,14 +111,14 @@ fn compare(seed: Int, grain: Grain, dishes: Dishes) -> Printed {
   failing =
     world.bands.flat_map(band => model.pairs_alone(world, band)).filter(pair => not pair.passes())
   expect report.failures.size == failing.size and report.has_room == failing.is_empty()
-  for i, pair in failing { expect_row(report.failures[i], pair, world) }
+  for i, pair in failing { expect_audited_row(report.failures[i], pair, world) }
   expect report.missing.map(gap => gap.in_words()).sorted()
     == model.gaps_of(world, []).keys().sorted()
   report
 }
 
 test "an audit agrees with the model" (seed: Int, grain: Grain, dishes: Dishes) {
-  _ = compare(seed, grain, dishes)
+  _ = compare_audit(seed, grain, dishes)
 }
 
 test "the random sites reach every kind of band, and agree with the model" {
@@ -126,7 +126,7 @@ test "the random sites reach every kind of band, and agree with the model" {
   dishes = each(Dishes.all)
   var seen = Map<Text, Int>(), with_setter = 0
   for seed in 0..300 {
-    for band in compare(seed, grain, dishes).bands {
+    for band in compare_audit(seed, grain, dishes).bands {
       seen.increment(band.worst.outcome)
       if band.others is not none { seen.increment("others") }
       if band.room_dbm is not none and band.devices.is_empty() { seen.increment("empty") }

@@ -59,7 +59,7 @@ fn offer_for(world: Observatory, application: Application) -> Offer? {
   Offer { devices: model.first_five(margins).map(at => groups[at]), has_more: groups.size > 5 }
 }
 
-fn compare(world: Observatory, application: Application) -> Offer? {
+fn compare_refits(world: Observatory, application: Application) -> Offer? {
   advised = report_with_refits(world, application)
   expect Report { ..advised, make_room: none } == report_on(world, application)
 
@@ -70,7 +70,7 @@ fn compare(world: Observatory, application: Application) -> Offer? {
 
 test "the refits agree with the model" (seed: Int, grain: Grain, dishes: Dishes) {
   (world, application) = crowded_case(seed, grain, dishes)
-  _ = compare(world, application)
+  _ = compare_refits(world, application)
 }
 
 test "nearly full sites reach every kind of answer, and agree with the model" {
@@ -79,7 +79,7 @@ test "nearly full sites reach every kind of answer, and agree with the model" {
   var seen = Map<Text, Int>()
   for seed in 0..600 {
     (world, application) = nearly_full(seed, grain, dishes, [-0.01, 0.0, 0.01, 1.0][seed % 4])
-    offer = compare(world, application) else continue
+    offer = compare_refits(world, application) else continue
     seen.increment(
       if offer.has_more { "more" } else if offer.devices.is_empty() { "none" } else { "all" }
     )
@@ -92,6 +92,6 @@ test "nearly full sites reach every kind of answer, and agree with the model" {
 test "where most devices have a refit, the five that are given are the model's" {
   application = Application { device: small_site.near_d1("new", -90.0, -90.0) }
   for seed in 0..30 {
-    expect compare(busy_site(seed), application)?.has_more == true
+    expect compare_refits(busy_site(seed), application)?.has_more == true
   }
 }

@@ -1,7 +1,7 @@
 import ./answers { offered }
 import ./equipment { Device }
 import ./samples { at }
-import ./small_site { fence, gate, lamps, near_d1, pump, site }
+import ./small_site { fence, gate, lamps, near_d1, pump, site, strict_site }
 
 fn advice_on(permitted: [Device], in_a: power.Dbm, sites: [Site] = []) -> Advice {
   application = pump(in_a, sites)
@@ -98,4 +98,14 @@ test "a refit can mend a device that was too loud for the others to show in the 
   observatory.enclosures = [samples.enclosure("bunker", 400.0)]
   advice = make_room(observatory, pump(-70.0))
   expect refits_in(advice) == ["radar in bunker 2.00: permit"]
+}
+
+test "a refit has to bring a stricter dish under its own limit, and its margin is from that" {
+  advice = make_room(strict_site([gate(-68.0, -64.0)]), pump(-70.0))
+  expect advice.judgement.verdict == :refuse
+
+  found = advice.refits else panic("it's a refusal")
+  expect found.devices.map(device => device.name) == ["gate"] and not found.has_more
+  expect found.devices[0].refits.map(each => "{each.enclosure.name} {each.margin}: {each.verdict}")
+    == ["box 9.00: permit", "vault 29.00: permit"]
 }

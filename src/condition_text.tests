@@ -1,4 +1,3 @@
-// The owner's cases for how a condition is written, and some that they leave out.
 import json
 import ./answers { condition_lines, report_with_refits }
 import ./judgement_text
