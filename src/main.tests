@@ -2,9 +2,12 @@
 import json
 import tasks
 import server/scenarios { CommandResult, run_command, start_command, write_file }
-import ./answers { report_on }
+import ./answers { audit_of, report_on }
+import ./input_files { application_file, observatory_file }
 import ./judgement_text
+import ./permits { Application }
 import ./samples { observatory_json, pump_json }
+import ./small_site { near_d1, strict_site, two_table_site }
 
 fn with_tool(scene: fn()) {
   files = [("site.json", observatory_json), ("pump.json", pump_json)]
@@ -174,5 +177,63 @@ test "a reader that goes away ends the tool with 141" with scenarios {
     process = start_command("site.json pump.json")
     process.close_output()
     expect process.wait_for_exit(1m) == 141
+  })
+}
+
+fn write_site(observatory: Observatory) { write_file("small.json", observatory_file(observatory)) }
+
+test "each path gets the least loss of its band's tables" with scenarios {
+  var device = near_d1("pump", -35.0, -35.0)
+  device.position.north_m = 700.0
+  with_tool(() => {
+    write_site(two_table_site())
+    write_file("loud.json", application_file(Application { device }))
+    stdout = """
+      PERMIT WITH CONDITIONS: pump
+      Worst: dish D1, A (100-200 MHz), 15.00 dB over the limit
+
+      Failing as proposed:
+        Dish  Band  Device dBm  Total dBm  Limit dBm  Excess dB  Why
+        D1    A         -85.00     -85.00    -100.00      15.00  over the limit
+        D2    A         -97.00     -97.00    -100.00       3.00  over the limit
+        D1    B         -97.00     -97.00    -100.00       3.00  over the limit
+        D2    B         -97.00     -97.00    -100.00       3.00  over the limit
+
+      Shielding needed at the proposed site, in all:
+        A (100-200 MHz): 15.00 dB
+        B (200-300 MHz): 3.00 dB
+
+      Permitted on any one of these conditions:
+        house it in vault
+
+      """
+    expect run_command("small.json loud.json") == CommandResult { exit_code: 3, stdout }
+  })
+}
+
+test "an audit fails for one full band, and still says which dish sets another's room"
+    with scenarios {
+  observatory = strict_site([near_d1("fence", -52.0, -49.0)], 8.0)
+  report = audit_of(observatory)
+  expect report.bands.map(band => band.worst.dish) == ["D1", "D1"]
+  expect report.failures.map(pair => "{pair.band} at {pair.dish}: {pair.outcome}")
+    == ["B at D1: already_full"]
+  expect json.encode(report.bands[1]).ends_with(`"room_set_by":null}`)
+
+  with_tool(() => {
+    write_site(observatory)
+    audited = run_command("small.json --audit")
+    expect audited.exit_code == 1 and audited.stdout.contains("""
+
+      A (100-200 MHz), worst at dish D1:
+        Total -102.00 dBm; limit -100.00 dBm; room -110.21 dBm, set by dish D2
+        Device      dBm  Of the limit
+        fence   -102.00        63.10%
+        At dish D2: total -112.00 dBm; limit -108.00 dBm
+        Device      dBm  Of the limit
+        fence   -112.00        39.82%
+
+      B (200-300 MHz), worst at dish D1:
+      """)
   })
 }

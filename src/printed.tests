@@ -1,55 +1,20 @@
 // Writes a random case as two files, and compares the reports that staff would get with the model.
 import json { Json }
 import ./answers { report_on }
-import ./equipment { Device, Enclosure, Reading }
+import ./equipment { Device }
 import ./input
+import ./input_files { application_file, observatory_file }
 import ./judgement_text
 import ./model { Condition, ModelPair }
-import ./observatory { Band, Dish, Observatory }
-import ./paths { LossTable, Position }
+import ./observatory { Observatory }
 import ./permits { Application }
 import ./random_sites { Dishes, Grain, some_case }
-import ./remedies { Site }
 import ./report { Report }
 import ./spectrum { Span }
 
-data Entry { name: Text, position: Position, emissions: List<Reading>, enclosure: Text? }
-
-data ObservatoryFile is Json {
-  bands: List<Band>,
-  dishes: List<Dish>,
-  loss_tables: List<LossTable>,
-  enclosures: List<Enclosure>,
-  permitted: List<Entry>,
-}
-
-data ApplicationFile is Json { device: Entry, alternative_sites: List<Site> }
-
-fn entry_for(device: Device) -> Entry {
-  Entry {
-    name: device.name,
-    position: device.position,
-    emissions: device.emissions,
-    enclosure: device.enclosure?.name,
-  }
-}
-
 fn report_from_files(world: Observatory, application: Application) -> Report {
-  observatory = input.read_observatory(json.encode(ObservatoryFile {
-    bands: world.bands,
-    dishes: world.dishes,
-    loss_tables: world.loss_tables,
-    enclosures: world.enclosures,
-    permitted: world.permitted.map(device => entry_for(device)),
-  }))
-
-  file = ApplicationFile {
-    device: entry_for(application.device),
-    alternative_sites: application.alternative_sites,
-  }
-
-  applied = input.read_application(json.encode(file), observatory)
-  report_on(observatory, applied)
+  observatory = input.read_observatory(observatory_file(world))
+  report_on(observatory, input.read_application(application_file(application), observatory))
 }
 
 // The JSON report, as another program would read it.

@@ -2,7 +2,7 @@ import ./answers { report_on, report_with_refits }
 import ./equipment { Device }
 import ./judgement_text
 import ./power { Dbm }
-import ./small_site { fence, gate, lamps, pump, site }
+import ./small_site { fence, gate, lamps, pump, site, site_at, two_table_site, wide_site }
 
 // Returns what making room adds to the refusal's report.
 fn refits_for(permitted: [Device], in_a: Dbm) -> Text {
@@ -55,4 +55,49 @@ test "a refusal says so if no single refit would do" {
 test "a permitted device's name can't forge a line about refits" {
   forger = Device { ..fence(-40.0), name: "fence\nPERMIT: pump" }
   expect refits_for([forger], -70.0).contains("Refit fence\u{fffd}PERMIT: pump,")
+}
+
+test "a refit counts though the applicant is too close to a dish, if it can be moved" {
+  var permitted = gate(-49.0, -70.0)
+  permitted.position.north_m = 300.0
+  judged =
+    report_with_refits(two_table_site([permitted]), pump(-35.0, [site_at("ridge", 0.0, 9000.0)]))
+  expect judged.verdict == :refuse
+  expect judged.failures.map(pair => "{pair.band} at {pair.dish}: {pair.outcome}")
+    == ["A at D1: unknown", "A at D2: already_full", "B at D1: unknown"]
+
+  text = judgement_text.write(judged)
+  expect text.contains("Missing data:\n  pump is closer to dish D1 than a loss table reaches\n\n")
+  expect text.contains("""
+    would make room.
+
+    Refit gate, where it stands:
+      in box (margin 9.00 dB), which would permit pump on any one of these conditions:
+        move it to east 0 m, north 9000 m and house it in box (site "ridge")
+        move it to east 0 m, north 9000 m and house it in vault (site "ridge")
+      in vault (margin 29.00 dB), which would permit pump on any one of these conditions:
+        move it to east 0 m, north 9000 m and house it in box (site "ridge")
+        move it to east 0 m, north 9000 m and house it in vault (site "ridge")
+
+    No other device has a refit.
+    """)
+}
+
+test "under a refit, an applicant that's moved keeps its own enclosure" {
+  observatory = wide_site([gate(-49.0, -70.0)])
+  var application = pump(-15.0, [site_at("ridge", 0.0, 9000.0)])
+  application.device.enclosure = observatory.enclosures[0]
+  judged = report_with_refits(observatory, application)
+  expect judged.verdict == :refuse
+  expect judgement_text.write(judged).contains("""
+    would make room.
+
+    Refit gate, where it stands:
+      in box (margin 9.00 dB), which would permit pump on any one of these conditions:
+        move it to east 0 m, north 9000 m (site "ridge")
+      in vault (margin 29.00 dB), which would permit pump on any one of these conditions:
+        move it to east 0 m, north 9000 m (site "ridge")
+
+    No other device has a refit.
+    """)
 }

@@ -1,7 +1,7 @@
-import ./answers { offered }
+import ./answers { named, offered }
 import ./equipment { Device }
 import ./samples { at }
-import ./small_site { fence, gate, lamps, near_d1, pump, site, strict_site }
+import ./small_site { fence, gate, lamps, near_d1, pump, site, strict_site, wide_site }
 
 fn advice_on(permitted: [Device], in_a: power.Dbm, sites: [Site] = []) -> Advice {
   application = pump(in_a, sites)
@@ -108,4 +108,32 @@ test "a refit has to bring a stricter dish under its own limit, and its margin i
   expect found.devices.map(device => device.name) == ["gate"] and not found.has_more
   expect found.devices[0].refits.map(each => "{each.enclosure.name} {each.margin}: {each.verdict}")
     == ["box 9.00: permit", "vault 29.00: permit"]
+}
+
+// In band A alone, all six would have the same margin.
+test "a band that doesn't fail can limit a margin, and so decide which devices are given" {
+  in_b: List<power.Dbm> = [-70.0, -70.0, -70.0, -70.0, -54.0, -53.0]
+  permitted = List.filled_by(6, i => near_d1("L{i + 1}", -57.5, in_b[i]))
+  advice = make_room(wide_site(permitted), pump(-70.0))
+  expect advice.judgement.verdict == :refuse and advice.refits?.has_more == true
+  expect advice.judgement.failures.map(pair => named(pair)) == ["A at D1: already_full"]
+  expect refits_in(advice) == [
+    "L5 in box 0.42: permit",
+    "L5 in vault 0.50: permit",
+    "L6 in box 0.42: permit",
+    "L6 in vault 0.50: permit",
+    "L1 in box 0.31: permit",
+    "L1 in vault 0.31: permit",
+    "L2 in box 0.31: permit",
+    "L2 in vault 0.31: permit",
+    "L3 in box 0.31: permit",
+    "L3 in vault 0.31: permit",
+  ]
+}
+
+test "a permitted record's enclosure may have a listed one's name, and be refitted with that one" {
+  unrated = Device { ..gate(-49.0, -70.0), enclosure: Enclosure { name: "box", shielding: [] } }
+  advice = make_room(wide_site([unrated]), pump(-70.0))
+  expect advice.judgement.verdict == :refuse
+  expect refits_in(advice) == ["gate in box 9.00: permit", "gate in vault 29.00: permit"]
 }

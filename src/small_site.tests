@@ -2,7 +2,7 @@
 // out by hand. A is 100-200 MHz and B is 200-300 MHz.
 import ./equipment { Device, Enclosure, Reading }
 import ./observatory { Band, Dish, Observatory, Strictness }
-import ./paths { Coordinate, LossRow, Position }
+import ./paths { Coordinate, LossRow, LossTable, Position }
 import ./permits { Application }
 import ./power { Dbm }
 import ./remedies { Site }
@@ -57,6 +57,16 @@ pub fn strict_site(permitted: [Device] = [], stricter_db: Strictness = 15.0) -> 
   var observatory = wide_site(permitted)
   observatory.dishes[1].stricter_db = stricter_db
   observatory
+}
+
+// The wide site, with two loss tables that share band A and have no distance in common. The second
+// starts at 200 m, and falls at its end.
+pub fn two_table_site(permitted: [Device] = []) -> Observatory {
+  loss_tables: List<LossTable> = [
+    loss_table(100, 150, [(0.0, 50.0), (1000.0, 70.0)]),
+    loss_table(150, 300, [(200.0, 55.0), (500.0, 65.0), (3000.0, 62.0)]),
+  ]
+  Observatory { ..wide_site(permitted), loss_tables }
 }
 
 // An application for a device near D1 that's quiet in B.
