@@ -265,22 +265,22 @@ test/library.sh adds the library to another program.
 
 ## How long it takes
 These are processor times on one machine. The scripts in test/ run each of these sites, and limit the
-time for all but large.sh's.
+time for all but time_judging_many_pairs.sh's.
 
 | Script | Site | Answer | Time | Memory |
 |-|-|-|-|-|
-| full_site.sh | 64 dishes, 4 bands, 150 devices, 3 enclosures, 5 other sites | `--make-room` | 0.1 s | 17 MB |
-| fine_site.sh | That size, with 32,768 ratings in each enclosure | `--make-room` | 0.3 s | 17 MB |
+| time_audit_and_refits.sh | 64 dishes, 4 bands, 150 devices, 3 enclosures, 5 other sites | `--make-room` | 0.1 s | 17 MB |
+| time_many_ratings_and_tables.sh | That size, with 32,768 ratings in each enclosure | `--make-room` | 0.3 s | 17 MB |
 | | That size, with 32,768 loss tables, alike or not | `--make-room` | 0.3 s | 30 MB |
-| large_refits.sh | 200 dishes, 40 bands, 500 devices, 5 enclosures, 10 other sites | `--make-room` | 1 to 3 s | 38 MB |
-| large.sh | 200 dishes, 200 bands, 500 devices, 20 enclosures, 50 other sites | a judgement | 7 s | 30 MB |
-| channels.sh | One dish and 32,768 bands, each with its own reading, rating and loss table | a judgement | 1 s | 103 MB |
+| time_refit_search.sh | 200 dishes, 40 bands, 500 devices, 5 enclosures, 10 other sites | `--make-room` | 1 to 3 s | 38 MB |
+| time_judging_many_pairs.sh | 200 dishes, 200 bands, 500 devices, 20 enclosures, 50 other sites | a judgement | 7 s | 30 MB |
+| time_judging_many_bands.sh | One dish and 32,768 bands, each with its own reading, rating and loss table | a judgement | 1 s | 103 MB |
 
 These inputs are still slow, or large:
 - **Making room where each refit has a great many conditions.** Every one that's listed is checked at
-  every pair. On large.sh's site, 100 refits with 1,020 conditions each took 10 minutes and 200 MB.
+  every pair. On time_judging_many_pairs.sh's site, 100 refits with 1,020 conditions each took 10 minutes and 200 MB.
   If no refit would do there, it takes 10 to 17 seconds.
-- **Long lists that aren't in order of frequency, with many bands.** channels.sh's site took
+- **Long lists that aren't in order of frequency, with many bands.** time_judging_many_bands.sh's site took
   5 minutes with its permitted readings, its ratings and its loss tables shuffled.
 - **Making room among tens of thousands of devices,** since the time grows with the square of their
   number. With one dish, one band and 3 enclosures, 4,000 took 0.05 seconds and 40,000 took 5.

@@ -2,6 +2,7 @@
 # Makes room at a site of 200 dishes, 40 bands, 500 permitted devices, 5 enclosures and 10 other
 # sites. Each answer has to take under ten seconds, which rules out judging all 2,500 refits in full.
 set -eu
+. "$(dirname "$0")/tools.sh"
 
 # The arguments set awk's variables:
 #   top, dbm: where the pump's reading ends, and the level of a second one in the last band
@@ -11,44 +12,40 @@ set -eu
 #     rises from one device to the next
 #   apart, sites_apart: the metres between dishes and between devices, and between the other sites
 write_site() {
-  awk -v top=500 -v dbm=0 -v loud=-1 -v also_loud=-1 -v short=-1 -v extra=0 -v rise=0 -v apart=1 -v sites_apart=1 "$@" '
-  function span(from, to) { return sprintf("\"mhz\":{\"from\":%d,\"to\":%d}", from, to) }
-  function reading(from, to, level) { return "{" span(from, to) ",\"dbm\":" level "}" }
-  function at(name, east, north) { return sprintf("\"name\":\"%s\",\"position\":{\"east_m\":%d,\"north_m\":%d}", name, east, north) }
-  function put(i, item) { printf "%s%s", (i ? "," : ""), item > file }
-  BEGIN {
+  write_json 'BEGIN {
     file = "observatory.json"
-    put(0, "{\"bands\":[")
-    for (i = 0; i < 40; i++) put(i, "{\"name\":\"b" i "\"," span(100 + 10 * i, 110 + 10 * i) ",\"limit_dbm\":-150}")
-    put(0, "],\"dishes\":[")
-    for (i = 0; i < 200; i++) put(i, "{" at("d" i, i * apart, 0) "}")
-    put(0, "],\"loss_tables\":[{" span(100, 500) ",\"rows\":[")
-    for (i = 0; i < 40; i++) put(i, "{\"distance_m\":" 500 * i ",\"db\":" 100 + i "}")
-    put(0, "]}],\"enclosures\":[")
-    for (i = 0; i < 5; i++) put(i, "{\"name\":\"e" i "\",\"shielding\":[{" span(100, 500) ",\"db\":" 30 + i "}]}")
-    put(0, "],\"permitted\":[")
+    put("{\"bands\":[")
+    for (i = 0; i < 40; i++) item(i, band("b" i, span(100 + 10 * i, 110 + 10 * i), -150))
+    put("],\"dishes\":[")
+    for (i = 0; i < 200; i++) item(i, place("d" i, i * apart, 0))
+    put("],\"loss_tables\":[" open_table(span(100, 500)))
+    for (i = 0; i < 40; i++) item(i, row(500 * i, 100 + i))
+    put("]}],\"enclosures\":[")
+    for (i = 0; i < 5; i++) item(i, open_enclosure("e" i) rating(span(100, 500), 30 + i) "]}")
+    put("],\"permitted\":[")
     for (i = 0; i < 500; i++) {
-      put(i, "{" at("p" i, i * apart, -1000) ",\"emissions\":[" reading(100, i == short ? 490 : 500, -80))
-      if (i == loud) put(1, reading(490, 500, -40))
-      if (i == also_loud) put(1, reading(480, 490, -40))
-      if (extra) put(1, reading(490, 500, extra + rise * i))
-      put(0, "]}")
+      item(i, open_device("p" i, i * apart, -1000) reading(span(100, i == short ? 490 : 500), -80))
+      if (i == loud) put("," reading(span(490, 500), -40))
+      if (i == also_loud) put("," reading(span(480, 490), -40))
+      if (extra) put("," reading(span(490, 500), extra + rise * i))
+      put("]}")
     }
-    put(0, "]}")
+    put("]}")
 
     file = "application.json"
-    put(0, "{\"device\":{" at("pump", 0, 1000) ",\"emissions\":[" reading(100, top, -80) (dbm ? "," reading(490, 500, dbm) : "") "]},\"alternative_sites\":[")
-    for (i = 0; i < 10; i++) put(i, "{" at("s" i, i * sites_apart, 2000) "}")
-    put(0, "]}")
-  }'
+    put("{\"device\":" open_device("pump", 0, 1000) reading(span(100, top), -80))
+    if (dbm) put("," reading(span(490, 500), dbm))
+    put("]},\"alternative_sites\":[")
+    for (i = 0; i < 10; i++) item(i, place("s" i, i * sites_apart, 2000))
+    put("]}")
+  }' -v top=500 -v dbm=0 -v loud=-1 -v also_loud=-1 -v short=-1 -v extra=0 -v rise=0 \
+    -v apart=1 -v sites_apart=1 "$@"
 }
 
-# The limit is on processor time, so that a busy machine doesn't fail the test.
 make_room() {
   write_site "$@"
-  code=0
-  (ulimit -t 10; "$PROGRAM" observatory.json application.json --make-room > out) || code=$?
-  test "$code" = 1 || { echo "$*: expected exit code 1, but got $code"; exit 1; }
+  echo "making room with $*"  # It says which site a failure is about.
+  expect_exit 1 within 10 "$PROGRAM" observatory.json application.json --make-room
 }
 
 expect_no_refit() {
