@@ -4,7 +4,7 @@ import ./equipment { Source }
 import ./gaps { Gap }
 import ./indexed { IndexedObservatory }
 import ./observatory { Band, Observatory }
-import ./paths { BandLoss }
+import ./paths { LossTable }
 import ./power { Milliwatts, Rounded }
 import ./ranking { most_named }
 import ./rules { limit_at, pairs_alone, permitted_at, ratio }
@@ -96,7 +96,7 @@ pub fn audit(observatory: Observatory) -> Audit {
 fn BandAudit.new(
   indexed: IndexedObservatory,
   band: Band,
-  loss: BandLoss,
+  loss: LossTable?,
   pairs: [Check],
 ) -> BandAudit {
   proved require identical(pairs, pairs_alone(indexed.observatory, band))
@@ -126,7 +126,7 @@ fn setter_of(room: Rounded?, worst: Check, pairs: [Check]) -> Check? {
 }
 
 // Ranks the permitted devices by what they put into a known pair, as a report would show it.
-fn DishAudit.new(pair: Check, sources: [(Str, Source)], loss: BandLoss) -> DishAudit {
+fn DishAudit.new(pair: Check, sources: [(Str, Source)], loss: LossTable?) -> DishAudit {
   claim identical(result.pair, pair)
 
   all = sources.map(((device, source)) => Contribution {

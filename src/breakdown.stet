@@ -2,8 +2,9 @@
 import ./checks { Survey }
 import ./equipment { Source }
 import ./indexed { Housing, IndexedObservatory }
+import ./merged_loss { merged_for }
 import ./observatory { Band, Observatory }
-import ./paths { BandLoss }
+import ./paths { LossTable }
 import ./power { Decibels, Milliwatts }
 import ./rules { permitted_at, powers_at, source_of, with_refit }
 
@@ -11,11 +12,11 @@ import ./rules { permitted_at, powers_at, source_of, with_refit }
 pub type Breakdown {
   pub readonly observatory: read Observatory,
   pub readonly band: Band,
-  loss: BandLoss,
+  loss: LossTable?,
   sources: List<Source>,
   powers: List<List<Milliwatts?>>,
 }
-  claim identical(@loss.merged, paths.merged_for(@observatory.loss_tables, @band.mhz))
+  claim identical(@loss, merged_for(@observatory.loss_tables, @band.mhz))
   claim @sources.size == @observatory.permitted.size
   claim every i, device in @observatory.permitted {
     identical(@sources[i], source_of(device, @band))

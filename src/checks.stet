@@ -1,8 +1,9 @@
 // Checks one band at each dish, with the proposed device added to the permitted ones.
 import ./equipment { Device, Source }
 import ./indexed { IndexedObservatory }
+import ./merged_loss { merged_for }
 import ./observatory { Band, Dish, Observatory }
-import ./paths { BandLoss }
+import ./paths { LossTable }
 import ./power { Dbm, Milliwatts }
 import ./rules {
   fits, is_protected, pair_at, pairs_at, permitted_at, protects, received, source_of,
@@ -37,12 +38,12 @@ pub data Check {
 pub type Survey {
   pub readonly observatory: ProofOnly<Observatory>,
   pub readonly band: Band,
-  pub readonly loss: BandLoss,
+  pub readonly loss: LossTable?,
   dishes: [Dish],
   permitted: List<Milliwatts?>,
 }
   claim identical(@dishes, @observatory.dishes)
-  claim identical(@loss.merged, paths.merged_for(@observatory.loss_tables, @band.mhz))
+  claim identical(@loss, merged_for(@observatory.loss_tables, @band.mhz))
   claim @permitted.size == @observatory.dishes.size
   claim every i, dish in @observatory.dishes {
     identical(@permitted[i], permitted_at(@observatory, @band, dish))
@@ -79,7 +80,7 @@ pub fn is_within(limit: Milliwatts, permitted: Milliwatts?, proposed: Milliwatts
 }
 
 // Floats that are added in the same order have the same sum.
-proof fn sums_agree(sources: [Source], powers: [Milliwatts?], dish: Dish, loss: BandLoss) {
+proof fn sums_agree(sources: [Source], powers: [Milliwatts?], dish: Dish, loss: LossTable?) {
   require sources.size == powers.size
   require every i, source in sources {
     identical(source.received_at(dish.position, loss), powers[i])
@@ -123,12 +124,12 @@ pub fn Survey.of_totals(
   observatory: ProofOnly<Observatory>,
   band: Band,
   dishes: [Dish],
-  loss: BandLoss,
+  loss: LossTable?,
   take permitted: List<Milliwatts?>,
 ) -> Survey {
   from dishes
   proved require identical(dishes, observatory.dishes)
-  proved require identical(loss.merged, paths.merged_for(observatory.loss_tables, band.mhz))
+  proved require identical(loss, merged_for(observatory.loss_tables, band.mhz))
   proved require permitted.size == observatory.dishes.size and every i, dish in observatory.dishes {
     identical(permitted[i], permitted_at(observatory, band, dish))
   }

@@ -1,5 +1,5 @@
 // What a device gives off, and how much of that an enclosure holds back.
-import ./paths { BandLoss, Position }
+import ./paths { LossTable, Position }
 import ./power { Dbm, Decibels, Milliwatts }
 import ./span_index { Spanning }
 import ./spectrum { Span }
@@ -70,15 +70,18 @@ pub fn Enclosure.shielding_in(self, band: Span) -> Decibels {
 }
 
 // Returns the power that reaches a dish, or none if the emission or the loss isn't known.
-pub fn Source.received_at(self, dish: Position, loss: BandLoss) -> Milliwatts? {
-  claim (result is none) == (@emitted is none or loss.at(@position.distance_to(dish)) is none)
+pub fn Source.received_at(self, dish: Position, loss: LossTable?) -> Milliwatts? {
+  claim (result is not none)
+    == (@emitted is not none
+      and loss is some(merged)
+      and merged.at(@position.distance_to(dish)) is not none)
 
   escaping = power.reduced(try @emitted, @shielding)
-  power.reduced(escaping, try loss.at(@position.distance_to(dish)))
+  power.reduced(escaping, try (try loss).at(@position.distance_to(dish)))
 }
 
 // Returns the power that reaches a dish from all the sources, or none if any one's isn't known.
-pub fn total_at(sources: [Source], dish: Position, loss: BandLoss) -> Milliwatts? {
+pub fn total_at(sources: [Source], dish: Position, loss: LossTable?) -> Milliwatts? {
   claim (result is none) == sources.any(source => source.received_at(dish, loss) is none)
   claim if result is some(total) {
     identical(total, sources.sum(source => source.received_at(dish, loss) else 0.0))

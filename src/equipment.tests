@@ -42,9 +42,7 @@ test "an enclosure gets no credit in a band that it isn't rated for throughout" 
 const dish = Position { east_m: 0.0, north_m: 0.0 }
 
 // Loses 10 dB from 100 m, and 20 dB from 1 km.
-fn loss() -> BandLoss {
-  BandLoss.new([loss_table(1400, 1427, [(100.0, 10.0), (1000.0, 20.0)])], hydrogen.mhz)
-}
+fn loss() -> LossTable { loss_table(1400, 1427, [(100.0, 10.0), (1000.0, 20.0)]) }
 
 fn source_at(
   east_m: paths.Coordinate,

@@ -2,7 +2,7 @@
 import json { Json }
 import ./checks { Check }
 import ./indexed { IndexedDevice, IndexedObservatory }
-import ./paths { BandLoss }
+import ./paths { LossTable }
 
 // Each of these holds names.
 pub type Gap =
@@ -28,7 +28,7 @@ pub fn find(
   for pairs in unknown.chunks_by(pair => pair.band.name[..]) {
     band = pairs[0].band
     loss = indexed.loss_in(band)
-    if loss.merged is none { found.add(:no_loss_table(NoLossTable { band: band.name })) }
+    if loss is none { found.add(:no_loss_table(NoLossTable { band: band.name })) }
 
     if applicant is some(proposed) { add_gaps_of(edit found, proposed, pairs, loss) }
     for device in indexed.permitted { add_gaps_of(edit found, device, pairs, loss) }
@@ -37,16 +37,16 @@ pub fn find(
   found.keys()
 }
 
-fn add_gaps_of(edit found: Set<Gap>, suspect: IndexedDevice, pairs: [Check], loss: BandLoss) {
+fn add_gaps_of(edit found: Set<Gap>, suspect: IndexedDevice, pairs: [Check], loss: LossTable?) {
   device = suspect.device
   band = pairs[0].band
   if suspect.source_in(band).emitted is none {
     found.add(:unmeasured(Unmeasured { device: device.name, band: band.name }))
   }
 
-  if loss.merged is none { return }
+  merged = loss else return
   for pair in pairs {
-    if loss.at(device.position.distance_to(pair.dish.position)) is none {
+    if merged.at(device.position.distance_to(pair.dish.position)) is none {
       found.add(:too_close(TooClose { device: device.name, dish: pair.dish.name }))
     }
   }

@@ -4,8 +4,9 @@
 // Each lookup is given only the items that touch its band, and is proved to get the same answer as
 // from the whole list.
 import ./equipment { Device, Enclosure, Rating, Reading, Source }
+import ./merged_loss { merged_for }
 import ./observatory { Band, Observatory }
-import ./paths { BandLoss, LossTable }
+import ./paths { LossTable }
 import ./power { Decibels }
 import ./rules { source_of }
 import ./span_index { SpanIndex }
@@ -79,8 +80,9 @@ pub fn IndexedObservatory.new(observatory: Observatory) -> IndexedObservatory {
   }
 }
 
-pub fn IndexedObservatory.loss_in(self, band: Band) -> BandLoss {
-  claim identical(result.merged, paths.merged_for(@observatory.loss_tables, band.mhz))
+// Returns the band's tables as one, or none if they leave part of it out.
+pub fn IndexedObservatory.loss_in(self, band: Band) -> LossTable? {
+  claim identical(result, merged_for(@observatory.loss_tables, band.mhz))
 
-  BandLoss.new(@loss_tables.touching(band.mhz), band.mhz)
+  merged_for(@loss_tables.touching(band.mhz), band.mhz)
 }

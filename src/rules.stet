@@ -1,10 +1,11 @@
 // What reaches a dish, and whether that's too much, for the claims to refer to.
 //
 // This repeats the program's arithmetic on purpose. If the two shared it, one slip would change
-// both and every claim would still hold. They share only three lookups, whose own claims fix their
-// answers: `emitted_in`, `Enclosure.shielding_in` and `paths.merged_for`.
+// both and every claim would still hold. They share only four lookups, whose own claims fix their
+// answers: `emitted_in`, `Enclosure.shielding_in`, `merged_for` and `LossTable.at`.
 import ./checks { Check, Outcome }
 import ./equipment { Device, Enclosure, Source }
+import ./merged_loss { merged_for }
 import ./observatory { Band, Dish, Observatory }
 import ./paths { Position }
 import ./power { Decibels, Milliwatts }
@@ -50,7 +51,7 @@ pub spec fn received(
   band: Band,
   dish: Dish,
 ) -> Milliwatts? {
-  merged = try paths.merged_for(observatory.loss_tables, band.mhz)
+  merged = try merged_for(observatory.loss_tables, band.mhz)
   loss = try merged.at(distance(source.position, dish.position))
   (try source.emitted) / ratio(source.shielding) / ratio(loss)
 }
