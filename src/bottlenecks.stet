@@ -4,13 +4,13 @@
 import ./breakdown { Breakdown, are_breakdowns_of }
 import ./equipment { Device, Source }
 import ./indexed { Housing, IndexedDevice }
-import ./observatory { Observatory }
+import ./observatory { Observatory, power_limit }
 import ./paths { Position }
 import ./permits { Application }
 import ./power { Milliwatts, Rounded }
 import ./remedies { are_housings_of, are_positions_of, lets_in }
 import ./rules { limit_at, received, shielding_of, source_of, total_with, with_refit }
-import ./study { Place, Study, is_quiet_enough }
+import ./study { Place, Study, is_quiet_enough, margin_left_by }
 import ./checks
 
 // One band at one dish, under every refit and every condition.
@@ -106,7 +106,7 @@ fn Bottlenecks.figures_at(self, place: Place) -> Bottleneck {
 
   breakdown = @breakdowns[place.band]
   band = breakdown.band
-  limit = power.from_dbm(@observatory.dishes[place.dish].limit_in(band))
+  limit = power_limit(band, @observatory.dishes[place.dish])
   shielding = @housings.map(housing => housing.shielding_in(band))
   emitted = @applicant.source_in(band).emitted
   totals = List.filled_by(@observatory.permitted.size, index => {
@@ -217,5 +217,5 @@ pub fn Bottlenecks.best_margin(self, index: Size) -> Rounded? {
     least = min(least else share, share)
   }
 
-  -power.to_decibels(try least)
+  margin_left_by(try least)
 }

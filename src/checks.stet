@@ -2,7 +2,7 @@
 import ./equipment { Device, Source }
 import ./indexed { IndexedObservatory }
 import ./merged_loss { merged_for }
-import ./observatory { Band, Dish, Observatory }
+import ./observatory { Band, Dish, Observatory, power_limit }
 import ./paths { LossTable }
 import ./power { Dbm, Milliwatts }
 import ./rules {
@@ -146,10 +146,14 @@ fn Survey.check_at(self, index: Size, source: Source) -> Check {
   claim identical(result, pair_at(@observatory, source, @band, @observatory.dishes[index]))
   claim result.passes() == is_protected(@observatory, source, @band, @observatory.dishes[index])
 
+  @check_with(index, source.received_at(@dishes[index].position, @loss))
+}
+
+// The same, given the power that the proposed device puts into that dish.
+fn Survey.check_with(self, index: Size, proposed: Milliwatts?) -> Check {
   dish = @dishes[index]
   permitted = @permitted[index]
-  proposed = source.received_at(dish.position, @loss)
-  limit = power.from_dbm(dish.limit_in(@band))
+  limit = power_limit(@band, dish)
   Check { band: @band, dish, permitted, proposed, outcome: outcome(limit, permitted, proposed) }
 }
 
@@ -170,28 +174,12 @@ pub fn Survey.checks(self, source: Source) -> List<Check> {
 pub fn Survey.checks_alone(self) -> List<Check> {
   claim identical(result, rules.pairs_alone(@observatory, @band))
 
-  var all = List<Check>()
-  for at, dish in @dishes {
-    permitted = @permitted[at]
-    limit = power.from_dbm(dish.limit_in(@band))
-    all.push(Check {
-      band: @band,
-      dish,
-      permitted,
-      proposed: 0.0,
-      outcome: outcome(limit, permitted, 0.0),
-    })
-  }
-
-  all
+  List.filled_by(@dishes.size, at => @check_with(at, 0.0))
 }
 
 // What the permitted equipment is known to put into each dish, as a multiple of its limit.
 pub fn Survey.known_shares(self) -> List<F64> {
-  List.filled_by(
-    @dishes.size,
-    at => (@permitted[at] else 0.0) / power.from_dbm(@dishes[at].limit_in(@band)),
-  )
+  List.filled_by(@dishes.size, at => (@permitted[at] else 0.0) / power_limit(@band, @dishes[at]))
 }
 
 // The index of the first dish at which the band isn't protected.
@@ -208,7 +196,7 @@ pub fn Survey.first_failure(self, source: Source) -> Size? {
 pub fn Check.passes(self) -> Bool { @outcome == :within_limit }
 
 // The dish's own limit in the band.
-pub fn Check.limit(self) -> Milliwatts { power.from_dbm(@dish.limit_in(@band)) }
+pub fn Check.limit(self) -> Milliwatts { power_limit(@band, @dish) }
 
 // The same, as a report gives it.
 pub fn Check.reported_limit(self) -> Dbm {

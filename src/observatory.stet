@@ -2,7 +2,7 @@
 import unicode
 import ./equipment { Device, Enclosure, Rating }
 import ./paths { LossTable, Position }
-import ./power { Dbm }
+import ./power { Dbm, Milliwatts }
 import ./spectrum { Span }
 
 // `limit_dbm` is the most power that a dish may receive in the whole band, from all equipment,
@@ -16,6 +16,9 @@ pub data Dish { name: Text, position: Position, stricter_db: Strictness = 0.0 }
 
 // In dBm. An Observatory keeps it in Dbm's range for its own bands and dishes.
 pub fn Dish.limit_in(self, band: Band) -> F64 { band.limit_dbm - @stricter_db }
+
+// The same, as a power.
+pub fn power_limit(band: Band, dish: Dish) -> Milliwatts { power.from_dbm(dish.limit_in(band)) }
 
 // With no bands or no dishes, anything at all would be permitted. A name that's used twice would
 // make a report ambiguous.

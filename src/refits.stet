@@ -167,7 +167,7 @@ fn find_best(observatory: Observatory, application: Application) -> List<DeviceR
   studied = Study.new(indexed, application.device)
   breakdowns = observatory.bands.map(band => Breakdown.new(indexed, band))
   var bottlenecks = Bottlenecks.new(observatory, application, breakdowns)
-  bottlenecks.add(studied.fullest())
+  bottlenecks.add(studied.fullest().pair)
 
   var untried: List<Size> = List.filled_by(observatory.permitted.size, index => index)
   var found = List<DeviceRefits>()
@@ -287,7 +287,7 @@ fn refits_of(
       bottlenecks.add_failures(refitted, index, at)
     }
 
-    bottlenecks.add(refitted.fullest())
+    bottlenecks.add(refitted.fullest().pair)
   }
 
   refits

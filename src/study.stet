@@ -30,6 +30,9 @@ pub type Study {
 // A pair, by the indexes of its band and its dish.
 pub data Place { band: Size, dish: Size }
 
+// The pair at which the permitted equipment alone is known to have the largest share of the limit.
+pub data Fullest { pair: Place, share: F64 }
+
 // Whether every band is protected at every dish.
 pub spec fn is_quiet_enough(observatory: Observatory, device: Device) -> Bool {
   opaque
@@ -118,20 +121,19 @@ pub fn Study.moved_to(self, changed: ProofOnly<Observatory>, take surveys: List<
   }
 }
 
-// The pair at which the permitted equipment alone is known to have the largest share of the limit.
-pub fn Study.fullest(self) -> Place {
+pub fn Study.fullest(self) -> Fullest {
   shares = @surveys.flat_map(survey => survey.known_shares())
   at = shares.find_max_by(share => share) else panic("there's a band and a dish")
   dishes = shares.size / @surveys.size
-  Place { band: at / dishes, dish: at % dishes }
+  Fullest { pair: Place { band: at / dishes, dish: at % dishes }, share: shares[at] }
 }
 
-// How many dB under the limit the permitted equipment alone is, at its fullest band and dish,
-// rounded down. There has to be some, and its totals have to be known.
-pub fn Study.margin(self) -> Rounded {
-  shares = @surveys.flat_map(survey => survey.known_shares())
-  -power.to_decibels(shares.max() else panic("there's a band and a dish"))
-}
+// How many dB under the limit the permitted equipment alone is, at its fullest band and dish. There
+// has to be some, and its totals have to be known.
+pub fn Study.margin(self) -> Rounded { margin_left_by(@fullest().share) }
+
+// How many dB under its limit this share of it is, rounded down. The share has to be above zero.
+pub fn margin_left_by(share: F64) -> Rounded { -power.to_decibels(share) }
 
 // Checks the device as it is, in every band at every dish.
 pub fn Study.checks(self) -> List<Check> {
