@@ -1,10 +1,9 @@
 // Judges the permitted equipment alone, and says how much room it leaves in each band.
+import ./band_view { BandView }
 import ./checks { Check, Survey }
-import ./equipment { Source }
 import ./gaps { Gap }
 import ./indexed { IndexedObservatory }
 import ./observatory { Band, Observatory }
-import ./paths { LossTable }
 import ./power { Milliwatts, Rounded }
 import ./ranking { most_named }
 import ./rules { limit_at, pairs_alone, permitted_at, ratio }
@@ -84,24 +83,19 @@ pub fn audit(observatory: Observatory) -> Audit {
 
     invariant identical(failures, failures_in(observatory, observatory.bands[..at]))
 
-    survey = Survey.new(indexed, band)
-    pairs = survey.checks_alone()
-    bands.push(BandAudit.new(indexed, band, survey.loss, pairs))
+    view = BandView.new(indexed, band)
+    pairs = Survey.new(view).checks_alone()
+    bands.push(BandAudit.new(view, pairs))
     failures.append(pairs.filter(pair => not pair.passes()))
   }
 
   Audit { bands, gaps: gaps.find(indexed, none, failures), failures }
 }
 
-fn BandAudit.new(
-  indexed: IndexedObservatory,
-  band: Band,
-  loss: LossTable?,
-  pairs: [Check],
-) -> BandAudit {
-  proved require identical(pairs, pairs_alone(indexed.observatory, band))
-  claim is_audit_of(result, indexed.observatory, band)
-  claim if result.room is some(room) { is_there(room, indexed.observatory, band) }
+fn BandAudit.new(view: BandView, pairs: [Check]) -> BandAudit {
+  proved require identical(pairs, pairs_alone(view.observatory, view.band))
+  claim is_audit_of(result, view.observatory, view.band)
+  claim if result.room is some(room) { is_there(room, view.observatory, view.band) }
 
   worst = checks.worst_of(pairs)
   room = room_in(pairs)
@@ -109,9 +103,8 @@ fn BandAudit.new(
     return BandAudit { worst, room, largest: [], others: none, room_set_by: none }
   }
 
-  sources = indexed.permitted.map(each => (each.device.name[..], each.source_in(band)))
-  DishAudit { largest, others, .. } = DishAudit.new(worst, sources, loss)
-  room_set_by = setter_of(room, worst, pairs).map(pair => DishAudit.new(pair, sources, loss))
+  DishAudit { largest, others, .. } = DishAudit.new(worst, view)
+  room_set_by = setter_of(room, worst, pairs).map(pair => DishAudit.new(pair, view))
   BandAudit { worst, room, largest, others, room_set_by }
 }
 
@@ -126,12 +119,12 @@ fn setter_of(room: Rounded?, worst: Check, pairs: [Check]) -> Check? {
 }
 
 // Ranks the permitted devices by what they put into a known pair, as a report would show it.
-fn DishAudit.new(pair: Check, sources: [(Str, Source)], loss: LossTable?) -> DishAudit {
+fn DishAudit.new(pair: Check, view: BandView) -> DishAudit {
   claim identical(result.pair, pair)
 
-  all = sources.map(((device, source)) => Contribution {
-    device,
-    power: source.received_at(pair.dish.position, loss)
+  all = List.filled_by(view.sources.size, at => Contribution {
+    device: view.observatory.permitted[at].name,
+    power: view.sources[at].received_at(pair.dish.position, view.loss)
       else panic("each part of a known total is known"),
   })
 

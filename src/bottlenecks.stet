@@ -105,7 +105,7 @@ fn Bottlenecks.figures_at(self, place: Place) -> Bottleneck {
   claim is_accurate(result, @observatory, @application.device, @positions, @housings)
 
   breakdown = @breakdowns[place.band]
-  band = breakdown.band
+  band = breakdown.view.band
   limit = power_limit(band, @observatory.dishes[place.dish])
   shielding = @housings.map(housing => housing.shielding_in(band))
   emitted = @applicant.source_in(band).emitted

@@ -1,6 +1,6 @@
 // Checks one band at each dish, with the proposed device added to the permitted ones.
+import ./band_view { BandView }
 import ./equipment { Device, Source }
-import ./indexed { IndexedObservatory }
 import ./merged_loss { merged_for }
 import ./observatory { Band, Dish, Observatory, power_limit }
 import ./paths { LossTable }
@@ -38,7 +38,7 @@ pub data Check {
 pub type Survey {
   pub readonly observatory: ProofOnly<Observatory>,
   pub readonly band: Band,
-  pub readonly loss: LossTable?,
+  loss: LossTable?,
   dishes: [Dish],
   permitted: List<Milliwatts?>,
 }
@@ -96,12 +96,10 @@ proof fn sums_agree(sources: [Source], powers: [Milliwatts?], dish: Dish, loss: 
   }
 }
 
-pub fn Survey.new(indexed: IndexedObservatory, band: Band) -> Survey {
-  claim identical(result.observatory, indexed.observatory) and identical(result.band, band)
+pub fn Survey.new(take view: BandView) -> Survey {
+  claim identical(result.observatory, view.observatory) and identical(result.band, view.band)
 
-  observatory = indexed.observatory
-  loss = indexed.loss_in(band)
-  sources = indexed.permitted.map(device => device.source_in(band))
+  BandView { observatory, band, loss, sources } = view
   var permitted = List<Milliwatts?>()
   for at, dish in observatory.dishes {
     invariant permitted.size == at

@@ -1,11 +1,11 @@
-import ./indexed { IndexedDevice }
+import ./indexed { IndexedDevice, IndexedObservatory }
 import ./samples { device, half_measured, hydrogen, karoo }
 
 // The outcomes in the hydrogen band, at the west dish and then the east one.
 fn outcomes(permitted: [Device], proposed: Device) -> List<Outcome> {
   observatory = karoo(permitted)
   indexed = IndexedObservatory.new(observatory)
-  survey = Survey.new(indexed, hydrogen)
+  survey = Survey.new(BandView.new(indexed, hydrogen))
   survey.checks(IndexedDevice.new(proposed).source_in(hydrogen)).map(each => each.outcome)
 }
 

@@ -1,4 +1,5 @@
 // Finds the permitted devices whose rehousing would let a refused device in.
+import ./band_view { BandView }
 import ./bottlenecks { Bottlenecks }
 import ./breakdown { Breakdown, are_breakdowns_of }
 import ./equipment { Device, Enclosure }
@@ -165,7 +166,7 @@ fn find_best(observatory: Observatory, application: Application) -> List<DeviceR
 
   indexed = IndexedObservatory.new(observatory)
   studied = Study.new(indexed, application.device)
-  breakdowns = observatory.bands.map(band => Breakdown.new(indexed, band))
+  breakdowns = observatory.bands.map(band => Breakdown.new(BandView.new(indexed, band)))
   var bottlenecks = Bottlenecks.new(observatory, application, breakdowns)
   bottlenecks.add(studied.fullest().pair)
 

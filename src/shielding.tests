@@ -1,3 +1,4 @@
+import ./band_view { BandView }
 import ./equipment { Device }
 import ./indexed { IndexedDevice, IndexedObservatory }
 import ./samples { device, enclosure, half_measured, hydrogen, karoo }
@@ -5,7 +6,8 @@ import ./samples { device, enclosure, half_measured, hydrogen, karoo }
 fn needed(permitted: [Device], proposed: Device, band: Band = hydrogen) -> Needed? {
   observatory = karoo(permitted)
   indexed = IndexedObservatory.new(observatory)
-  need_in(Survey.new(indexed, band), IndexedDevice.new(proposed).source_in(band)).db
+  survey = Survey.new(BandView.new(indexed, band))
+  need_in(survey, IndexedDevice.new(proposed).source_in(band)).db
 }
 
 test "a device alone needs as much as it's over the limit at its worst dish, rounded up" {

@@ -1,5 +1,6 @@
 // One device against a whole observatory. What doesn't depend on the device's site or enclosure is
 // worked out once.
+import ./band_view { BandView }
 import ./checks { Check, Survey }
 import ./equipment { Device, Enclosure, Source }
 import ./indexed { Housing, IndexedDevice, IndexedObservatory }
@@ -96,7 +97,7 @@ pub fn Study.new(indexed: IndexedObservatory, device: Device) -> Study {
 
   observatory = indexed.observatory
   proposed = IndexedDevice.new(device)
-  surveys = observatory.bands.map(band => Survey.new(indexed, band))
+  surveys = observatory.bands.map(band => Survey.new(BandView.new(indexed, band)))
   sources = observatory.bands.map(band => proposed.source_in(band))
   enclosures = observatory.enclosures.map(enclosure => Frozen.of(enclosure))
   Study { observatory: proof_only(observatory), device, enclosures, surveys, sources }
