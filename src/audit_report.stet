@@ -1,6 +1,6 @@
 // An audit as it's handed out, with names in place of records and decibels in place of power.
 import json { Json }
-import ./audits { Audit, BandAudit, Contribution }
+import ./audits { Audit, BandAudit, Contribution, DishAudit }
 import ./checks { Check, Outcome }
 import ./gaps { Gap }
 import ./power { Dbm, Rounded }
@@ -83,17 +83,27 @@ pub fn AuditReport.new(audit: Audit) -> AuditReport {
 }
 
 fn Band.new(audited: BandAudit) -> Band {
+  (devices, others) = shown_at(audited.worst, audited.largest, audited.others)
   Band {
     worst: Pair.new(audited.worst),
     room_dbm: audited.room,
-    devices: audited.largest.map(each => Device.new(each, audited.worst)),
-    others: audited.others.map(rest => Others.new(rest)),
-    room_set_by: audited.room_set_by.map(setter => Dish {
-      pair: Pair.new(setter.pair),
-      devices: setter.largest.map(each => Device.new(each, setter.pair)),
-      others: setter.others.map(rest => Others.new(rest)),
-    }),
+    devices,
+    others,
+    room_set_by: audited.room_set_by.map(setter => Dish.new(setter)),
   }
+}
+
+fn Dish.new(audited: DishAudit) -> Dish {
+  (devices, others) = shown_at(audited.pair, audited.largest, audited.others)
+  Dish { pair: Pair.new(audited.pair), devices, others }
+}
+
+fn shown_at(
+  pair: Check,
+  largest: [Contribution],
+  others: audits.Others?,
+) -> (List<Device>, Others?) {
+  (largest.map(each => Device.new(each, pair)), others.map(rest => Others.new(rest)))
 }
 
 fn Device.new(part: Contribution, pair: Check) -> Device {

@@ -3,7 +3,7 @@ import ./band_view { BandView }
 import ./checks { Check, Survey }
 import ./gaps { Gap }
 import ./indexed { IndexedObservatory }
-import ./observatory { Band, Observatory }
+import ./observatory { Band, Dish, Observatory }
 import ./power { Milliwatts, Rounded }
 import ./ranking { most_named }
 import ./rules { limit_at, pairs_alone, permitted_at, ratio }
@@ -103,7 +103,7 @@ fn BandAudit.new(view: BandView, pairs: [Check]) -> BandAudit {
     return BandAudit { worst, room, largest: [], others: none, room_set_by: none }
   }
 
-  DishAudit { largest, others, .. } = DishAudit.new(worst, view)
+  (largest, others) = contributions_to(worst.dish, view)
   room_set_by = setter_of(room, worst, pairs).map(pair => DishAudit.new(pair, view))
   BandAudit { worst, room, largest, others, room_set_by }
 }
@@ -118,21 +118,27 @@ fn setter_of(room: Rounded?, worst: Check, pairs: [Check]) -> Check? {
   pairs.first_where(pair => room_in([pair]) == room) else panic("some dish has the least room")
 }
 
-// Ranks the permitted devices by what they put into a known pair, as a report would show it.
 fn DishAudit.new(pair: Check, view: BandView) -> DishAudit {
   claim identical(result.pair, pair)
 
+  (largest, others) = contributions_to(pair.dish, view)
+  DishAudit { pair, largest, others }
+}
+
+// Returns the devices that put most into a dish, by their levels as a report would show them, and
+// then the rest together. The dish's total has to be known.
+fn contributions_to(dish: Dish, view: BandView) -> (List<Contribution>, Others?) {
   all = List.filled_by(view.sources.size, at => Contribution {
     device: view.observatory.permitted[at].name,
-    power: view.sources[at].received_at(pair.dish.position, view.loss)
+    power: view.sources[at].received_at(dish.position, view.loss)
       else panic("each part of a known total is known"),
   })
 
   ranked = ranking.largest_first(all.map(each => power.to_decibels(each.power))).map(at => all[at])
   largest = ranked.first_items(most_named)
   rest = ranked[largest.size..]
-  others = Others { count: rest.size, power: rest.sum(each => each.power) }
-  DishAudit { pair, largest, others: if rest.is_empty() { none } else { others } }
+  if rest.is_empty() { return (largest, none) }
+  (largest, Others { count: rest.size, power: rest.sum(each => each.power) })
 }
 
 // Returns the room that's left at all of these dishes, in one band.
