@@ -182,8 +182,7 @@ Read its fields as usual, or all of it as `.value`. `remedy.applied_to(device)` 
 **Proved** of the library, for every call that returns. A *pair* is one band at one dish, and its
 *limit* is always the dish's own: the band's, less that dish's `stricter_db`. Powers are worked out
 in floating point, and a total may be over its limit by one part in a trillion. The numbers in
-brackets are NOTES.md's rules, and src/rules.stet has the arithmetic that the claims go by. The
-proofs assume that an observatory is still valid when a permitted device changes its enclosure.
+brackets are NOTES.md's rules, and src/rules.stet has the arithmetic that the claims go by.
 
 Of the power that reaches a dish:
 - A device's power is the sum of its readings that touch the band, less its own enclosure's

@@ -22,10 +22,10 @@ pub type BandView {
 pub fn BandView.new(indexed: IndexedObservatory, band: Band) -> BandView {
   claim identical(result.observatory, indexed.observatory) and identical(result.band, band)
 
-  BandView {
-    observatory: indexed.observatory,
-    band,
-    loss: indexed.loss_in(band),
-    sources: indexed.permitted.map(device => device.source_in(band)),
-  }
+  observatory = indexed.observatory
+  loss = indexed.loss_in(band)
+  var sources = List<Source>()
+  sources.reserve(indexed.permitted.size)
+  for device in indexed.permitted { sources.push(device.source_in(band)) }
+  BandView { observatory, band, loss, sources }
 }

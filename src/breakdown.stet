@@ -52,13 +52,7 @@ pub fn Breakdown.survey_with(self, index: Size, housing: Housing) -> Survey {
     rules.total_after_refit(@view.observatory, @view.band, dish, index, housing.enclosure)
   }
 
-  Survey.of_totals(
-    proof_only(rules.checked_refit(@view.observatory, index, housing.enclosure)),
-    @view.band,
-    @view.observatory.dishes,
-    @view.loss,
-    totals,
-  )
+  Survey.of_totals(proof_only(changed), @view.band, @view.observatory.dishes, @view.loss, totals)
 }
 
 pub fn Breakdown.received(self, source: Source, dish: Size) -> Milliwatts? {

@@ -2,6 +2,7 @@
 import ./band_view { BandView }
 import ./bottlenecks { Bottlenecks }
 import ./breakdown { Breakdown, are_breakdowns_of }
+import ./checks { Survey }
 import ./equipment { Device, Enclosure }
 import ./indexed { Housing, IndexedObservatory }
 import ./observatory { Observatory }
@@ -308,8 +309,18 @@ fn study_again(
   claim identical(result.observatory, changed) and identical(result.device, studied.device)
 
   housing = Housing.new(enclosure)
-  surveys = breakdowns.map(each => each.survey_with(index, housing))
-  studied.moved_to(proof_only(rules.checked_refit(studied.observatory, index, enclosure)), surveys)
+
+  // This isn't a `map`, since the prover can't follow `survey_with`'s proof-only value through one.
+  var surveys = List<Survey>()
+  for at, each in breakdowns {
+    invariant surveys.size == at and every i, band in studied.observatory.bands[..at] {
+      identical(surveys[i].observatory, changed) and identical(surveys[i].band, band)
+    }
+
+    surveys.push(each.survey_with(index, housing))
+  }
+
+  studied.moved_to(proof_only(changed), surveys)
 }
 
 // Returns none if the application would still be refused.

@@ -213,27 +213,15 @@ pub spec fn is_worst(worst: Check, pairs: [Check]) -> Bool {
 pub spec fn with_refit(observatory: Observatory, index: Int, enclosure: Enclosure?) -> Observatory {
   opaque
 
-  var changed = observatory
-  if 0 <= index < observatory.permitted.size { changed.permitted[index].enclosure = enclosure }
-  changed
-}
+  // Proving this includes proving that the result meets Observatory's `where`.
+  claim result.permitted.size == observatory.permitted.size
 
-// The same, for a `proof_only`, which has to meet Observatory's `where`. The prover can't show that
-// a refit leaves the names distinct, so this goes through code that would test it. It's never run.
-pub spec fn checked_refit(
-  observatory: Observatory,
-  index: Int,
-  enclosure: Enclosure?,
-) -> Observatory {
-  copy_with_refit(observatory, index, enclosure)
-}
+  device = observatory.permitted.get(index) else return observatory
+  permitted = observatory.permitted.with_item_at(index, Device { ..device, enclosure })
 
-fn copy_with_refit(observatory: Observatory, index: Int, enclosure: Enclosure?) -> Observatory {
-  claim identical(result, with_refit(observatory, index, enclosure))
-
-  var changed = copy observatory
-  if 0 <= index < observatory.permitted.size { changed.permitted[index].enclosure = enclosure }
-  changed
+  // The names don't change, so they're still distinct.
+  prove identical(permitted.map(each => each.name), observatory.permitted.map(each => each.name))
+  Observatory { ..observatory, permitted }
 }
 
 // The permitted total, if the device at this index had this much shielding in the band.
