@@ -38,36 +38,43 @@ pub fn Breakdown.new(take view: BandView) -> Breakdown {
 }
 
 // Surveys the band as it would be with the device at this index in another enclosure.
-pub fn Breakdown.survey_with(self, index: Size, housing: Housing) -> Survey {
+pub fn Breakdown.survey_with(self, device_index: Size, housing: Housing) -> Survey {
   from self
-  spec changed = with_refit(@view.observatory, index, housing.enclosure)
-  proved require index < @view.observatory.permitted.size
+  spec changed = with_refit(@view.observatory, device_index, housing.enclosure)
+  proved require device_index < @view.observatory.permitted.size
   claim identical(result.observatory, changed) and identical(result.band, @view.band)
 
   shielding = housing.shielding_in(@view.band)
-  totals = List.filled_by(@powers.size, dish => @total_with(dish, index, shielding))
+  totals =
+    List.filled_by(@powers.size, dish_index => @total_with(dish_index, device_index, shielding))
   prove every i, dish in @view.observatory.dishes {
     identical(totals[i], permitted_at(changed, @view.band, dish))
   } by {
-    rules.total_after_refit(@view.observatory, @view.band, dish, index, housing.enclosure)
+    rules.total_after_refit(@view.observatory, @view.band, dish, device_index, housing.enclosure)
   }
 
   Survey.of_totals(proof_only(changed), @view.band, @view.observatory.dishes, @view.loss, totals)
 }
 
-pub fn Breakdown.received(self, source: Source, dish: Size) -> Milliwatts? {
-  require dish < @view.observatory.dishes.size
+pub fn Breakdown.received(self, source: Source, dish_index: Size) -> Milliwatts? {
+  require dish_index < @view.observatory.dishes.size
   claim identical(
     result,
-    rules.received(@view.observatory, source, @view.band, @view.observatory.dishes[dish]),
+    rules.received(@view.observatory, source, @view.band, @view.observatory.dishes[dish_index]),
   )
 
-  source.received_at(@view.observatory.dishes[dish].position, @view.loss)
+  source.received_at(@view.observatory.dishes[dish_index].position, @view.loss)
 }
 
 // The total at one dish, if the device at this index had this much shielding.
-pub fn Breakdown.total_with(self, dish: Size, index: Size, shielding: Decibels) -> Milliwatts? {
-  require dish < @view.observatory.dishes.size, index < @view.observatory.permitted.size
+pub fn Breakdown.total_with(
+  self,
+  dish_index: Size,
+  device_index: Size,
+  shielding: Decibels,
+) -> Milliwatts? {
+  require dish_index < @view.observatory.dishes.size,
+    device_index < @view.observatory.permitted.size
 
   // It's the total that a fresh survey would find, to the last bit.
   claim identical(
@@ -75,21 +82,21 @@ pub fn Breakdown.total_with(self, dish: Size, index: Size, shielding: Decibels) 
     rules.total_with(
       @view.observatory,
       @view.band,
-      @view.observatory.dishes[dish],
-      index,
+      @view.observatory.dishes[dish_index],
+      device_index,
       shielding,
     ),
   )
 
   // Subtracting the old part would lose the small ones, and wouldn't round as a judgement does.
-  own = @received(Source { ..@view.sources[index], shielding }, dish)
-  spec parts = @powers[dish].with_item_at(index, own)
+  own = @received(Source { ..@view.sources[device_index], shielding }, dish_index)
+  spec parts = @powers[dish_index].with_item_at(device_index, own)
   var total = 0.0
-  for at, other in @powers[dish] {
+  for at, other in @powers[dish_index] {
     invariant every done in parts[..at] { done is not none }
     invariant identical(total, parts[..at].sum(each => each else 0.0))
 
-    part = if at == index { own } else { other }
+    part = if at == device_index { own } else { other }
     total += try part
   }
 

@@ -246,47 +246,53 @@ fn candidates_among(devices: [Size], bottlenecks: Bottlenecks) -> List<Candidate
 
 // Tries one permitted device in each enclosure.
 fn refits_of(
-  index: Size,
+  device_index: Size,
   application: Application,
   studied: Study,
   breakdowns: [Breakdown],
   edit bottlenecks: Bottlenecks,
 ) -> List<Refit> {
   spec observatory = studied.observatory
-  proved require index < observatory.permitted.size
+  proved require device_index < observatory.permitted.size
   proved require identical(studied.device, application.device)
   proved require are_breakdowns_of(breakdowns, observatory)
   proved require identical(bottlenecks.observatory, observatory)
     and identical(bottlenecks.application, application)
   claim identical(bottlenecks.observatory, observatory)
     and identical(bottlenecks.application, application)
-  claim are_refits_of(result, observatory, application, index, observatory.enclosures)
-  claim result.is_empty() == not has_refit(observatory, application, index)
+  claim are_refits_of(result, observatory, application, device_index, observatory.enclosures)
+  claim result.is_empty() == not has_refit(observatory, application, device_index)
 
   var refits = List<Refit>()
-  for at, enclosure in studied.enclosures {
+  for enclosure_index, enclosure in studied.enclosures {
     invariant identical(bottlenecks.observatory, observatory)
     invariant identical(bottlenecks.application, application)
-    invariant are_refits_of(refits, observatory, application, index, observatory.enclosures[..at])
+    invariant are_refits_of(
+      refits,
+      observatory,
+      application,
+      device_index,
+      observatory.enclosures[..enclosure_index],
+    )
 
-    if bottlenecks.rule_out(index, at) {
-      prove not counts(observatory, application, index, enclosure)
+    if bottlenecks.is_ruled_out(device_index, enclosure_index) {
+      prove not counts(observatory, application, device_index, enclosure)
       continue
     }
 
-    refitted = study_again(studied, breakdowns, index, enclosure)
+    refitted = study_again(studied, breakdowns, device_index, enclosure)
     outcome = outcome_of(refitted, enclosure, application.alternative_sites)
-    prove (outcome is not none) == counts(observatory, application, index, enclosure)
+    prove (outcome is not none) == counts(observatory, application, device_index, enclosure)
     if outcome is some(refit) {
       prove is_borne_out(
         refit,
-        with_refit(observatory, index, refit.enclosure),
+        with_refit(observatory, device_index, refit.enclosure),
         application.device,
         application.alternative_sites,
       )
       refits.push(refit)
     } else {
-      bottlenecks.add_failures(refitted, index, at)
+      bottlenecks.add_failures(refitted, device_index, enclosure_index)
     }
 
     bottlenecks.add(refitted.fullest().pair)
@@ -299,12 +305,12 @@ fn refits_of(
 fn study_again(
   studied: Study,
   breakdowns: [Breakdown],
-  index: Size,
+  device_index: Size,
   enclosure: Enclosure,
 ) -> Study {
   from studied, breakdowns
-  spec changed = with_refit(studied.observatory, index, enclosure)
-  proved require index < studied.observatory.permitted.size
+  spec changed = with_refit(studied.observatory, device_index, enclosure)
+  proved require device_index < studied.observatory.permitted.size
   proved require are_breakdowns_of(breakdowns, studied.observatory)
   claim identical(result.observatory, changed) and identical(result.device, studied.device)
 
@@ -317,10 +323,10 @@ fn study_again(
       identical(surveys[i].observatory, changed) and identical(surveys[i].band, band)
     }
 
-    surveys.push(each.survey_with(index, housing))
+    surveys.push(each.survey_with(device_index, housing))
   }
 
-  studied.moved_to(proof_only(changed), surveys)
+  studied.with_surveys(proof_only(changed), surveys)
 }
 
 // Returns none if the application would still be refused.

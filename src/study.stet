@@ -29,10 +29,10 @@ pub type Study {
   }
 
 // A pair, by the indexes of its band and its dish.
-pub data Place { band: Size, dish: Size }
+pub data PairIndex { band_index: Size, dish_index: Size }
 
 // The pair at which the permitted equipment alone is known to have the largest share of the limit.
-pub data Fullest { pair: Place, share: F64 }
+pub data Fullest { pair: PairIndex, share: F64 }
 
 // Whether every band is protected at every dish.
 pub spec fn is_quiet_enough(observatory: Observatory, device: Device) -> Bool {
@@ -104,7 +104,11 @@ pub fn Study.new(indexed: IndexedObservatory, device: Device) -> Study {
 }
 
 // The same device, against other surveys of the same bands.
-pub fn Study.moved_to(self, changed: ProofOnly<Observatory>, take surveys: List<Survey>) -> Study {
+pub fn Study.with_surveys(
+  self,
+  changed: ProofOnly<Observatory>,
+  take surveys: List<Survey>,
+) -> Study {
   proved require identical(changed.bands, @observatory.bands)
   proved require identical(changed.enclosures, @observatory.enclosures)
   proved require surveys.size == changed.bands.size and every i, band in changed.bands {
@@ -126,7 +130,10 @@ pub fn Study.fullest(self) -> Fullest {
   shares = @surveys.flat_map(survey => survey.known_shares())
   at = shares.find_max_by(share => share) else panic("there's a band and a dish")
   dishes = shares.size / @surveys.size
-  Fullest { pair: Place { band: at / dishes, dish: at % dishes }, share: shares[at] }
+  Fullest {
+    pair: PairIndex { band_index: at / dishes, dish_index: at % dishes },
+    share: shares[at],
+  }
 }
 
 // How many dB under the limit the permitted equipment alone is, at its fullest band and dish. There
@@ -161,13 +168,20 @@ pub fn Study.passes(self, position: Position, enclosure: read Enclosure?) -> Boo
   @first_failure(position, Housing.new(enclosure)) is none
 }
 
-pub fn Study.first_failure(self, position: Position, housing: Housing) -> Place? {
+pub fn Study.first_failure(self, position: Position, housing: Housing) -> PairIndex? {
   claim (result is none)
     == is_quiet_enough(@observatory, Device { ..@device, position, enclosure: housing.enclosure })
 
-  for band, survey in @surveys {
-    source = Source { ..@sources[band], position, shielding: housing.shielding_in(survey.band) }
-    if survey.first_failure(source) is some(dish) { return Place { band, dish } }
+  for band_index, survey in @surveys {
+    source = Source {
+      ..@sources[band_index],
+      position,
+      shielding: housing.shielding_in(survey.band),
+    }
+
+    if survey.first_failure(source) is some(dish_index) {
+      return PairIndex { band_index, dish_index }
+    }
   }
 
   none
