@@ -218,6 +218,7 @@ Of `make_room`:
 - It refuses, and looks for refits, exactly when `judge` would refuse. (8)
 - Every device that has a refit is named, or five of them if there are more, and it says whether
   there are. So it names none only if no single refit would do. (8)
+- The devices that are named go from the largest margin down, and equals keep the file's order.
 - A named device's refits are exactly the listed enclosures that would let the applicant in, in
   order. Each has the verdict and conditions that `judge` would then give. (1, 8)
 
@@ -240,7 +241,7 @@ Of reports and files:
   room (9), and its figures for the devices.
 - That the rest of `make_room`'s judgement is the same as `judge`'s: whether a permit has conditions,
   which they are, the worst pair, the failures and the shielding.
-- A refit's margin. In both reports, which five devices are given, and in what order.
+- A refit's margin. In both reports, which five devices are given, and in the audit, their order.
 - That a condition's text gives the position that the `Report` has (4).
 - That making a dish stricter never eases a verdict, or changes what fails at another dish.
 - Naming the missing data, and which spellings count as one name.

@@ -10,6 +10,9 @@ pub spec fn is_ahead(figures: [Rounded], a: Int, b: Int) -> Bool {
     and (figures[a] > figures[b] or (figures[a] == figures[b] and a < b))
 }
 
+// This defines the order. The lesser rank comes first, so of equal figures, the earlier does.
+pub fn rank(figure: Rounded, position: Size) -> (Int, Size) { (-figure.units, position) }
+
 // Returns each figure's position, in order of rank.
 pub fn largest_first(figures: [Rounded]) -> List<Size> {
   claim result.size == figures.size
@@ -20,7 +23,7 @@ pub fn largest_first(figures: [Rounded]) -> List<Size> {
   }
 
   positions: List<Size> = List.filled_by(figures.size, at => at)
-  positions.sorted_by(at => (-figures[at].units, at))
+  positions.sorted_by(at => rank(figures[at], at))
 }
 
 test largest_first {

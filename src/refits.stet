@@ -8,7 +8,7 @@ import ./indexed { Housing, IndexedObservatory }
 import ./observatory { Observatory }
 import ./permits { Application, Judgement, Verdict }
 import ./power { Rounded }
-import ./ranking { most_named }
+import ./ranking { most_named, rank }
 import ./remedies { Remedy, Site, lets_in, works }
 import ./rules { with_refit }
 import ./study { Study, is_quiet_enough }
@@ -107,6 +107,15 @@ spec fn refittable(observatory: Observatory, application: Application, count: In
   range_list(0, count).filter(index => has_refit(observatory, application, index))
 }
 
+// Whether the first device has a margin above all of the second's, or else ties and is the earlier.
+spec fn is_ahead_of(first: DeviceRefits, second: DeviceRefits) -> Bool {
+  any best in first.refits {
+    every other in second.refits {
+      best.margin > other.margin or (best.margin == other.margin and first.index < second.index)
+    }
+  }
+}
+
 pub fn make_room(observatory: Observatory, application: Application) -> Advice {
   spec is_refused = not lets_in(observatory, application.device, application.alternative_sites)
   spec able = refittable(observatory, application, observatory.permitted.size)
@@ -123,6 +132,12 @@ pub fn make_room(observatory: Observatory, application: Application) -> Advice {
     }
   }
 
+  claim if result.refits is some(found) {
+    every j in 0..found.devices.size {
+      every i in 0..j { is_ahead_of(found.devices[i], found.devices[j]) }
+    }
+  }
+
   // Nobody is sent to rehouse a device for nothing, or is turned away when one refit would do.
   claim if result.refits is some(found) {
     every offer in found.devices { is_offer(offer, observatory, application) }
@@ -135,34 +150,52 @@ pub fn make_room(observatory: Observatory, application: Application) -> Advice {
   judgement = permits.judge(observatory, application)
   if judgement.verdict != :refuse { return Advice { judgement, refits: none } }
 
-  found = find_best(observatory, application)
-  devices = found.first_items(most_named)
+  found = find_enough(observatory, application)
+  order = ranking.largest_first(found.map(offer => offer.largest_margin()))
+  devices = order.first_items(most_named).map(at => found[at])
   Advice { judgement, refits: Refits { devices, has_more: found.size > most_named } }
 }
 
 fn DeviceRefits.largest_margin(self) -> Rounded {
+  claim any refit in @refits { refit.margin == result }
+  claim every refit in @refits { refit.margin <= result }
+
   @refits.map(refit => refit.margin).max() else panic("a device is only listed with a refit")
 }
 
-// A device, with the largest margin that it has or might have.
-data Candidate { index: Size, margin: Rounded }
+// A device that hasn't been tried. None of its refits can have a margin above `best_margin`.
+data Candidate { index: Size, best_margin: Rounded }
 
-// The largest margin comes first, and equals keep the observatory's order.
-fn Candidate.rank(self) -> (Int, Size) { (-@margin.units, @index) }
-
-fn DeviceRefits.rank(self) -> (Int, Size) {
-  Candidate { index: @index, margin: @largest_margin() }.rank()
+// Whether each device that has a refit is either found or untried, and is there just once.
+spec fn is_accounted_for(
+  found: [DeviceRefits],
+  untried: [Size],
+  observatory: Observatory,
+  application: Application,
+) -> Bool {
+  found.size + untried.count(index => has_refit(observatory, application, index))
+      == refittable(observatory, application, observatory.permitted.size).size
+    and (every index in untried { index < observatory.permitted.size })
+    and (every j in 0..untried.size {
+      every i in 0..j { untried[i] < untried[j] }
+    })
+    and (every j in 0..found.size {
+      every i in 0..j { found[i].index != found[j].index }
+    })
+    and every offer in found {
+      every index in untried { index != offer.index }
+    }
 }
 
-// Returns devices that have a refit, in order of rank. That's all of them, or else the first five
-// and at least one more.
-fn find_best(observatory: Observatory, application: Application) -> List<DeviceRefits> {
+// Returns devices that have a refit, in the observatory's order. That's all of them, or else the
+// best five and at least one more. It tries the most promising device next, so as to stop early.
+fn find_enough(observatory: Observatory, application: Application) -> List<DeviceRefits> {
   spec able = refittable(observatory, application, observatory.permitted.size)
 
   claim every offer in result { is_offer(offer, observatory, application) }
   claim result.size == able.size or 5 < result.size <= able.size
   claim every j in 0..result.size {
-    every i in 0..j { result[i].index != result[j].index }
+    every i in 0..j { result[i].index < result[j].index }
   }
 
   indexed = IndexedObservatory.new(observatory)
@@ -177,37 +210,41 @@ fn find_best(observatory: Observatory, application: Application) -> List<DeviceR
   loop {
     invariant identical(bottlenecks.observatory, observatory)
     invariant identical(bottlenecks.application, application)
-    invariant every index in untried { index < observatory.permitted.size }
-    invariant every j in 0..untried.size {
-      every i in 0..j { untried[i] < untried[j] }
-    }
-
-    invariant found.size + untried.count(index => has_refit(observatory, application, index))
-      == able.size
     invariant every offer in found { is_offer(offer, observatory, application) }
-    invariant every offer in found {
-      every index in untried { index != offer.index }
-    }
-
-    invariant every j in 0..found.size {
-      every i in 0..j { found[i].index != found[j].index }
-    }
+    invariant is_accounted_for(found, untried, observatory, application)
 
     // Trying a device may add bottlenecks, so the others' chances are worked out afresh.
     candidates = candidates_among(untried, bottlenecks)
-    best = candidates.find_min_by(each => each.rank()) else return found
-    if found.size > most_named and found[most_named - 1].rank() < candidates[best].rank() {
-      return found
-    }
+    next = most_promising(candidates) else break
+    if is_settled(found, candidates[next]) { break }
 
     untried = candidates.map(each => each.index)
-    index = untried.remove(best)
+    index = untried.remove(next)
     refits = refits_of(index, application, studied, breakdowns, edit bottlenecks)
     if not refits.is_empty() {
-      offer = DeviceRefits { index, name: observatory.permitted[index].name, refits }
-      found.insert(found.count(other => other.rank() < offer.rank()), offer)
+      found.push(DeviceRefits { index, name: observatory.permitted[index].name, refits })
     }
   }
+
+  found.sort_by(offer => offer.index)
+  found
+}
+
+// Returns the position of the candidate that could rank highest.
+fn most_promising(candidates: [Candidate]) -> Size? {
+  candidates.find_min_by(each => rank(each.best_margin, each.index))
+}
+
+// Whether no untried device could change the answer, given the most promising of them.
+//
+// A margin is set by the fullest of all the pairs, and a best margin by the fullest of only some,
+// from the same totals. So trying a device can lower its rank, and never raise it. If five devices
+// are already ahead of `next`, they're ahead of every untried one, and a sixth shows that there are
+// more. That a larger share never leaves a larger margin is only tested, as it depends on `log10`.
+fn is_settled(found: [DeviceRefits], next: Candidate) -> Bool {
+  to_beat = rank(next.best_margin, next.index)
+  found.size > most_named
+    and found.count(offer => rank(offer.largest_margin(), offer.index) < to_beat) >= most_named
 }
 
 // Leaves out the devices whose refits are all ruled out.
@@ -238,7 +275,7 @@ fn candidates_among(devices: [Size], bottlenecks: Bottlenecks) -> List<Candidate
 
     best = bottlenecks.best_margin(index)
     prove if best is none { not has_refit(observatory, application, index) }
-    if best is some(margin) { kept.push(Candidate { index, margin }) }
+    if best is some(best_margin) { kept.push(Candidate { index, best_margin }) }
   }
 
   kept
