@@ -180,12 +180,14 @@ pub fn Survey.known_shares(self) -> List<F64> {
   List.filled_by(@dishes.size, at => (@permitted[at] else 0.0) / power_limit(@band, @dishes[at]))
 }
 
-// The index of the first dish at which the band isn't protected.
+// The index of the first dish at which the band isn't protected. A large site spends most of its
+// time here, so this builds no checks, each of which would copy two names.
 pub fn Survey.first_failure(self, source: Source) -> Size? {
   claim (result is none) == protects(@observatory, source, @band)
 
-  for at in 0..@dishes.size {
-    if not @check_at(at, source).passes() { return at }
+  for at, dish in @dishes {
+    proposed = source.received_at(dish.position, @loss)
+    if not is_within(power_limit(@band, dish), @permitted[at], proposed) { return at }
   }
 
   none
