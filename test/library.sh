@@ -1,13 +1,17 @@
 #!/bin/sh
 # Adds the library to a program of someone else's, and has that program judge the example.
 set -eu
+. "$(dirname "$0")/tools.sh"
 
-project=$(cd "$(dirname "$0")/.." && pwd)
+project=$(dirname "$tests")
 
 stet new caller tool empty > /dev/null
 cd caller
 stet add "$project" karoo/radio_quiet
 cp "$project/example/observatory.json" "$project/example/pump.json" src/
+
+readme_blocks stet > src/main.stet
+test "$(stet run src/main.stet)" = 'permit_with_conditions: 1400-1427 MHz at M002'
 
 cat > src/main.stet <<'END'
 import karoo/radio_quiet

@@ -1,6 +1,6 @@
 # What the scripts in this folder share. It has no #! line, so it isn't run as a test.
 
-tests=$(dirname "$0")
+tests=$(cd "$(dirname "$0")" && pwd)
 
 # Runs a command, saves what it prints in the files out and err, and checks its exit code.
 expect_exit() {
@@ -25,4 +25,9 @@ write_json() {
   awk_program=$1
   shift
   awk "$@" "$(cat "$tests/json.awk") $awk_program"
+}
+
+# Prints what's in README.md's code blocks of this language.
+readme_blocks() {
+  sed -n '/^```'"$1"'$/,/^```$/p' "$tests/../README.md" | grep -v '^```'
 }
