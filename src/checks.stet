@@ -187,7 +187,12 @@ pub fn Survey.first_failure(self, source: Source) -> Size? {
 
   for at, dish in @dishes {
     proposed = source.received_at(dish.position, @loss)
-    if not is_within(power_limit(@band, dish), @permitted[at], proposed) { return at }
+    passes = is_within(power_limit(@band, dish), @permitted[at], proposed)
+
+    // Without these steps, the proof takes a long search.
+    prove identical(proposed, received(@observatory, source, @band, dish))
+    prove passes == is_protected(@observatory, source, @band, dish)
+    if not passes { return at }
   }
 
   none
